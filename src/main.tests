@@ -1,4 +1,6 @@
 // These tests run the real server on a simulated network, disk and clock.
+import json
+import tasks
 import server/access_test { Customer }
 import server/request_search
 import server/scenarios { TestClient, anonymous, as_user, kill, start }
@@ -16,6 +18,18 @@ fn log_in(name: Str) -> TestClient {
     .with_login(anonymous().post("/login", "name={name}&password={name}+password", :form))
 }
 
+// Returns the path of a new project.
+fn start_project(lead: TestClient, title: Str = "Ligand 7") -> Text {
+  id = lead.post("/projects", json.object().put("title", title).finish()).text_at("id")
+  "/projects/{id}"
+}
+
+fn add_scientist(lead: TestClient, project: Str, name: Str) -> TestClient {
+  scientist = sign_up(name)
+  expect lead.put("{project}/people/{name}", `{"role":"scientist"}`).status() == 200
+  scientist
+}
+
 test "a project is made once for each idempotency key, even across a crash" {
   with_server(() => {
     ann = sign_up("ann").with_header("idempotency-key", "k")
@@ -28,15 +42,59 @@ test "a project is made once for each idempotency key, even across a crash" {
   })
 }
 
+test "a lead chooses who sees a project" {
+  with_server(() => {
+    ann = sign_up("ann")
+    project = start_project(ann)
+    bo = add_scientist(ann, project, "bo")
+    expect bo.get("/projects").text_at("projects.0.title") == "Ligand 7"
+    expect bo.get("{project}/people").json_at("people")
+      == `[{"name":"ann","role":"lead"},{"name":"bo","role":"scientist"}]`
+    expect bo.put("{project}/people/bo", `{"role":"lead"}`).status() == 403
+    expect ann.put("{project}/people/nobody", `{"role":"lead"}`).status() == 404
+
+    expect ann.delete("{project}/people/bo").status() == 204
+    expect bo.get("{project}/people").status() == 404
+    expect bo.get("/projects").int_at("projects.size") == 0
+  })
+}
+
+test "when both leads step down at once, one stays" {
+  with_server(() => {
+    leads = [sign_up("ann"), sign_up("bo")]
+    project = start_project(leads[0])
+    expect leads[0].put("{project}/people/bo", `{"role":"lead"}`).status() == 200
+    statuses = simulate(only: [], () => tasks.map_index(2, i => {
+      leads[i].put("{project}/people/{leads[i].name}", `{"role":"scientist"}`).status()
+    }))
+
+    expect statuses.sorted() == [200, 409]
+  })
+}
+
 // The next tests find each route by themselves, starting from what this sends.
 fn set_up_customer(name: Str) -> Customer {
   (lead, spare) = (sign_up(name), log_in(name))
-  Customer { people: [lead], leavers: [(spare, spare.new_request("POST", "/logout", ""))] }
+  project = start_project(lead, "{name}'s ligand")
+  scientist = add_scientist(lead, project, "{name}-scientist")
+  leaver = add_scientist(lead, project, "{name}-leaver")
+  Customer {
+    people: [lead, scientist],
+    refused: [(scientist, "PUT DELETE /projects/:project/people/*")],
+    leavers: [
+      (spare, spare.new_request("POST", "/logout", "")),
+      (leaver, lead.new_request("DELETE", "{project}/people/{name}-leaver", "")),
+    ],
+  }
 }
 
 test "each route keeps projects apart" {
   set_time_limit(5m)
-  access_test.run(with_server, set_up_customer)
+
+  // A lead may add any account to their own project, by its name.
+  access_test.run(with_server, set_up_customer, [
+    :shared_input("PUT /projects/:project/people/:name", "name"),
+  ])
 }
 
 test "no sequence of requests breaks a rule" (seed: request_search.Seed) {

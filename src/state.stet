@@ -1,4 +1,5 @@
 // The stored data, and the rules that every change to it has to follow.
+import json { Json }
 import server/private_rows { Private }
 import server/saved_state { Tx }
 import server/store
@@ -7,22 +8,70 @@ pub type Title = Text
   where not it.is_blank() and it.char_count() <= 200, "must have 1 to 200 characters"
 
 // One simulated system, and the people who study it.
-pub data Project { title: Title }
+pub data Project { title: Title, founder_id: Text }
 
-// A `Private` row belongs to a project, and can only be read through access.stet.
-pub type State { pub projects: store.Table<Text, Private<Project>> = store.Table() }
+pub data ProjectIndexes { founder: store.Index<Text> }
+
+pub ProjectIndexes is store.Indexes<Text, Private<Project>> {
+  fn add_keys(edit self, _id: Text, stored: Private<Project>) {
+    @founder.add(stored.read_for_index(@founder).founder_id)
+  }
+}
+
+pub type Role = lead | scientist
+pub Role is Json
+
+pub data PeopleIndexes { member: store.Index<Text>, leads_of: store.Index<Text> }
+
+pub PeopleIndexes is store.Indexes<(Text, Text), Role> {
+  fn add_keys(edit self, key: (Text, Text), role: Role) {
+    (project, member) = key
+    @member.add(member)
+    if role is :lead { @leads_of.add(project) }
+  }
+}
+
+// Every key begins with a project's id. A `Private` row belongs to that project, and can only be
+// read through access.stet.
+pub type State {
+  pub projects: store.Table<Text, Private<Project>, store.InMemory, ProjectIndexes> = store.Table(),
+
+  // By project and member id.
+  pub people: store.Table<(Text, Text), Role, store.InMemory, PeopleIndexes> = store.Table(),
+}
+
 pub State is store.Tables
 
 pub const database = saved_state.Database<State>.new()
+
+pub fn State.role_of(self, project: Str, member: Str) -> Role? {
+  // The rules and the routes both call this, so only this claim would notice a mistake in it.
+  claim result == @people.row((project, member))
+
+  @people.get((project, member))
+}
 
 pub State is saved_state.Stored {
   keeps_members = true
 
   fn rules(before: State, after: State, edit tx: Tx) {
     // A new table won't compile until it's listed here.
-    State { projects } = after
+    State { projects, people } = after
 
     projects_stay = projects.all_changes(before.projects, (id, _, _) => projects.has(id))
     tx.guard_rule("a project is never removed", projects_stay)
+
+    leads_choose = people.all_changes(before.people, ((project, member), _, _) => {
+      is_founding = not before.projects.has(project) and member == tx.user_id
+      is_founding or before.role_of(project, tx.user_id) == :lead
+    })
+
+    tx.guard_rule("only a lead chooses a project's people", leads_choose)
+
+    has_lead = people.all_changes(before.people, ((project, _), _, _) => {
+      people.count_by(it => it.leads_of, project) > 0
+    })
+
+    tx.guard_rule("a project has a lead", has_lead, message: "A project has to keep a lead.")
   }
 }

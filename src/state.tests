@@ -1,10 +1,13 @@
 // These tests break each rule in `State.rules` on purpose. The routes never do, so nothing else
 // would notice if a rule were weakened or removed.
 
-// Returns whether the rules let `user_id` make this edit to the project "p".
+// Returns whether the rules let `user_id` make this edit to the project "p", in which Ann is the
+// lead and Bo is a scientist.
 fn is_allowed(user_id: Str, make_edit: fn(edit State)) -> Bool {
   var before = State {}
-  before.projects.insert("p", Private("p", Project { title: "Ligand 7" }))
+  before.projects.insert("p", Private("p", Project { title: "Ligand 7", founder_id: "ann" }))
+  before.people.insert(("p", "ann"), :lead)
+  before.people.insert(("p", "bo"), :scientist)
   var after = copy before, tx = saved_state.fake_tx(user_id, Moment.epoch())
   make_edit(edit after)
   saved_state.run_rules(before, after, edit tx)
@@ -13,4 +16,14 @@ fn is_allowed(user_id: Str, make_edit: fn(edit State)) -> Bool {
 
 test "a project is never removed" {
   expect not is_allowed("ann", state => state.projects.remove("p"))
+}
+
+test "only a lead chooses a project's people" {
+  expect is_allowed("ann", state => state.people.put(("p", "bo"), :lead))
+  expect not is_allowed("bo", state => state.people.put(("p", "bo"), :lead))
+  expect not is_allowed("cy", state => state.people.put(("p", "cy"), :scientist))
+}
+
+test "a project has a lead" {
+  expect not is_allowed("ann", state => state.people.put(("p", "ann"), :scientist))
 }

@@ -1,0 +1,12 @@
+// The service's quotas. README.md lists them for users.
+import error
+
+pub const max_projects_per_founder = 1_000
+pub const max_people_per_project = 1_000
+
+// Refuses a request that would take a total past its quota.
+pub fn check_quota(total: Int, quota: Int, what: Literal) {
+  if total > quota {
+    fail error.conflict("the limit is {quota} {what}", code: "over_quota")
+  }
+}
