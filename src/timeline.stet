@@ -1,0 +1,108 @@
+// A run's restarts, and which of its measurements survive them.
+//
+// A run begins as attempt 0, and each restart begins the next attempt. A restart from the
+// checkpoint at step C keeps the steps up to and including C, and abandons those after it.
+
+// The largest integer that every JSON reader keeps exact.
+const max_step = (1 << 53) - 1
+
+pub type Step = Int where 0 <= it <= max_step
+
+pub data Measurement { attempt: Size, step: Step, value: F64 }
+
+// Measurements are stored in the order of their attempts, and within one, of their steps.
+pub fn Measurement.precedes(self, other: Measurement) -> Bool {
+  @attempt < other.attempt or (@attempt == other.attempt and @step < other.step)
+}
+
+// Attempt n + 1 began from `checkpoints[n]`.
+pub data Timeline { checkpoints: List<Step> = [] }
+
+pub fn Timeline.current_attempt(self) -> Size { @checkpoints.size }
+
+// The attempt computed this step itself, and no later restart went back to before it.
+pub spec fn Timeline.survives(self, attempt: Int, step: Int) -> Bool {
+  0 <= attempt <= @checkpoints.size
+    and (attempt == 0 or step > @checkpoints[attempt - 1])
+    and every later in attempt..@checkpoints.size { step <= @checkpoints[later] }
+}
+
+// Returns the attempt that computed a step which `reporter` has in its output. That's an earlier
+// one if the reporter inherited the step through its checkpoint.
+pub fn Timeline.author_of(self, step: Step, reporter: Size) -> Size {
+  require reporter <= @checkpoints.size
+
+  claim result <= reporter
+  claim @survives(result, step)
+    == every later in reporter..@checkpoints.size { step <= @checkpoints[later] }
+
+  var author = reporter
+  while author > 0 and step <= @checkpoints[author - 1] {
+    invariant author <= reporter
+    invariant every later in author..reporter { step <= @checkpoints[later] }
+
+    author -= 1
+  }
+
+  author
+}
+
+// The steps of one attempt that survive.
+pub data Window { after: Int, through: Int }
+
+pub fn Window.has(self, step: Step) -> Bool { @after < step <= @through }
+
+// Returns a window for each attempt.
+pub fn Timeline.windows(self) -> List<Window> {
+  claim result.size == @checkpoints.size + 1
+  claim every attempt, window in result {
+    every step: Step { window.has(step) == @survives(attempt, step) }
+  }
+
+  var windows = List.filled(@checkpoints.size + 1, Window { after: -1, through: max_step })
+  for restart, checkpoint in reverse @checkpoints {
+    invariant windows.size == @checkpoints.size + 1 and windows[0].after == -1
+    invariant windows[@checkpoints.size].through == max_step
+    invariant every i in restart..@checkpoints.size { windows[i + 1].after == @checkpoints[i] }
+    invariant every i in restart..windows.size {
+      every step: Step {
+        (step <= windows[i].through)
+          == every later in i..@checkpoints.size { step <= @checkpoints[later] }
+      }
+    }
+
+    windows[restart + 1].after = checkpoint
+    windows[restart].through = min(checkpoint, windows[restart + 1].through)
+  }
+
+  windows
+}
+
+// Returns the history that averages are taken over, from all that's stored of one quantity.
+pub fn Timeline.surviving(self, take stored: List<Measurement>) -> List<Measurement> {
+  require every i in 1..stored.size { stored[i - 1].precedes(stored[i]) }
+  require every measurement in stored { measurement.attempt <= @checkpoints.size }
+
+  claim identical(result, (old stored).filter(it => @survives(it.attempt, it.step)))
+
+  // No step counts twice.
+  claim every i in 1..result.size { result[i - 1].step < result[i].step }
+
+  windows = @windows()
+  stored.retain(it => windows[it.attempt].has(it.step))
+  stored
+}
+
+// No restart brings an abandoned step back, whatever checkpoint it's from.
+pub proof fn abandoned_for_good(
+  before: Timeline,
+  after: Timeline,
+  checkpoint: Step,
+  it: Measurement,
+) {
+  require after.checkpoints == before.checkpoints + [checkpoint]
+  require it.attempt <= before.checkpoints.size
+
+  claim after.survives(it.attempt, it.step)
+    == (before.survives(it.attempt, it.step) and it.step <= checkpoint)
+}
