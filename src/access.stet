@@ -4,7 +4,7 @@ import error
 import server/http
 import server/private_rows { Private, Reader }
 import server/saved_state { Tx }
-import ./state { Role, State }
+import ./state { Role, Run, State }
 
 // One of a project's people. The fields are private, so that handlers can't test a role.
 pub check Viewer { reader: Reader, role: Role }
@@ -43,4 +43,20 @@ pub fn Viewer.project(self) -> Str { @reader.owner }
 // Looks inside a row that was found under the viewer's project.
 pub fn Viewer.open<T>(self, stored: Private<T>) -> read T {
   stored.read(@reader) else panic("a row is stored under the project that owns it")
+}
+
+pub fn Viewer.run(self, state: State, name: Str) -> Run {
+  @open(error.found(state.runs.get((@project(), name))))
+}
+
+// Returns a run for its owner or a lead to add measurements or a restart to.
+pub fn Viewer.run_to_extend(self, state: State, tx: Tx, name: Str) -> Run {
+  claim if succeeds { result.owner_id == tx.user_id or @role is :lead }
+
+  run = @run(state, name)
+  if run.owner_id != tx.user_id and @role is not :lead {
+    fail error.forbidden("only the run's owner or a lead may do that", code: "not_owner")
+  }
+
+  run
 }

@@ -3,6 +3,8 @@ import error
 
 pub const max_projects_per_founder = 1_000
 pub const max_people_per_project = 1_000
+pub const max_runs_per_project = 500
+pub const max_restarts_per_run = 10_000
 
 // Refuses a request that would take a total past its quota.
 pub fn check_quota(total: Int, quota: Int, what: Literal) {

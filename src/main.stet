@@ -13,15 +13,21 @@ import server/saved_state
 import ./access
 import ./accounts
 import ./projects
+import ./runs
 import ./state { database }
 
 // A project's rows can only be read for one of its people. That takes this claim and the two in
 // access.stet.
-claim never uses private_rows.read_as except [access.viewer_for, access.writer_for]
+claim never uses private_rows.read_as except [
+  access.viewer_for,
+  access.writer_for,
+  state.State.rules,
+]
 
 fn add_routes(edit router: http.Router<Text>) {
   accounts.add_routes(edit router)
   projects.add_routes(edit router)
+  runs.add_routes(edit router)
   router.health("/healthz", () => true)
 }
 

@@ -3,7 +3,7 @@ import json
 import tasks
 import server/access_test { Customer }
 import server/request_search
-import server/scenarios { TestClient, anonymous, as_user, kill, start }
+import server/scenarios { Reply, TestClient, anonymous, as_user, kill, start }
 
 with scenarios
 
@@ -28,6 +28,19 @@ fn add_scientist(lead: TestClient, project: Str, name: Str) -> TestClient {
   scientist = sign_up(name)
   expect lead.put("{project}/people/{name}", `{"role":"scientist"}`).status() == 200
   scientist
+}
+
+// Returns the path of a new run.
+fn start_run(owner: TestClient, project: Str, name: Str) -> Text {
+  expect owner.post("{project}/runs", json.object().put("name", name).finish()).status() == 201
+  "{project}/runs/{name}"
+}
+
+fn restart(job: TestClient, run: Str, attempt: Int, checkpoint: Int) -> Reply {
+  job.post(
+    "{run}/restarts",
+    json.object().put("attempt", attempt).put("checkpoint", checkpoint).finish(),
+  )
 }
 
 test "a project is made once for each idempotency key, even across a crash" {
@@ -72,12 +85,54 @@ test "when both leads step down at once, one stays" {
   })
 }
 
+test "a run needs a name of its own that fits in a URL" {
+  with_server(() => {
+    ann = sign_up("ann")
+    project = start_project(ann)
+    _ = start_run(ann, project, "replica-1")
+    expect ann.post("{project}/runs", `{"name":"replica-1"}`).status() == 409
+    for name in ["", "..", "a/b", "a b"] {
+      expect ann.post("{project}/runs", json.object().put("name", name).finish()).status() == 400
+    }
+
+    expect ann.get("{project}/runs").json_at("runs") == `[{"name":"replica-1","attempt":0}]`
+  })
+}
+
+test "restarts are numbered, so a repeated announcement changes nothing" {
+  with_server(() => {
+    ann = sign_up("ann")
+    run = start_run(ann, start_project(ann), "r1")
+    expect restart(ann, run, 1, 500).status() == 201
+    expect restart(ann, run, 2, 900).status() == 201
+    expect restart(ann, run, 1, 500).status() == 200
+    expect restart(ann, run, 2, 800).text_at("error") == "wrong_attempt"
+    expect restart(ann, run, 4, 900).text_at("error") == "wrong_attempt"
+    expect restart(ann, run, 0, 900).status() == 400
+    expect ann.get(run).json_at("checkpoints") == "[500,900]"
+  })
+}
+
+test "only its owner or a lead restarts a run" {
+  with_server(() => {
+    ann = sign_up("ann")
+    project = start_project(ann)
+    (bo, cy) = (add_scientist(ann, project, "bo"), add_scientist(ann, project, "cy"))
+    run = start_run(bo, project, "r1")
+    expect restart(cy, run, 1, 500).status() == 403
+    expect restart(bo, run, 1, 500).status() == 201
+    expect restart(ann, run, 2, 500).status() == 201
+  })
+}
+
 // The next tests find each route by themselves, starting from what this sends.
 fn set_up_customer(name: Str) -> Customer {
   (lead, spare) = (sign_up(name), log_in(name))
   project = start_project(lead, "{name}'s ligand")
   scientist = add_scientist(lead, project, "{name}-scientist")
   leaver = add_scientist(lead, project, "{name}-leaver")
+  run = start_run(scientist, project, "{name}-run")
+  _ = restart(scientist, run, 1, 20)
   Customer {
     people: [lead, scientist],
     refused: [(scientist, "PUT DELETE /projects/:project/people/*")],

@@ -3,9 +3,21 @@ import json { Json }
 import server/private_rows { Private }
 import server/saved_state { Tx }
 import server/store
+import ./timeline { Timeline }
 
 pub type Title = Text
   where not it.is_blank() and it.char_count() <= 200, "must have 1 to 200 characters"
+
+// The name of a run or a quantity, which can go in a URL as it is.
+pub type Name = Text
+  where is_name(it), "must be up to 64 letters, digits or _.-, and begin with a letter or digit"
+
+fn is_name(text: Str) -> Bool {
+  first = text.get(0) else return false
+  (first.is_letter() or first.is_digit())
+    and text.size <= 64
+    and text.bytes.all(byte => byte.is_letter() or byte.is_digit() or byte is '_' | '.' | '-')
+}
 
 // One simulated system, and the people who study it.
 pub data Project { title: Title, founder_id: Text }
@@ -31,6 +43,9 @@ pub PeopleIndexes is store.Indexes<(Text, Text), Role> {
   }
 }
 
+// One independent simulation of a project's system.
+pub data Run { owner_id: Text, timeline: Timeline = Timeline {} }
+
 // Every key begins with a project's id. A `Private` row belongs to that project, and can only be
 // read through access.stet.
 pub type State {
@@ -38,6 +53,9 @@ pub type State {
 
   // By project and member id.
   pub people: store.Table<(Text, Text), Role, store.InMemory, PeopleIndexes> = store.Table(),
+
+  // By project and name.
+  pub runs: store.Table<(Text, Text), Private<Run>> = store.Table(),
 }
 
 pub State is store.Tables
@@ -56,7 +74,7 @@ pub State is saved_state.Stored {
 
   fn rules(before: State, after: State, edit tx: Tx) {
     // A new table won't compile until it's listed here.
-    State { projects, people } = after
+    State { projects, people, runs } = after
 
     projects_stay = projects.all_changes(before.projects, (id, _, _) => projects.has(id))
     tx.guard_rule("a project is never removed", projects_stay)
@@ -73,5 +91,20 @@ pub State is saved_state.Stored {
     })
 
     tx.guard_rule("a project has a lead", has_lead, message: "A project has to keep a lead.")
+
+    only_people = runs.all_changes(before.runs, ((project, _), _, _) => {
+      before.role_of(project, tx.user_id) is not none
+    })
+
+    tx.guard_rule("only a project's people change its runs", only_people)
+
+    restarts_stay = runs.all_changes(before.runs, ((project, _), old_row, new_row) => {
+      reader = private_rows.read_as(project)
+      earlier = (old_row else return true).read(reader) else return false
+      later = new_row?.read(reader) else return false
+      later.timeline.extends(earlier.timeline)
+    })
+
+    tx.guard_rule("a run and its restarts are never taken back", restarts_stay)
   }
 }

@@ -8,6 +8,7 @@ fn is_allowed(user_id: Str, make_edit: fn(edit State)) -> Bool {
   before.projects.insert("p", Private("p", Project { title: "Ligand 7", founder_id: "ann" }))
   before.people.insert(("p", "ann"), :lead)
   before.people.insert(("p", "bo"), :scientist)
+  put_run(edit before, [500])
   var after = copy before, tx = saved_state.fake_tx(user_id, Moment.epoch())
   make_edit(edit after)
   saved_state.run_rules(before, after, edit tx)
@@ -26,4 +27,22 @@ test "only a lead chooses a project's people" {
 
 test "a project has a lead" {
   expect not is_allowed("ann", state => state.people.put(("p", "ann"), :scientist))
+}
+
+fn put_run(edit state: State, take checkpoints: List<timeline.Step>) {
+  state.runs.put(("p", "r"), Private("p", Run {
+    owner_id: "bo",
+    timeline: Timeline { checkpoints },
+  }))
+}
+
+test "only a project's people change its runs" {
+  expect is_allowed("bo", state => put_run(edit state, [500, 100]))
+  expect not is_allowed("cy", state => put_run(edit state, [500, 100]))
+}
+
+test "a run and its restarts are never taken back" {
+  expect not is_allowed("ann", state => put_run(edit state, []))
+  expect not is_allowed("ann", state => put_run(edit state, [600, 100]))
+  expect not is_allowed("ann", state => state.runs.remove(("p", "r")))
 }

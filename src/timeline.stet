@@ -20,6 +20,10 @@ pub data Timeline { checkpoints: List<Step> = [] }
 
 pub fn Timeline.current_attempt(self) -> Size { @checkpoints.size }
 
+pub fn Timeline.extends(self, earlier: Timeline) -> Bool {
+  @checkpoints.first_items(earlier.checkpoints.size) == earlier.checkpoints
+}
+
 // The attempt computed this step itself, and no later restart went back to before it.
 pub spec fn Timeline.survives(self, attempt: Int, step: Int) -> Bool {
   0 <= attempt <= @checkpoints.size
