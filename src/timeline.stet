@@ -8,11 +8,18 @@ const max_step = (1 << 53) - 1
 
 pub type Step = Int where 0 <= it <= max_step
 
-pub data Measurement { attempt: Size, step: Step, value: F64 }
+// The limit keeps sums of squares far from overflow.
+pub type Value = F64 where -1e100 <= it <= 1e100, "must be between -1e100 and 1e100"
+
+pub data Measurement { attempt: Size, step: Step, value: Value }
 
 // Measurements are stored in the order of their attempts, and within one, of their steps.
 pub fn Measurement.precedes(self, other: Measurement) -> Bool {
   @attempt < other.attempt or (@attempt == other.attempt and @step < other.step)
+}
+
+pub fn Measurement.shares_place(self, other: Measurement) -> Bool {
+  @attempt == other.attempt and @step == other.step
 }
 
 // Attempt n + 1 began from `checkpoints[n]`.
