@@ -43,6 +43,24 @@ fn restart(job: TestClient, run: Str, attempt: Int, checkpoint: Int) -> Reply {
   )
 }
 
+// Posts pairs of a step and its energy.
+fn post(job: TestClient, run: Str, attempt: Int, energies: [(Int, F64)]) -> Reply {
+  frames =
+    energies.map(((step, energy)) => `{"step":` + "{step}" + `,"values":{"energy":` + "{energy}}}")
+  job.post(
+    "{run}/measurements",
+    `{"attempt":` + "{attempt}" + `,"frames":[` + frames.join(",") + "]}",
+  )
+}
+
+data Stored is json.Json { attempt: Int, step: Int, value: F64, abandoned: Bool }
+
+fn stored_energies(client: TestClient, run: Str) -> List<Stored> {
+  json.decode<List<Stored>>(
+    client.get("{run}/measurements/energy?limit=10000").json_at("measurements")
+  )
+}
+
 test "a project is made once for each idempotency key, even across a crash" {
   with_server(() => {
     ann = sign_up("ann").with_header("idempotency-key", "k")
@@ -125,6 +143,60 @@ test "only its owner or a lead restarts a run" {
   })
 }
 
+test "abandoned steps stay stored, even those that arrive after the restart" {
+  with_server(() => {
+    ann = sign_up("ann")
+    run = start_run(ann, start_project(ann), "r1")
+    expect post(ann, run, 0, [(10, 1.0), (30, 3.0)]).body == `{"added":2,"repeated":0}`
+    expect post(ann, run, 1, [(30, 7.0)]).text_at("error") == "wrong_attempt"
+    expect restart(ann, run, 1, 20).status() == 201
+    expect post(ann, run, 1, [(30, 7.0)]).status() == 200
+    expect post(ann, run, 0, [(20, 2.0), (40, 4.0)]).status() == 200
+    expect stored_energies(ann, run).map(it => (it.step, it.value, it.abandoned))
+      == [(10, 1.0, false), (20, 2.0, false), (30, 3.0, true), (40, 4.0, true), (30, 7.0, false)]
+
+    page = ann.get("{run}/measurements/energy?attempt=0&step=21&limit=2")
+    expect page.int_at("measurements.0.step") == 30
+    expect page.json_at("next") == `{"attempt":1,"step":30}`
+  })
+}
+
+test "a step keeps its first value, and a batch that contradicts it is refused whole" {
+  with_server(() => {
+    ann = sign_up("ann")
+    run = start_run(ann, start_project(ann), "r1")
+    expect post(ann, run, 0, [(20, 2.0), (10, 1.0), (20, 2.0)]).body == `{"added":2,"repeated":1}`
+    expect post(ann, run, 0, [(5, 0.5), (20, 2.5)]).text_at("error") == "step_differs"
+
+    // A restarted job sends its whole file, with the checkpoint's step measured again.
+    expect restart(ann, run, 1, 20).status() == 201
+    expect post(ann, run, 1, [(10, 1.0), (20, 2.001), (30, 3.0)]).body == `{"added":1,"repeated":2}`
+    expect stored_energies(ann, run).map(it => it.value) == [1.0, 2.0, 3.0]
+  })
+}
+
+test "a malformed batch is refused" {
+  with_server(() => {
+    ann = sign_up("ann")
+    run = start_run(ann, start_project(ann), "r1")
+    for frame in [
+      `{"step":-1,"values":{"energy":1}}`,
+      `{"step":1.5,"values":{"energy":1}}`,
+      `{"step":1,"values":{}}`,
+      `{"step":1,"values":{"a/b":1}}`,
+      `{"step":1,"values":{"energy":null}}`,
+      `{"step":1,"values":{"energy":1e101}}`,
+      `{"step":1,"values":{"energy":1,"energy":2}}`,
+    ] {
+      expect ann.post("{run}/measurements", `{"attempt":0,"frames":[` + frame + "]}").status()
+        == 400
+    }
+
+    expect ann.post("{run}/measurements", `{"frames":[]}`).status() == 400
+    expect ann.get("{run}/measurements/energy").status() == 404
+  })
+}
+
 // The next tests find each route by themselves, starting from what this sends.
 fn set_up_customer(name: Str) -> Customer {
   (lead, spare) = (sign_up(name), log_in(name))
@@ -132,7 +204,10 @@ fn set_up_customer(name: Str) -> Customer {
   scientist = add_scientist(lead, project, "{name}-scientist")
   leaver = add_scientist(lead, project, "{name}-leaver")
   run = start_run(scientist, project, "{name}-run")
+  _ = post(scientist, run, 0, [(10, 1.0), (20, 2.0), (30, 3.0)])
   _ = restart(scientist, run, 1, 20)
+  _ = post(scientist, run, 1, [(30, 4.0)])
+  _ = scientist.get("{run}/measurements/energy")
   Customer {
     people: [lead, scientist],
     refused: [(scientist, "PUT DELETE /projects/:project/people/*")],

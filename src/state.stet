@@ -3,6 +3,7 @@ import json { Json }
 import server/private_rows { Private }
 import server/saved_state { Tx }
 import server/store
+import ./page { Page }
 import ./timeline { Timeline }
 
 pub type Title = Text
@@ -46,6 +47,15 @@ pub PeopleIndexes is store.Indexes<(Text, Text), Role> {
 // One independent simulation of a project's system.
 pub data Run { owner_id: Text, timeline: Timeline = Timeline {} }
 
+// A project, a quantity and a run, and then the attempt and step that the page starts from.
+pub type PageKey = (Text, Text, Text, Int, Int)
+
+pub data SeriesIndexes { project: store.Index<Text> }
+
+pub SeriesIndexes is store.Indexes<(Text, Text, Text), Size> {
+  fn add_keys(edit self, key: (Text, Text, Text), size: Size) { @project.add_amount(key.0, size) }
+}
+
 // Every key begins with a project's id. A `Private` row belongs to that project, and can only be
 // read through access.stet.
 pub type State {
@@ -56,6 +66,12 @@ pub type State {
 
   // By project and name.
   pub runs: store.Table<(Text, Text), Private<Run>> = store.Table(),
+
+  // How many measurements are stored, by project, quantity and run.
+  pub series_sizes: store.Table<(Text, Text, Text), Size, store.InMemory, SeriesIndexes> =
+    store.Table(),
+
+  pub pages: store.Table<PageKey, Private<Page>, store.OnDisk> = store.Table(),
 }
 
 pub State is store.Tables
@@ -74,7 +90,7 @@ pub State is saved_state.Stored {
 
   fn rules(before: State, after: State, edit tx: Tx) {
     // A new table won't compile until it's listed here.
-    State { projects, people, runs } = after
+    State { projects, people, runs, series_sizes: _, pages: _ } = after
 
     projects_stay = projects.all_changes(before.projects, (id, _, _) => projects.has(id))
     tx.guard_rule("a project is never removed", projects_stay)

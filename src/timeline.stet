@@ -58,6 +58,13 @@ pub fn Timeline.author_of(self, step: Step, reporter: Size) -> Size {
   author
 }
 
+// Returns whether a second measurement of a step is harmless. A restarted job often measures its
+// checkpoint's step again, and its last digits may differ. At any other step, a new value means
+// that the job restarted without saying so.
+pub fn Timeline.is_repeat(self, first: Measurement, second: Measurement) -> Bool {
+  first.value == second.value or @checkpoints.has(first.step)
+}
+
 // The steps of one attempt that survive.
 pub data Window { after: Int, through: Int }
 
