@@ -197,6 +197,99 @@ test "a malformed batch is refused" {
   })
 }
 
+fn energies_at(from: Int, count: Int, stride: Int = 1) -> List<(Int, F64)> {
+  List.filled_by(count, i => (from + i * stride, F64(from + i * stride)))
+}
+
+test "jobs that post overlapping batches at once store each step once" {
+  with_server(() => {
+    ann = sign_up("ann")
+    run = start_run(ann, start_project(ann), "r1")
+    replies =
+      simulate(only: [], () => tasks.map_index(3, i => post(ann, run, 0, energies_at(i * 50, 100))))
+    expect replies.sum(reply => reply.int_at("added")) == 200
+    expect stored_energies(ann, run).map(it => (it.step, it.value)) == energies_at(0, 200)
+  })
+}
+
+test "whatever fails, what was acknowledged is kept, and a retry stores nothing twice" {
+  set_time_limit(5m)
+  with_server(() => {
+    ann = sign_up("ann")
+    run = start_run(ann, start_project(ann), "r1")
+    batches = [energies_at(0, 70), energies_at(70, 70)]
+    replies = simulate(() => tasks.map_index(3, i => {
+      if i < 2 { post(ann, run, 0, batches[i]) } else { restart(ann, run, 1, 99) }
+    }))
+
+    for i, batch in batches {
+      added = post(ann, run, 0, batch).int_at("added")
+      expect added == 0 or (added == 70 and replies[i].end is not :status(200))
+    }
+
+    again = restart(ann, run, 1, 99).status()
+    expect again == 200 or (again == 201 and replies[2].end is not :status(201))
+    expect stored_energies(ann, run).map(it => (it.step, it.abandoned))
+      == List.filled_by(140, step => (step, step > 99))
+  })
+}
+
+// Batches are large enough, and overlap enough, to split pages in the middle.
+type Hundreds = Int where 0 <= it <= 4
+type Stride = Int where 1 <= it <= 3
+type Action = post(Hundreds, Stride) | post_late(Hundreds, Stride) | restart(Hundreds) | crash
+type Actions = List<Action> where it.size <= 12
+
+// The model gives each attempt an output file, which says for each step who computed it. A restart
+// copies the latest file up to its checkpoint.
+test "the stored history agrees with a plain model" (actions: Actions) {
+  set_time_limit(5m)
+  with_server(() => {
+    ann = sign_up("ann")
+    run = start_run(ann, start_project(ann), "r1")
+    var outputs: List<List<Int>> = [List.filled(1_000, 0)], sent = Set<(Int, Int)>()
+    _ = post(ann, run, 0, [(0, 0.0)])
+    sent.add((0, 0))
+    for action in actions {
+      latest = outputs.size - 1
+      match action {
+        :post(from, stride) | :post_late(from, stride) => {
+          attempt = if action is :post(_, _) { latest } else { latest / 2 }
+          lines = List.filled_by(150, i => {
+            step = from * 100 + i * stride
+            (outputs[attempt][step], step)
+          })
+
+          reply = post(ann, run, attempt, lines.map(((source, step)) => (step, F64(source))))
+          expect reply.int_at("repeated") == lines.count(line => sent.has(line))
+          sent.extend(lines)
+        }
+        :restart(from) => {
+          expect restart(ann, run, latest + 1, from * 100).status() == 201
+          output = List.filled_by(1_000, step => if step <= from * 100 {
+            outputs[latest][step]
+          } else {
+            latest + 1
+          })
+
+          outputs.push(output)
+        }
+        :crash => {
+          kill()
+          start([])
+        }
+      }
+    }
+
+    final_output = outputs[outputs.size - 1]
+    expected = sent.keys().sorted().map(((attempt, step)) => {
+      Stored { attempt, step, value: F64(attempt), abandoned: final_output[step] != attempt }
+    })
+
+    expect stored_energies(ann, run) == expected
+  })
+}
+
 // The next tests find each route by themselves, starting from what this sends.
 fn set_up_customer(name: Str) -> Customer {
   (lead, spare) = (sign_up(name), log_in(name))

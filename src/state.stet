@@ -1,6 +1,6 @@
 // The stored data, and the rules that every change to it has to follow.
 import json { Json }
-import server/private_rows { Private }
+import server/private_rows { Private, Reader }
 import server/saved_state { Tx }
 import server/store
 import ./page { Page }
@@ -85,12 +85,31 @@ pub fn State.role_of(self, project: Str, member: Str) -> Role? {
   @people.get((project, member))
 }
 
+fn State.has_person(self, project: Str, member: Str) -> Bool {
+  @role_of(project, member) is not none
+}
+
+// Returns whether all that a page had is still in it, or in the pages that were split from it.
+fn State.still_holds(self, reader: Reader, key: PageKey, earlier: Page) -> Bool {
+  wanted = earlier.measurements
+  last = wanted.last() else return true
+  var found = 0
+  for row in @pages.all().from(key).through((key.0, key.1, key.2, last.attempt, last.step)) {
+    later = row.value().read(reader) else return false
+    for measurement in later.measurements {
+      if found < wanted.size and measurement == wanted[found] { found += 1 }
+    }
+  }
+
+  found == wanted.size
+}
+
 pub State is saved_state.Stored {
   keeps_members = true
 
   fn rules(before: State, after: State, edit tx: Tx) {
     // A new table won't compile until it's listed here.
-    State { projects, people, runs, series_sizes: _, pages: _ } = after
+    State { projects, people, runs, series_sizes, pages } = after
 
     projects_stay = projects.all_changes(before.projects, (id, _, _) => projects.has(id))
     tx.guard_rule("a project is never removed", projects_stay)
@@ -108,10 +127,12 @@ pub State is saved_state.Stored {
 
     tx.guard_rule("a project has a lead", has_lead, message: "A project has to keep a lead.")
 
-    only_people = runs.all_changes(before.runs, ((project, _), _, _) => {
-      before.role_of(project, tx.user_id) is not none
-    })
-
+    only_people = runs.all_changes(before.runs, (key, _, _) => before.has_person(key.0, tx.user_id))
+      and series_sizes.all_changes(
+        before.series_sizes,
+        (key, _, _) => before.has_person(key.0, tx.user_id),
+      )
+      and pages.all_changes(before.pages, (key, _, _) => before.has_person(key.0, tx.user_id))
     tx.guard_rule("only a project's people change its runs", only_people)
 
     restarts_stay = runs.all_changes(before.runs, ((project, _), old_row, new_row) => {
@@ -122,5 +143,13 @@ pub State is saved_state.Stored {
     })
 
     tx.guard_rule("a run and its restarts are never taken back", restarts_stay)
+
+    measurements_stay = pages.all_changes(before.pages, (key, old_row, _) => {
+      reader = private_rows.read_as(key.0)
+      earlier = (old_row else return true).read(reader) else return false
+      after.still_holds(reader, key, earlier)
+    })
+
+    tx.guard_rule("a stored measurement is never lost or changed", measurements_stay)
   }
 }
