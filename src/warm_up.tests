@@ -1,0 +1,32 @@
+import ./signals { noise, plus }
+
+test "a start that decays is trimmed" {
+  values = plus(noise(each(1, 2, 3), 4_000, 0.5), time => 20.0 * (-time / 100.0).exp())
+  warm_up = find_warm_up(values)
+  expect warm_up.has_ended and 250 <= warm_up.size <= 800
+}
+
+test "a series that starts settled loses little" {
+  expect find_warm_up(noise(each(1, 2, 3), 4_000, 0.5)).size < 200
+  expect find_warm_up(List.filled(100, 0.1)) == WarmUp { size: 0, has_ended: true }
+  expect find_warm_up([]) == WarmUp { size: 0, has_ended: true }
+}
+
+test "a drift, or a start that takes most of the series, hasn't ended" {
+  values = noise(each(1, 2, 3), 4_000, 0.5)
+  expect not find_warm_up(plus(values, time => time / 200.0)).has_ended
+  expect not find_warm_up(plus(values, time => if time < 2_500.0 { 5.0 } else { 0.0 })).has_ended
+}
+
+fn plain_score(tail: [F64]) -> F64 {
+  size = F64(tail.size)
+  mean = tail.sum() / size
+  tail.sum(value => (value - mean).powi(2)) / size / size
+}
+
+test "no other cut leaves a smaller error" (numbers: List<i8>) {
+  if numbers.is_empty() { return }
+  values = numbers.map(number => F64(number))
+  chosen = plain_score(values[find_warm_up(values).size..])
+  for cut in 0..=values.size * 3 / 4 { expect chosen <= plain_score(values[cut..]) + 1e-9 }
+}
