@@ -1,13 +1,43 @@
-// Finds the unsettled beginning of a series, by the marginal standard error rule (White, 1997). It
-// cuts where the rest would have the smallest standard error if its values were independent.
+// Finds the unsettled beginning of a series.
+import ./blocking
 
-// `size` counts the values to trim. It hasn't ended if that's more than half of them.
+// The search runs on the means of this many batches. In single values, noise would hide a
+// bias that's still large enough to spoil the mean of them all.
+const batch_count = 128
+
+// A slope through this many batches is a drift if it's over this many standard errors, which
+// chance alone gives in under 1% of settled series.
+const trend_batch_count = 20
+const significant_slope = 3.0
+
+// `size` counts the values to trim. It hasn't ended if that's more than half of them, or if the
+// rest still drift.
 pub data WarmUp { size: Size, has_ended: Bool }
 
 pub fn find_warm_up(values: [F64]) -> WarmUp {
   claim values.is_empty() or result.size < values.size
-  claim result.has_ended == (2 * result.size <= values.size)
+  claim if result.has_ended { 2 * result.size <= values.size }
 
+  means = batch_means(values, min(batch_count, values.size))
+  cut = if means.is_empty() { 0 } else { steadiest_cut(means) * values.size / means.size }
+
+  // The cut comes where the bias sinks into the batches' noise, and the last of it lies beyond.
+  size = cut + min(cut / 2, (values.size - cut) / 8)
+  WarmUp { size, has_ended: 2 * size <= values.size and not has_trend(values[size..]) }
+}
+
+fn batch_means(values: [F64], count: Size) -> List<F64> {
+  require count <= values.size
+
+  List.filled_by(
+    count,
+    i => blocking.mean_of(values[values.size * i / count..values.size * (i + 1) / count]),
+  )
+}
+
+// The marginal standard error rule (White, 1997), which cuts where the rest would have the smallest
+// standard error if its values were independent.
+fn steadiest_cut(values: [F64]) -> Size {
   // A cut past the middle is what shows a drift. One near the end isn't tried, since a few
   // neighboring values look steady by chance.
   latest_cut = values.size * 3 / 4
@@ -26,5 +56,23 @@ pub fn find_warm_up(values: [F64]) -> WarmUp {
     }
   }
 
-  WarmUp { size: best_cut, has_ended: 2 * best_cut <= values.size }
+  best_cut
+}
+
+// Fits a line by least squares. Trimming alone would shorten a gentle drift until it looked flat.
+fn has_trend(values: [F64]) -> Bool {
+  if values.size < trend_batch_count { return false }
+  means = batch_means(values, trend_batch_count)
+  center = blocking.mean_of(means)
+  var time_squares = 0.0, value_squares = 0.0, products = 0.0
+  for i, mean in means {
+    time = F64(i) - F64(trend_batch_count - 1) / 2.0
+    time_squares += time * time
+    value_squares += (mean - center) * (mean - center)
+    products += time * (mean - center)
+  }
+
+  explained = products * products / time_squares
+  noise = (value_squares - explained) / F64(trend_batch_count - 2)
+  explained > significant_slope * significant_slope * noise
 }

@@ -3,7 +3,7 @@ import ./signals { noise, plus }
 test "a start that decays is trimmed" {
   values = plus(noise(each(1, 2, 3), 4_000, 0.5), time => 20.0 * (-time / 100.0).exp())
   warm_up = find_warm_up(values)
-  expect warm_up.has_ended and 250 <= warm_up.size <= 800
+  expect warm_up.has_ended and 450 <= warm_up.size <= 1_000
 }
 
 test "a series that starts settled loses little" {
@@ -27,6 +27,6 @@ fn plain_score(tail: [F64]) -> F64 {
 test "no other cut leaves a smaller error" (numbers: List<i8>) {
   if numbers.is_empty() { return }
   values = numbers.map(number => F64(number))
-  chosen = plain_score(values[find_warm_up(values).size..])
+  chosen = plain_score(values[steadiest_cut(values)..])
   for cut in 0..=values.size * 3 / 4 { expect chosen <= plain_score(values[cut..]) + 1e-9 }
 }

@@ -1,0 +1,86 @@
+import ./blocking { Level }
+import ./signals { noise, plus }
+import ./warm_up { WarmUp }
+
+const target = Target { max_error: 0.5, tolerance: 1.0 }
+
+fn run(mean: F64, standard_error: F64 = 0.25, blocks: Size = 20) -> Estimate {
+  Estimate {
+    warm_up: WarmUp { size: 0, has_ended: true },
+    mean,
+    levels: [],
+    plateau: Level { block_size: 64, blocks, standard_error },
+  }
+}
+
+fn obstacles(runs: [Estimate]) -> List<Obstacle> { judge(runs, target).obstacles }
+
+test "a target that's just met is met" {
+  expect judge([run(3.0), run(4.0)], target)
+    == Verdict { mean: 3.5, standard_error: 0.5, spread: 1.0, obstacles: [] }
+}
+
+test "the runs' own errors count when their means agree by chance" {
+  expect judge([run(3.0, 3.0), run(3.0, 4.0)], target).standard_error == 2.5
+}
+
+test "each obstacle is named" {
+  drifting = Estimate { ..run(3.0), warm_up: WarmUp { size: 900, has_ended: false } }
+  expect judge([run(3.0), run(3.0)], none).obstacles == [:no_target]
+  expect obstacles([run(3.0)]) == [:too_few_runs]
+  expect obstacles([run(3.0), drifting]) == [:warming_up]
+  expect obstacles([run(3.0), run(3.0, blocks: 19)]) == [:too_few_blocks]
+  expect obstacles([run(3.0), run(3.0, 1.0)]) == [:error_too_large]
+  expect obstacles([run(3.0), run(3.0), Estimate.of([])]) == [:too_few_blocks, :error_unknown]
+  expect obstacles([]) == [:too_few_runs, :error_unknown]
+}
+
+test "runs that are each near the middle can still disagree with each other" {
+  expect obstacles([run(3.6), run(3.0), run(4.2)]) == [:runs_disagree]
+}
+
+const lax = Target { max_error: 1e9, tolerance: 1e9, min_runs: 1 }
+
+// Judges 100 runs whose true mean is 0. Returns how many settled, and how many of those were within
+// two standard errors of the truth.
+fn settled_and_covered(size: Size, correlation: F64, trend: fn(F64) -> F64) -> (Int, Int) {
+  var settled = 0, covered = 0
+  for seed in 0..100 {
+    verdict = judge([Estimate.of(plus(noise(u64(seed), size, correlation), trend))], lax)
+    if not verdict.is_settled() { continue }
+    settled += 1
+    if verdict.mean is some(mean)
+        and verdict.standard_error is some(error)
+        and mean.abs() <= 2.0 * error {
+      covered += 1
+    }
+  }
+
+  (settled, covered)
+}
+
+test "long runs settle, and their error bars cover the truth" {
+  (settled, covered) =
+    settled_and_covered(10_000, each(0.0, 0.9), time => 10.0 * (-time / 100.0).exp())
+  expect settled >= 95 and covered * 10 >= settled * 9
+}
+
+test "a start that fades slowly into the noise leaves no bias" {
+  (settled, covered) = settled_and_covered(20_000, 0.0, time => 3.0 * (-time / 1_600.0).exp())
+  expect settled >= 95 and covered * 10 >= settled * 9
+}
+
+test "short or drifting runs don't settle, even for a lax target" {
+  expect settled_and_covered(1_000, 0.99, _ => 0.0).0 == 0
+  expect settled_and_covered(4_000, 0.5, time => time / 1_000.0).0 == 0
+  expect settled_and_covered(20_000, 0.0, time => time / 40_000.0).0 == 0
+}
+
+test "the largest and smallest values give finite answers" {
+  scale = each(1e99, 1e-300)
+  verdict = judge(
+    [1, 2].map(seed => Estimate.of(noise(u64(seed), 2_000, 0.5).map(value => value * scale))),
+    lax,
+  )
+  expect verdict.standard_error is some(error) and 0.0 <= error < scale
+}
