@@ -5,6 +5,7 @@ import server/http
 import server/private_rows { Private, Reader }
 import server/saved_state { Tx }
 import ./state { Role, Run, State }
+import ./verdict { Target }
 
 // One of a project's people. The fields are private, so that handlers can't test a role.
 pub check Viewer { reader: Reader, role: Role }
@@ -59,4 +60,13 @@ pub fn Viewer.run_to_extend(self, state: State, tx: Tx, name: Str) -> Run {
   }
 
   run
+}
+
+pub fn Viewer.target(self, state: State, quantity: Str) -> Target? {
+  @open(try state.targets.get((@project(), quantity)))
+}
+
+// Returns the reason, if the run is excluded.
+pub fn Viewer.exclusion(self, state: State, run: Str) -> Text? {
+  @open(try state.exclusions.get((@project(), run)))
 }

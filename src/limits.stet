@@ -3,6 +3,7 @@ import error
 
 pub const max_projects_per_founder = 1_000
 pub const max_people_per_project = 1_000
+pub const max_targets_per_project = 1_000
 pub const max_runs_per_project = 500
 pub const max_restarts_per_run = 10_000
 pub const max_values_per_batch = 10_000

@@ -17,6 +17,7 @@ import ./measurements
 import ./projects
 import ./runs
 import ./state { database }
+import ./targets
 
 // A project's rows can only be read for one of its people. That takes this claim and the two in
 // access.stet.
@@ -31,6 +32,7 @@ fn add_routes(edit router: http.Router<Text>) {
   projects.add_routes(edit router)
   runs.add_routes(edit router)
   measurements.add_routes(edit router)
+  targets.add_routes(edit router)
   router.health("/healthz", () => true)
 }
 

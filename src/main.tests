@@ -197,6 +197,45 @@ test "a malformed batch is refused" {
   })
 }
 
+test "only a lead sets a target or excludes a run" {
+  with_server(() => {
+    ann = sign_up("ann")
+    project = start_project(ann)
+    bo = add_scientist(ann, project, "bo")
+    run = start_run(bo, project, "r1")
+    for (path, body) in [
+      ("{project}/targets/energy", `{"max_error":0.1,"tolerance":0.5}`),
+      ("{run}/exclusion", `{"reason":"wrong force field"}`),
+    ] {
+      expect bo.put(path, body).status() == 403
+      expect ann.put(path, body).status() == 200
+      expect bo.delete(path).status() == 403
+    }
+
+    expect bo.get("{project}/targets").json_at("targets.energy")
+      == `{"max_error":0.1,"tolerance":0.5,"min_blocks":20,"min_runs":2}`
+    expect bo.get("{project}/runs").text_at("runs.0.excluded") == "wrong force field"
+    expect ann.delete("{project}/targets/energy").status() == 204
+    expect bo.get("{project}/targets").json_at("targets") == `{}`
+  })
+}
+
+test "a target that would mean nothing is refused" {
+  with_server(() => {
+    ann = sign_up("ann")
+    project = start_project(ann)
+    for body in [
+      `{"max_error":0.1}`,
+      `{"max_error":0,"tolerance":0.5}`,
+      `{"max_error":0.1,"tolerance":-1}`,
+      `{"max_error":0.1,"tolerance":0.5,"min_blocks":7}`,
+      `{"max_error":0.1,"tolerance":0.5,"min_runs":0}`,
+    ] {
+      expect ann.put("{project}/targets/energy", body).status() == 400
+    }
+  })
+}
+
 fn energies_at(from: Int, count: Int, stride: Int = 1) -> List<(Int, F64)> {
   List.filled_by(count, i => (from + i * stride, F64(from + i * stride)))
 }
@@ -301,9 +340,17 @@ fn set_up_customer(name: Str) -> Customer {
   _ = restart(scientist, run, 1, 20)
   _ = post(scientist, run, 1, [(30, 4.0)])
   _ = scientist.get("{run}/measurements/energy")
+  _ = lead.put("{project}/targets/energy", `{"max_error":0.1,"tolerance":0.5}`)
+  _ = lead.put("{project}/targets/{name}-contacts", `{"max_error":1,"tolerance":2}`)
+  broken = start_run(lead, project, "{name}-broken")
+  _ = lead.put("{broken}/exclusion", json.object().put("reason", "{name}'s mistake").finish())
   Customer {
     people: [lead, scientist],
-    refused: [(scientist, "PUT DELETE /projects/:project/people/*")],
+    refused: [
+      (scientist, "PUT DELETE /projects/:project/people/*"),
+      (scientist, "PUT DELETE /projects/:project/targets/*"),
+      (scientist, "PUT DELETE /projects/:project/runs/:run/exclusion"),
+    ],
     leavers: [
       (spare, spare.new_request("POST", "/logout", "")),
       (leaver, lead.new_request("DELETE", "{project}/people/{name}-leaver", "")),

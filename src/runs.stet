@@ -40,14 +40,16 @@ fn create(caller: SignedIn<Text>, request: Request, project: Str, new: NewRun) -
   })
 }
 
-data RunSummary is Json { name: Text, attempt: Int }
+data RunSummary is Json { name: Text, attempt: Int, excluded: Text? }
 data RunList is Json { runs: List<RunSummary> }
 
 fn list(caller: SignedIn<Text>, request: Request, project: Str) -> RunList {
   database.read(request, state => {
     viewer = access.viewer_for(state, caller, project)
     runs = state.runs.all().under(project).map(row => {
-      RunSummary { name: row.key().1, attempt: viewer.open(row.value()).timeline.current_attempt() }
+      (_, name) = row.key()
+      attempt = viewer.open(row.value()).timeline.current_attempt()
+      RunSummary { name, attempt, excluded: viewer.exclusion(state, name) }
     })
 
     RunList { runs }

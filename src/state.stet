@@ -5,6 +5,7 @@ import server/saved_state { Tx }
 import server/store
 import ./page { Page }
 import ./timeline { Timeline }
+import ./verdict { Target }
 
 pub type Title = Text
   where not it.is_blank() and it.char_count() <= 200, "must have 1 to 200 characters"
@@ -72,6 +73,12 @@ pub type State {
     store.Table(),
 
   pub pages: store.Table<PageKey, Private<Page>, store.OnDisk> = store.Table(),
+
+  // By project and quantity.
+  pub targets: store.Table<(Text, Text), Private<Target>> = store.Table(),
+
+  // Why a run is left out of every verdict, by project and run.
+  pub exclusions: store.Table<(Text, Text), Private<Text>> = store.Table(),
 }
 
 pub State is store.Tables
@@ -88,6 +95,8 @@ pub fn State.role_of(self, project: Str, member: Str) -> Role? {
 fn State.has_person(self, project: Str, member: Str) -> Bool {
   @role_of(project, member) is not none
 }
+
+fn State.has_lead(self, project: Str, member: Str) -> Bool { @role_of(project, member) == :lead }
 
 // Returns whether all that a page had is still in it, or in the pages that were split from it.
 fn State.still_holds(self, reader: Reader, key: PageKey, earlier: Page) -> Bool {
@@ -109,23 +118,33 @@ pub State is saved_state.Stored {
 
   fn rules(before: State, after: State, edit tx: Tx) {
     // A new table won't compile until it's listed here.
-    State { projects, people, runs, series_sizes, pages } = after
+    State { projects, people, runs, series_sizes, pages, targets, exclusions } = after
 
     projects_stay = projects.all_changes(before.projects, (id, _, _) => projects.has(id))
     tx.guard_rule("a project is never removed", projects_stay)
 
     leads_choose = people.all_changes(before.people, ((project, member), _, _) => {
       is_founding = not before.projects.has(project) and member == tx.user_id
-      is_founding or before.role_of(project, tx.user_id) == :lead
+      is_founding or before.has_lead(project, tx.user_id)
     })
 
     tx.guard_rule("only a lead chooses a project's people", leads_choose)
 
-    has_lead = people.all_changes(before.people, ((project, _), _, _) => {
+    lead_remains = people.all_changes(before.people, ((project, _), _, _) => {
       people.count_by(it => it.leads_of, project) > 0
     })
 
-    tx.guard_rule("a project has a lead", has_lead, message: "A project has to keep a lead.")
+    tx.guard_rule("a project has a lead", lead_remains, message: "A project has to keep a lead.")
+
+    leads_judge = targets.all_changes(
+      before.targets,
+      (key, _, _) => before.has_lead(key.0, tx.user_id),
+    )
+      and exclusions.all_changes(
+        before.exclusions,
+        (key, _, _) => before.has_lead(key.0, tx.user_id),
+      )
+    tx.guard_rule("only a lead sets a target or excludes a run", leads_judge)
 
     only_people = runs.all_changes(before.runs, (key, _, _) => before.has_person(key.0, tx.user_id))
       and series_sizes.all_changes(

@@ -69,3 +69,11 @@ test "a stored measurement is never lost or changed" {
   expect not is_allowed("bo", state => put_page(edit state, 0, [(10, 1.0), (20, 2.5)]))
   expect not is_allowed("ann", state => state.pages.remove(("p", "energy", "r", 0, 0)))
 }
+
+test "only a lead sets a target or excludes a run" {
+  user = each("ann", "bo", "cy")
+  target = Private("p", Target { max_error: 1.0, tolerance: 1.0 })
+  expect is_allowed(user, state => state.targets.put(("p", "energy"), target)) == (user == "ann")
+  expect is_allowed(user, state => state.exclusions.put(("p", "r"), Private<Text>("p", "broken")))
+    == (user == "ann")
+}

@@ -1,0 +1,78 @@
+// The routes by which leads say what a quantity has to meet, and which runs are compared.
+import error
+import json { Json }
+import server/http { Request, Response, SignedIn }
+import server/private_rows { Private }
+import server/verbs { Verbs }
+import ./access
+import ./limits
+import ./state { database, Name, Title }
+import ./verdict { Target }
+
+pub fn add_routes(edit router: http.Router<Text>) {
+  router.read("GET /projects/:project/targets", list)
+
+  // allow(mass-assignment): a lead is meant to set every field of a target
+  router.write("PUT /projects/:project/targets/:quantity", set)
+  router.write("DELETE /projects/:project/targets/:quantity", remove)
+  router.write("PUT /projects/:project/runs/:run/exclusion", exclude)
+  router.write("DELETE /projects/:project/runs/:run/exclusion", include)
+}
+
+data TargetList is Json { targets: Map<Text, Target> }
+
+fn list(caller: SignedIn<Text>, request: Request, project: Str) -> TargetList {
+  database.read(request, state => {
+    viewer = access.viewer_for(state, caller, project)
+    targets = state.targets.all().under(project).map(row => (row.key().1, viewer.open(row.value())))
+    TargetList { targets: Map.of_pairs(targets) }
+  })
+}
+
+fn set(
+  caller: SignedIn<Text>,
+  request: Request,
+  project: Str,
+  quantity: Name,
+  target: Target,
+) -> Response {
+  database.write(request, caller, (state, tx) => {
+    _ = access.lead_for(state, tx, project)
+    state.targets.put((project, quantity), Private(project, target))
+    targets = state.targets.count_under(project)
+    limits.check_quota(targets, limits.max_targets_per_project, "targets in a project")
+    http.json_of(200, target)
+  })
+}
+
+fn remove(caller: SignedIn<Text>, request: Request, project: Str, quantity: Name) -> Response {
+  database.write(request, caller, (state, tx) => {
+    _ = error.found(access.lead_for(state, tx, project).target(state, quantity))
+    state.targets.remove((project, quantity))
+    http.empty(204)
+  })
+}
+
+data Exclusion is Json { reason: Title }
+
+fn exclude(
+  caller: SignedIn<Text>,
+  request: Request,
+  project: Str,
+  run: Name,
+  new: Exclusion,
+) -> Response {
+  database.write(request, caller, (state, tx) => {
+    _ = access.lead_for(state, tx, project).run(state, run)
+    state.exclusions.put((project, run), Private(project, new.reason))
+    http.json_of(200, new)
+  })
+}
+
+fn include(caller: SignedIn<Text>, request: Request, project: Str, run: Name) -> Response {
+  database.write(request, caller, (state, tx) => {
+    _ = error.found(access.lead_for(state, tx, project).exclusion(state, run))
+    state.exclusions.remove((project, run))
+    http.empty(204)
+  })
+}
