@@ -15,6 +15,7 @@ import ./access
 import ./accounts
 import ./measurements
 import ./projects
+import ./reports
 import ./runs
 import ./state { database }
 import ./targets
@@ -33,6 +34,7 @@ fn add_routes(edit router: http.Router<Text>) {
   runs.add_routes(edit router)
   measurements.add_routes(edit router)
   targets.add_routes(edit router)
+  reports.add_routes(edit router)
   router.health("/healthz", () => true)
 }
 

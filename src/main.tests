@@ -4,6 +4,7 @@ import tasks
 import server/access_test { Customer }
 import server/request_search
 import server/scenarios { Reply, TestClient, anonymous, as_user, kill, start }
+import ./signals
 
 with scenarios
 
@@ -329,6 +330,99 @@ test "the stored history agrees with a plain model" (actions: Actions) {
   })
 }
 
+// Returns 2,000 correlated values around a level, at every tenth step.
+fn energies_near(level: F64, seed: u64) -> List<(Int, F64)> {
+  values = signals.noise(seed, 2_000, 0.3)
+  List.filled_by(values.size, i => (10 * (i + 1), level + values[i]))
+}
+
+fn obstacles(client: TestClient, project: Str) -> Text {
+  client.get("{project}/report/energy").json_at("quantities.0.obstacles")
+}
+
+test "a quantity settles only while its runs agree and have enough blocks" {
+  with_server(() => {
+    ann = sign_up("ann")
+    project = start_project(ann)
+    runs = ["r1", "r2", "r3"].map(name => start_run(ann, project, name))
+    expect ann.get("{project}/report/energy").status() == 404
+    _ = post(ann, runs[0], 0, energies_near(-50.0, 1))
+    expect obstacles(ann, project) == `["no_target"]`
+    _ = ann.put("{project}/targets/energy", `{"max_error":0.5,"tolerance":0.5}`)
+    expect obstacles(ann, project) == `["too_few_runs"]`
+    _ = post(ann, runs[1], 0, energies_near(-50.0, 2))
+    expect ann.get("{project}/report/energy").json_at("quantities.0.settled") == "true"
+
+    _ = post(ann, runs[2], 0, energies_near(-49.0, 3))
+    expect obstacles(ann, project) == `["runs_disagree"]`
+    _ = ann.put("{runs[2]}/exclusion", `{"reason":"wrong salt"}`)
+    excused = ann.get("{project}/report/energy")
+    expect excused.json_at("settled") == "true"
+      and excused.text_at("excluded_runs.r3") == "wrong salt"
+    _ = ann.delete("{runs[2]}/exclusion")
+    expect obstacles(ann, project) == `["runs_disagree"]`
+
+    // The run isn't forgotten when nothing of it survives.
+    _ = restart(ann, runs[2], 1, 0)
+    expect obstacles(ann, project) == `["too_few_blocks","error_unknown"]`
+    _ = post(ann, runs[2], 1, energies_near(-50.0, 4))
+    expect obstacles(ann, project) == `[]`
+  })
+}
+
+test "a run that restarted gives the same numbers as one that never did" {
+  with_server(() => {
+    ann = sign_up("ann")
+    project = start_project(ann)
+    (smooth, bumpy) = (start_run(ann, project, "a"), start_run(ann, project, "b"))
+    energies = energies_near(-50.0, 1)
+    _ = post(ann, smooth, 0, energies)
+
+    _ = post(ann, bumpy, 0, energies[..500])
+    _ = post(ann, bumpy, 0, energies_at(8_005, 300, 5))
+    _ = restart(ann, bumpy, 1, 8_000)
+    _ = post(ann, bumpy, 1, energies[799..].reversed())
+    _ = post(ann, bumpy, 0, energies[400..800] + energies_at(30_000, 10))
+
+    report = ann.get("{project}/report/energy")
+    expect report.int_at("quantities.0.runs.1.abandoned") == 310
+    for field in ["trimmed", "averaged", "first_step", "last_step", "mean", "levels"] {
+      expect report.json_at("quantities.0.runs.1.{field}")
+        == report.json_at("quantities.0.runs.0.{field}")
+    }
+  })
+}
+
+test "a report trims the warm-up, and averages the rest" {
+  with_server(() => {
+    ann = sign_up("ann")
+    project = start_project(ann)
+    energies = List.filled_by(128, step => (step, if step < 16 { 90.0 } else { F64(step % 2) }))
+    _ = post(ann, start_run(ann, project, "r1"), 0, energies)
+    expect ann.get("{project}/report").json_at("quantities.0.runs.0")
+      == `{"run":"r1","abandoned":0,"trimmed":24,"averaged":104,"first_step":24,"last_step":127,`
+        + `"warmed_up":true,"mean":0.5,"standard_error":0,"block_size":8,"blocks":13}`
+  })
+}
+
+test "a project is settled once it has targets, and all of them are met" {
+  with_server(() => {
+    ann = sign_up("ann")
+    project = start_project(ann)
+    run = start_run(ann, project, "r1")
+    _ = post(ann, run, 0, energies_near(-50.0, 1))
+    _ = ann.post("{run}/measurements", `{"attempt":0,"frames":[{"step":1,"values":{"volume":3}}]}`)
+    expect ann.get("{project}/report").json_at("settled") == "false"
+
+    target = `{"max_error":0.5,"tolerance":0.5,"min_runs":1}`
+    _ = ann.put("{project}/targets/energy", target)
+    expect ann.get("{project}/report").json_at("settled") == "true"
+    _ = ann.put("{project}/targets/density", target)
+    expect ann.get("{project}/report").json_at("settled") == "false"
+    expect ann.get("{project}/report").int_at("quantities.size") == 3
+  })
+}
+
 // The next tests find each route by themselves, starting from what this sends.
 fn set_up_customer(name: Str) -> Customer {
   (lead, spare) = (sign_up(name), log_in(name))
@@ -342,6 +436,7 @@ fn set_up_customer(name: Str) -> Customer {
   _ = scientist.get("{run}/measurements/energy")
   _ = lead.put("{project}/targets/energy", `{"max_error":0.1,"tolerance":0.5}`)
   _ = lead.put("{project}/targets/{name}-contacts", `{"max_error":1,"tolerance":2}`)
+  _ = lead.get("{project}/report/energy")
   broken = start_run(lead, project, "{name}-broken")
   _ = lead.put("{broken}/exclusion", json.object().put("reason", "{name}'s mistake").finish())
   Customer {

@@ -87,6 +87,14 @@ fn Series.add_to_page(
   added
 }
 
+// Returns every measurement, including abandoned ones.
+pub fn Series.load(self, state: State, viewer: Viewer) -> List<Measurement> {
+  var found = List<Measurement>()
+  found.reserve(state.series_sizes.get(@key()) else 0)
+  for row in state.pages.all().under(@key()) { found.extend(viewer.open(row.value()).measurements) }
+  found
+}
+
 // Returns up to `limit` measurements from this attempt and step on, including abandoned ones.
 pub fn Series.load_from(
   self,
