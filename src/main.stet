@@ -31,10 +31,13 @@ claim never uses private_rows.read_as except [
 fn add_routes(edit router: http.Router<Text>) {
   accounts.add_routes(edit router)
   projects.add_routes(edit router)
-  runs.add_routes(edit router)
-  measurements.add_routes(edit router)
   targets.add_routes(edit router)
-  reports.add_routes(edit router)
+  router.with(accounts.for_jobs, group => {
+    runs.add_routes(edit group)
+    measurements.add_routes(edit group)
+    reports.add_routes(edit group)
+  })
+
   router.health("/healthz", () => true)
 }
 

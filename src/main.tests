@@ -3,7 +3,7 @@ import json
 import tasks
 import server/access_test { Customer }
 import server/request_search
-import server/scenarios { Reply, TestClient, anonymous, as_user, kill, start }
+import server/scenarios { Reply, TestClient, anonymous, as_user, day, kill, start, wait }
 import ./signals
 
 with scenarios
@@ -17,6 +17,20 @@ fn sign_up(name: Str) -> TestClient {
 fn log_in(name: Str) -> TestClient {
   as_user(name)
     .with_login(anonymous().post("/login", "name={name}&password={name}+password", :form))
+}
+
+fn create_key(owner: TestClient) -> Reply {
+  owner.post(
+    "/keys",
+    json.object()
+      .put("label", "{owner.name}'s job")
+      .put("password", "{owner.name} password")
+      .finish(),
+  )
+}
+
+fn job_with(key: Reply, name: Str) -> TestClient {
+  as_user(name).with_header("authorization", "Bearer {key.text_at("key")}")
 }
 
 // Returns the path of a new project.
@@ -237,6 +251,42 @@ test "a target that would mean nothing is refused" {
   })
 }
 
+test "a job's key outlasts a session, and can't do what only a lead may" {
+  with_server(() => {
+    ann = sign_up("ann")
+    project = start_project(ann)
+    key = create_key(ann)
+    job = job_with(key, "job")
+    run = start_run(job, project, "r1")
+    expect job.put("{project}/targets/energy", `{"max_error":9,"tolerance":9}`).status() == 401
+    expect job.put("{run}/exclusion", `{"reason":"slow"}`).status() == 401
+    expect job.put("{project}/people/ann", `{"role":"lead"}`).status() == 401
+
+    wait(day * 40)
+    expect restart(job, run, 1, 0).status() == 201
+    expect post(job, run, 1, [(10, 1.0)]).status() == 200
+    expect job.get("{project}/report").status() == 200
+
+    expect log_in("ann").delete("/keys/{key.text_at("id")}").status() == 204
+    expect post(job, run, 1, [(20, 1.0)]).status() == 401
+  })
+}
+
+test "a job can't post to someone else's run, or once its owner has left the project" {
+  with_server(() => {
+    ann = sign_up("ann")
+    project = start_project(ann)
+    job = job_with(create_key(add_scientist(ann, project, "bo")), "job")
+    expect post(job, start_run(ann, project, "r1"), 0, [(10, 1.0)]).status() == 403
+
+    run = start_run(job, project, "r2")
+    expect post(job, run, 0, [(10, 1.0)]).status() == 200
+    _ = ann.delete("{project}/people/bo")
+    expect post(job, run, 0, [(20, 1.0)]).status() == 404
+    expect stored_energies(ann, run).size == 1
+  })
+}
+
 fn energies_at(from: Int, count: Int, stride: Int = 1) -> List<(Int, F64)> {
   List.filled_by(count, i => (from + i * stride, F64(from + i * stride)))
 }
@@ -440,7 +490,7 @@ fn set_up_customer(name: Str) -> Customer {
   broken = start_run(lead, project, "{name}-broken")
   _ = lead.put("{broken}/exclusion", json.object().put("reason", "{name}'s mistake").finish())
   Customer {
-    people: [lead, scientist],
+    people: [lead, scientist, job_with(create_key(scientist), "{name}-job")],
     refused: [
       (scientist, "PUT DELETE /projects/:project/people/*"),
       (scientist, "PUT DELETE /projects/:project/targets/*"),
