@@ -6,7 +6,9 @@ pub const max_people_per_project = 1_000
 pub const max_targets_per_project = 1_000
 pub const max_runs_per_project = 500
 pub const max_restarts_per_run = 10_000
-pub const max_values_per_batch = 10_000
+
+// Each value may land in a different page, and other writers wait while those are saved.
+pub const max_values_per_batch = 5_000
 
 // These bound a report's memory and time. Abandoned values count too.
 pub const max_values_per_series = 5_000_000

@@ -207,6 +207,7 @@ test "a malformed batch is refused" {
         == 400
     }
 
+    expect post(ann, run, 0, energies_at(0, 5_001)).status() == 413
     expect ann.post("{run}/measurements", `{"frames":[]}`).status() == 400
     expect ann.get("{run}/measurements/energy").status() == 404
   })
@@ -487,6 +488,7 @@ fn set_up_customer(name: Str) -> Customer {
   _ = lead.put("{project}/targets/energy", `{"max_error":0.1,"tolerance":0.5}`)
   _ = lead.put("{project}/targets/{name}-contacts", `{"max_error":1,"tolerance":2}`)
   _ = lead.get("{project}/report/energy")
+  _ = create_key(lead)
   broken = start_run(lead, project, "{name}-broken")
   _ = lead.put("{broken}/exclusion", json.object().put("reason", "{name}'s mistake").finish())
   Customer {

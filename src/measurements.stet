@@ -10,7 +10,7 @@ import ./state { database, Name }
 import ./timeline { Measurement, Step, Timeline, Value }
 
 pub fn add_routes(edit router: http.Router<Text>) {
-  router.with(http.Options { max_body: 2_000_000, cpu: 2s }, group => {
+  router.with(http.Options { max_body: 1_000_000, cpu: 2s }, group => {
     group.write("POST /projects/:project/runs/:run/measurements", post)
   })
 

@@ -1,38 +1,22 @@
-// Checks the built server, with real sockets and files.
+// Fills the longest series that the built server takes, and reports on it after a kill.
 import exec
-import json { Json }
-import settings
-import unix
-import web
-
-data Login is Json { name: Text, password: Text }
-data Joined is Json { token: Text }
-data Project is Json { id: Text }
-
-// Starts the server, and waits until it says that it's ready.
-fn start() -> exec.Child {
-  program = settings.program("PROGRAM") else panic("PROGRAM isn't set")
-  options = exec.Start { output: :pipe, error: :inherit, overrides: exec.any_environment() }
-  :started(server) = exec.start(program, options) else panic("the server didn't start")
-  if Exec.stream(server, :output)?.next() is none { panic("the server didn't start") }
-  server
-}
+import ./driver { Project, batch_size, ensure, series_size }
 
 fn main() {
-  url = settings.url("URL") else panic("URL isn't set")
-  var api = web.Client { site: web.site(url) }, server = start()
-  login = Login { name: "ann", password: "a long password" }
-  token = api.post_json<Joined>("/join", json.encode(login)).token
-  api.auth = web.bearer_from_secret(copy token, url)
-
-  // The session is really on the disk.
-  _ = exec.stop(server, :kill, 0s)
-  server = start()
-  _ = api.post_json<Project>("/projects", `{"title":"Ligand 7"}`)
-
-  // On Windows, :term is a kill.
-  stopped = exec.stop(server, :term, 10s)
-  if stopped is not :exited(0) and Process.system() is not :windows {
-    panic("the server didn't stop cleanly")
+  var server = driver.start()
+  project = Project.create()
+  project.add_run("r1")
+  for from in 0..2 * (series_size - batch_size) by 2 * batch_size {
+    ensure(project.post_batch("r1", from, 2) == 200, "a batch of even steps is taken")
   }
+
+  // The costliest batch has each of its values in a different page.
+  ensure(project.post_batch("r1", 1, 1_998) == 200, "a scattered batch is taken")
+  ensure(project.post_batch("r1", 3, 2) == 409, "a full series takes no more")
+  ensure(project.post_batch("r1", 0, 2) == 200, "a full series still takes a repeat")
+
+  _ = exec.stop(server, :kill, 0s)
+  server = driver.start()
+  ensure(project.reported_values() == series_size, "every value outlasts a kill")
+  ensure(exec.stop(server, :term, 10s) is :exited(0), "the server stops cleanly")
 }

@@ -1,0 +1,25 @@
+// Fills the largest project that the built server takes, and times its report. This takes a few
+// minutes, and several GB of disk.
+import exec
+import /test/driver { Project, batch_size, ensure, series_size }
+
+const runs = 40
+
+fn main() {
+  server = driver.start()
+  project = Project.create()
+  for run in 0..runs {
+    project.add_run("r{run}")
+    for from in 0..series_size by batch_size {
+      ensure(project.post_batch("r{run}", from, 1) == 200, "a batch is taken")
+    }
+  }
+
+  project.add_run("extra")
+  ensure(project.post_batch("extra", 0, 1) == 409, "a full project takes no more")
+
+  began = Clock.monotonic()
+  ensure(project.reported_values() == runs * series_size, "the report covers every value")
+  Console.print("The report took {Clock.monotonic() - began}.")
+  ensure(exec.stop(server, :term, 10s) is :exited(0), "the server stops cleanly")
+}

@@ -1,0 +1,72 @@
+// What the scripts share. They need the built program's path in PROGRAM, a free port in PORT, and
+// its address in URL.
+import error
+import exec
+import json { Json }
+import settings
+import web
+
+pub const batch_size = 5_000
+pub const series_size = 5_000_000
+
+// Starts the server, and waits until it says that it's ready.
+pub fn start() -> exec.Child {
+  program = settings.program("PROGRAM") else panic("PROGRAM isn't set")
+  options = exec.Start { output: :pipe, error: :inherit, overrides: exec.any_environment() }
+  :started(server) = exec.start(program, options) else panic("the server didn't start")
+  if Exec.stream(server, :output)?.next() is none { panic("the server didn't start") }
+  server
+}
+
+data Joined is Json { token: Text }
+data Created is Json { id: Text }
+
+// A signed-in lead's view of a new project.
+pub data Project { api: web.Client, id: Text }
+
+pub fn Project.create() -> Project {
+  url = settings.url("URL") else panic("URL isn't set")
+  var api = web.Client { site: web.site(url), timeout: 120s }
+  token = api.post_json<Joined>("/join", `{"name":"ann","password":"a long password"}`).token
+  api.auth = web.bearer_from_secret(copy token, url)
+  Project { id: api.post_json<Created>("/projects", `{"title":"Ligand 7"}`).id, api }
+}
+
+pub fn Project.add_run(self, name: Str) {
+  _ = @api.post("/projects/{@id}/runs", :json(json.object().put("name", name).finish()))
+}
+
+data Energy is Json { energy: F64 }
+data Frame is Json { step: Int, values: Energy }
+data Batch is Json { attempt: Int, frames: List<Frame> }
+
+// Posts the largest batch, and returns the status. Each value depends only on its step.
+pub fn Project.post_batch(self, run: Str, from: Int, stride: Int) -> Int {
+  frames = List.filled_by(batch_size, i => {
+    step = from + i * stride
+    Frame { step, values: Energy { energy: F64(step * step % 1_009) } }
+  })
+
+  body = json.encode(Batch { attempt: 0, frames })
+  sent = @api.send("/projects/{@id}/runs/{run}/measurements", web.Request {
+    method: "POST",
+    body: :json(body),
+  })
+
+  :response(response) = sent else panic("the server didn't answer")
+  response.status
+}
+
+data RunReport is Json { trimmed: Int, averaged: Int }
+data QuantityReport is Json { runs: List<RunReport> }
+data Report is Json { quantities: List<QuantityReport> }
+
+// Returns how many surviving values the project's report accounts for.
+pub fn Project.reported_values(self) -> Int {
+  report = @api.get_json<Report>("/projects/{@id}/report")
+  report.quantities.sum(quantity => quantity.runs.sum(run => run.trimmed + run.averaged))
+}
+
+pub fn ensure(holds: Bool, what: Literal) {
+  if not holds { fail error.other("expected that {what}") }
+}
