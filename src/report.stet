@@ -32,6 +32,14 @@ pub data Finding {
 }
 
 pub fn Finding.of(run: Str, timeline: Timeline, take stored: List<Measurement>) -> Finding {
+  // The estimate is made from the surviving values, and from nothing else.
+  claim identical(
+    result.estimate,
+    Estimate.of(
+      (old stored).filter(it => timeline.survives(it.attempt, it.step)).map(it => F64(it.value))
+    ),
+  )
+
   stored_count = stored.size
   history = timeline.surviving(stored)
   estimate = Estimate.of(history.map(it => F64(it.value)))
@@ -76,6 +84,9 @@ pub data QuantityReport is Json {
 
 pub fn QuantityReport.of(quantity: Str, findings: [Finding], target: Target?) -> QuantityReport {
   claim result.runs.size == findings.size
+  claim every i, run in result.runs { identical(run.mean, findings[i].estimate.mean) }
+  claim result.settled
+    == verdict.judge(findings.map(finding => finding.estimate), target).is_settled()
 
   // Nobody is told "settled" beside numbers that say otherwise.
   claim if result.settled {

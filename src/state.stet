@@ -121,14 +121,16 @@ pub State is saved_state.Stored {
     State { projects, people, runs, series_sizes, pages, targets, exclusions } = after
 
     projects_stay = projects.all_changes(before.projects, (id, _, _) => projects.has(id))
-    tx.guard_rule("a project is never removed", projects_stay)
+    kept_projects_stay = tx.keeps_rule("a project is never removed", projects_stay)
+    proved require kept_projects_stay
 
     leads_choose = people.all_changes(before.people, ((project, member), _, _) => {
       is_founding = not before.projects.has(project) and member == tx.user_id
       is_founding or before.has_lead(project, tx.user_id)
     })
 
-    tx.guard_rule("only a lead chooses a project's people", leads_choose)
+    kept_leads_choose = tx.keeps_rule("only a lead chooses a project's people", leads_choose)
+    proved require kept_leads_choose
 
     lead_remains = people.all_changes(before.people, ((project, _), _, _) => {
       people.count_by(it => it.leads_of, project) > 0
@@ -144,7 +146,8 @@ pub State is saved_state.Stored {
         before.exclusions,
         (key, _, _) => before.has_lead(key.0, tx.user_id),
       )
-    tx.guard_rule("only a lead sets a target or excludes a run", leads_judge)
+    kept_leads_judge = tx.keeps_rule("only a lead sets a target or excludes a run", leads_judge)
+    proved require kept_leads_judge
 
     only_people = runs.all_changes(before.runs, (key, _, _) => before.has_person(key.0, tx.user_id))
       and series_sizes.all_changes(
@@ -152,7 +155,8 @@ pub State is saved_state.Stored {
         (key, _, _) => before.has_person(key.0, tx.user_id),
       )
       and pages.all_changes(before.pages, (key, _, _) => before.has_person(key.0, tx.user_id))
-    tx.guard_rule("only a project's people change its runs", only_people)
+    kept_only_people = tx.keeps_rule("only a project's people change its runs", only_people)
+    proved require kept_only_people
 
     restarts_stay = runs.all_changes(before.runs, ((project, _), old_row, new_row) => {
       reader = private_rows.read_as(project)
