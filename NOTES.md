@@ -14,3 +14,19 @@
 5. A quantity is never called settled while a run has too few blocks.
 6. Only a project's leads set its targets, exclude its runs and choose its people.
 7. Nobody outside a project sees or changes anything in it.
+
+## Other rules
+- A restart keeps its checkpoint's own step, so one from step 0 keeps the first value that was posted for step 0.
+- A checkpoint may be later than any step that's been posted, and steps may have gaps. Every surviving value has the same weight, however the steps are spaced.
+- A step at or before a job's checkpoint is filed under the earlier attempt that computed it, so a restarted job may send its whole output again.
+- A second, different value for a step gets 409 `step_differs`, since it usually means a restart that wasn't announced. At a checkpoint's own step it counts as `repeated`, and the first value stands.
+- A batch is saved whole or not at all. One for an attempt that hasn't been announced gets 409 `wrong_attempt`, and one with a frame that has no values gets 400.
+- A restart that's announced again gets 200 in place of 201. One that skips a number, or gives an old number a new checkpoint, gets 409 `wrong_attempt`.
+- A run takes part in a quantity's verdict once it has posted that quantity, even if all of those values are later abandoned.
+- An excluded run still takes measurements, and they count again if the exclusion is lifted.
+- "Settled" isn't final. New values, a restart or a new target can undo it.
+- A difference or an error that equals its target meets it. The comparison is of 64-bit floats, so a tie in decimal may fall either way.
+- A step is a whole number from 0 to 2^53 - 1, a value is within ±1e100, and a target's `max_error` and `tolerance` are from 1e-100 to 1e100.
+- A run's or a quantity's name is case-sensitive, has up to 64 ASCII letters, digits or `_.-`, and begins with a letter or a digit.
+- Abandoned values count toward the limits. A write past a limit gets 409 `over_quota`, or 413 for a batch that's too large.
+- Accounts, projects and runs can't be deleted. Someone who's removed from a project loses it at once, as do their keys, and their runs stay.

@@ -1,3 +1,84 @@
 # Simulation Convergence Monitor
 
-An HTTP service that collects values from long molecular simulations, and decides whether their averages have settled.
+An HTTP service that collects values from long molecular simulations, and decides whether their averages have settled. It follows each run's surviving history through restarts, trims the warm-up, estimates the error by block averaging, and compares independent runs against the targets that a project's leads set.
+
+## Running it
+
+    stet build
+    tmp/main
+
+It listens on `HOST` and `PORT` (127.0.0.1:8080), and keeps its data in the folder `DATA` (data/). Set `HOSTS` to the names that it's called by. Allow it 2 GB of memory if several people will ask for reports on the longest runs at once.
+
+This signs up, starts a project with a target, and posts a run that restarts:
+
+    URL=127.0.0.1:8080
+    field() { python3 -c "import json, sys; print(json.load(sys.stdin)['$1'])"; }
+    TOKEN=$(curl -s $URL/join --json '{"name": "ann", "password": "a long password"}' | field token)
+    api() { curl -s -w '\n' -H "Authorization: Bearer $TOKEN" "$@"; }
+
+    P=$URL/projects/$(api $URL/projects --json '{"title": "Ligand 7 in water"}' | field id)
+    api -X PUT $P/targets/energy --json '{"max_error": 0.1, "tolerance": 0.5}'
+    api $P/runs --json '{"name": "r1"}'
+    api $P/runs/r1/measurements --json '{"attempt": 0, "frames": [
+      {"step": 1000, "values": {"energy": -50.2}}, {"step": 2000, "values": {"energy": -49.1}}]}'
+    api $P/runs/r1/restarts --json '{"attempt": 1, "checkpoint": 1000}'
+    api $P/runs/r1/measurements --json '{"attempt": 1, "frames": [{"step": 2000, "values": {"energy": -50.6}}]}'
+    api $P/report/energy
+
+## Routes
+A project is one simulated system, and its runs are independent copies of it. `P` stands for `/projects/ID`. Bodies are JSON, and a field that has no value is left out of a reply.
+
+| Route | Body or query | Who may |
+|-|-|-|
+| `POST /join`, `POST /login` | `name`, `password` | Anyone |
+| `POST /logout` | | Signed in |
+| `POST /keys`, `GET /keys`, `DELETE /keys/ID` | `label`, `password` | Signed in |
+| `POST /projects`, `GET /projects` | `title`, or `?from=` the last reply's `next` | Signed in. The founder becomes a lead |
+| `GET P/people`, `GET P/targets` | | The project's people |
+| `PUT`, `DELETE P/people/NAME` | `role`: `lead` or `scientist` | A lead |
+| `PUT`, `DELETE P/targets/QUANTITY` | `max_error`, `tolerance`, `min_blocks` (20, at least 8), `min_runs` (2) | A lead |
+| `PUT`, `DELETE P/runs/RUN/exclusion` | `reason` | A lead |
+| `POST P/runs`, `GET P/runs`, `GET P/runs/RUN` * | `name` | The project's people |
+| `POST P/runs/RUN/measurements` * | `attempt`, `frames` | The run's owner or a lead |
+| `POST P/runs/RUN/restarts` * | `attempt`, `checkpoint` | The run's owner or a lead |
+| `GET P/runs/RUN/measurements/QUANTITY` * | `?attempt=&step=` from the last reply's `next`, and `limit` | The project's people |
+| `GET P/report`, `GET P/report/QUANTITY` * | | The project's people |
+| `GET /healthz` | | Anyone |
+
+A session lasts 30 days, so give a job a key. It's sent as a bearer token, acts as its owner, and works only on the routes marked *.
+
+**Restarts.** A run begins as attempt 0. A job that restarts reads the run's `attempt`, announces the next one with its checkpoint's step, and posts under that number from then on. Steps after the checkpoint are abandoned. A batch or an announcement can safely be sent again, and batches may arrive in any order.
+
+## Reading a report
+For each run and quantity, the service:
+1. Trims the warm-up, by the marginal standard error rule on 128 batch means, plus a margin.
+2. Averages what's left.
+3. Estimates the standard error from blocks of 1, 2, 4 and more values. It takes the first size that outlasts the correlation (Lee and others, 2011) and that no larger size clearly exceeds. A report on one quantity lists every size in `levels`.
+
+The combined `mean` weights the runs equally. Its `standard_error` is the larger of what their own errors imply and what their scatter shows, and `spread` is the gap between the highest and lowest of their means. A quantity is `settled` when it has none of these `obstacles`:
+
+| Obstacle | Means |
+|-|-|
+| `no_target` | No lead has set one |
+| `too_few_runs` | Fewer than `min_runs` have posted it |
+| `warming_up` | More than half of a run was trimmed, or the rest still drifts |
+| `too_few_blocks` | A run has fewer than `min_blocks` independent blocks |
+| `runs_disagree` | Two runs' means differ by more than `tolerance` |
+| `error_unknown` | There's no run, or one is too short to have an error bar |
+| `error_too_large` | The combined standard error is over `max_error` |
+
+The report as a whole is `settled` when it has a quantity with a target, and all such quantities are. No statistic can see a state that no run has visited, or a drift that's small beside the noise.
+
+## Limits
+A batch has up to 5,000 values and 1 MB. A run has up to 10,000 restarts, and 5 million values of each quantity. A project has up to 1,000 people, 1,000 targets, 500 runs, 10,000 pairs of a run and a quantity, and 200 million values, and a member can found 1,000 projects. On a four-core machine, a report takes about 0.15 s for each million values that it covers.
+
+## What's proved and what's tested
+Proved, taking the store's library on trust:
+- A run's estimate is made from just those of its stored values that no restart abandoned, with no step twice, and no restart brings an abandoned step back. That the values are loaded in order is checked on every report. Filing and loading them is only tested.
+- A quantity is reported as settled exactly when it has a target, enough runs, every run warmed up with enough blocks, every two runs' means within the tolerance, and a small enough error. The blocks that are counted fit in what's left after trimming. Gathering the runs and the target, and the report's overall `settled`, are only tested.
+- Only a lead changes a project's targets, exclusions or people, once its founder has started it. Only its people change its runs and measurements.
+- A project's title, runs, measurements, targets and exclusions are only read for its people. Hiding its list of people, and the names of its runs and quantities, is only tested.
+
+Checked on every change: no stored measurement or restart is lost or altered, and a project keeps a lead.
+
+Only tested: the statistics themselves, on made-up series whose true mean and error are known; repeated, late and simultaneous batches, against a plain model or an exact answer; crashes and disk faults; what keys and run owners may do; and the largest series (test/run.stet) and project (slow/full_project.stet).
