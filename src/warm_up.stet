@@ -40,7 +40,7 @@ fn batch_means(values: [F64], count: Size) -> List<F64> {
 fn steadiest_cut(values: [F64]) -> Size {
   // A cut past the middle is what shows a drift. One near the end isn't tried, since a few
   // neighboring values look steady by chance.
-  latest_cut = values.size * 3 / 4
+  latest_cut = min(values.size * 3 / 4, values.size - 2)
 
   // Welford's method, from the end back, gives the spread of every tail in one pass.
   var mean = 0.0, squares = 0.0, best_cut = 0, best_score = F64.infinity()

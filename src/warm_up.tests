@@ -9,6 +9,7 @@ test "a start that decays is trimmed" {
 test "a series that starts settled loses little" {
   expect find_warm_up(noise(each(1, 2, 3), 4_000, 0.5)).size < 200
   expect find_warm_up(List.filled(100, 0.1)) == WarmUp { size: 0, has_ended: true }
+  expect find_warm_up([-50.2, -50.6]).size == 0
   expect find_warm_up([]) == WarmUp { size: 0, has_ended: true }
 }
 
@@ -28,5 +29,7 @@ test "no other cut leaves a smaller error" (numbers: List<i8>) {
   if numbers.is_empty() { return }
   values = numbers.map(number => F64(number))
   chosen = plain_score(values[steadiest_cut(values)..])
-  for cut in 0..=values.size * 3 / 4 { expect chosen <= plain_score(values[cut..]) + 1e-9 }
+  for cut in 0..min(values.size * 3 / 4 + 1, values.size - 1) {
+    expect chosen <= plain_score(values[cut..]) + 1e-9
+  }
 }
