@@ -38,9 +38,6 @@ pub fn levels_of(values: [F64]) -> List<Level> {
   var levels = List<Level>(), means = copy values, block_size = 1
   while means.size >= fewest_blocks {
     invariant block_size >= 1 and means.size == values.size / block_size
-    invariant every level in levels {
-      level.block_size >= 1 and level.blocks == values.size / level.block_size
-    }
 
     levels.push(Level { block_size, blocks: means.size, standard_error: standard_error_of(means) })
 

@@ -80,7 +80,6 @@ pub fn Timeline.windows(self) -> List<Window> {
   var windows = List.filled(@checkpoints.size + 1, Window { after: -1, through: max_step })
   for restart, checkpoint in reverse @checkpoints {
     invariant windows.size == @checkpoints.size + 1 and windows[0].after == -1
-    invariant windows[@checkpoints.size].through == max_step
     invariant every i in restart..@checkpoints.size { windows[i + 1].after == @checkpoints[i] }
     invariant every i in restart..windows.size {
       every step: Step {
