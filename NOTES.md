@@ -14,6 +14,7 @@
 5. A quantity is never called settled while a run has too few blocks.
 6. Only a project's leads set its targets, exclude its runs and choose its people.
 7. Nobody outside a project sees or changes anything in it.
+8. Only a run's owner or a lead adds measurements or restarts to it.
 
 ## Other rules
 - A restart keeps its checkpoint's own step, so one from step 0 keeps the first value that was posted for step 0.

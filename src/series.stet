@@ -18,8 +18,14 @@ fn Series.page_key(self, attempt: Int, step: Int) -> PageKey {
   (@project, @quantity, @run, attempt, step)
 }
 
+pub spec fn Series.covers(self, key: PageKey) -> Bool {
+  key.0 == @project and key.1 == @quantity and key.2 == @run
+}
+
 // Returns the key of the page that holds this step, or that would.
 fn Series.page_holding(self, state: State, attempt: Int, step: Int) -> PageKey {
+  claim @covers(result)
+
   earlier = state.pages.all().under(@key()).through(@page_key(attempt, step)).reversed()
   earlier.limit(1).keys().first() else @page_key(0, 0)
 }

@@ -98,6 +98,12 @@ fn State.has_person(self, project: Str, member: Str) -> Bool {
 
 fn State.has_lead(self, project: Str, member: Str) -> Bool { @role_of(project, member) == :lead }
 
+// Returns whether the reader's project has this run, and the member is its owner or a lead.
+fn State.may_extend(self, reader: Reader, name: Str, member: Str) -> Bool {
+  run = @runs.get((reader.owner, name))?.read(reader) else return false
+  run.owner_id == member or @has_lead(reader.owner, member)
+}
+
 // Returns whether all that a page had is still in it, or in the pages that were split from it.
 fn State.still_holds(self, reader: Reader, key: PageKey, earlier: Page) -> Bool {
   wanted = earlier.measurements
@@ -157,6 +163,25 @@ pub State is saved_state.Stored {
       and pages.all_changes(before.pages, (key, _, _) => before.has_person(key.0, tx.user_id))
     kept_only_people = tx.keeps_rule("only a project's people change its runs", only_people)
     proved require kept_only_people
+
+    owners_extend = runs.all_changes(before.runs, ((project, run), old_row, _) => {
+      reader = private_rows.read_as(project)
+      if old_row is none {
+        after.may_extend(reader, run, tx.user_id)
+      } else {
+        before.may_extend(reader, run, tx.user_id)
+      }
+    })
+      and series_sizes.all_changes(
+        before.series_sizes,
+        (key, _, _) => after.may_extend(private_rows.read_as(key.0), key.2, tx.user_id),
+      )
+      and pages.all_changes(
+        before.pages,
+        (key, _, _) => after.may_extend(private_rows.read_as(key.0), key.2, tx.user_id),
+      )
+    kept_owners_extend = tx.keeps_rule("only its owner or a lead adds to a run", owners_extend)
+    proved require kept_owners_extend
 
     restarts_stay = runs.all_changes(before.runs, ((project, _), old_row, new_row) => {
       reader = private_rows.read_as(project)
