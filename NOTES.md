@@ -15,6 +15,7 @@
 6. Only a project's leads set its targets, exclude its runs and choose its people.
 7. Nobody outside a project sees or changes anything in it.
 8. Only a run's owner or a lead adds measurements or restarts to it.
+9. A run that has posted a quantity is part of its verdict, unless a lead has excluded it.
 
 ## Other rules
 - A restart keeps its checkpoint's own step, so one from step 0 keeps the first value that was posted for step 0.

@@ -22,6 +22,12 @@ pub spec fn Series.covers(self, key: PageKey) -> Bool {
   key.0 == @project and key.1 == @quantity and key.2 == @run
 }
 
+spec fn Series.is_all_that_differs(self, now: State, earlier: State) -> Bool {
+  every key: PageKey {
+    @covers(key) or identical(now.pages.row(key), earlier.pages.row(key))
+  }
+}
+
 // Returns the key of the page that holds this step, or that would.
 fn Series.page_holding(self, state: State, attempt: Int, step: Int) -> PageKey {
   claim @covers(result)
@@ -39,9 +45,27 @@ pub fn Series.add(
   timeline: Timeline,
   take posted: List<Measurement>,
 ) -> Size {
+  // Other series are left alone, and this one is counted if any of its pages is written.
+  claim identical(state, State {
+    ..old state,
+    pages: state.pages,
+    series_sizes: state.series_sizes,
+  })
+
+  claim @is_all_that_differs(state, old state)
+  claim state.series_sizes.differs_only_at(old state.series_sizes, @key())
+  claim if succeeds {
+    state.series_sizes.row(@key()) is not none
+      or (identical(state.pages, old state.pages)
+        and identical(state.series_sizes, old state.series_sizes))
+  }
+
   posted.sort_by(it => (it.attempt, it.step))
   var done = 0, added = 0
   while done < posted.size {
+    invariant @is_all_that_differs(state, old state)
+    invariant added > 0 or identical(state.pages, old state.pages)
+
     key = @page_holding(state, posted[done].attempt, posted[done].step)
     next_key = state.pages.all().under(@key()).after(key).limit(1).keys().first()
     count = posted[done..].partition_point(it => {
@@ -69,6 +93,12 @@ fn Series.add_to_page(
   key: PageKey,
   posted: [Measurement],
 ) -> Size {
+  proved require @covers(key)
+
+  claim identical(state, State { ..old state, pages: state.pages })
+  claim @is_all_that_differs(state, old state)
+  claim if succeeds and result == 0 { identical(state.pages, old state.pages) }
+
   var page = if state.pages.get(key) is some(stored) { copy viewer.open(stored) } else { Page() }
   var added = 0
   for new in posted {

@@ -119,6 +119,22 @@ fn State.still_holds(self, reader: Reader, key: PageKey, earlier: Page) -> Bool 
   found == wanted.size
 }
 
+// Returns whether each series' count has moved by as much as its pages have since `before`.
+fn State.counts_follow_pages(self, before: State, size_of: fn(Private<Page>?) -> Int) -> Bool {
+  var uncounted = Map<(Text, Text, Text), Int>()
+  _ = @pages.all_changes(before.pages, (key, old_row, new_row) => {
+    uncounted.get_or_insert((key.0, key.1, key.2), 0) += size_of(new_row) - size_of(old_row)
+    true
+  })
+
+  _ = @series_sizes.all_changes(before.series_sizes, (key, old_size, new_size) => {
+    uncounted.get_or_insert(key, 0) -= (new_size else 0) - (old_size else 0)
+    true
+  })
+
+  uncounted.all((_, difference) => difference == 0)
+}
+
 pub State is saved_state.Stored {
   keeps_members = true
 
@@ -199,5 +215,20 @@ pub State is saved_state.Stored {
     })
 
     tx.guard_rule("a stored measurement is never lost or changed", measurements_stay)
+
+    // A report finds a quantity's runs by their counts, so it would miss a series that had none.
+    series_stay = series_sizes.all_changes(
+      before.series_sizes,
+      (key, _, _) => series_sizes.has(key),
+    ) and pages.all_changes(before.pages, (key, _, _) => series_sizes.has((key.0, key.1, key.2)))
+    kept_series_stay = tx.keeps_rule("a series always has a count", series_stay)
+    proved require kept_series_stay
+
+    counts_match = after.counts_follow_pages(before, row => {
+      stored = row else return 0
+      stored.read(private_rows.read_as(stored.owner))?.measurements.size else 0
+    })
+
+    tx.guard_rule("a series' count is the number of its measurements", counts_match)
   }
 }

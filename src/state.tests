@@ -12,6 +12,7 @@ fn broken_rule(user_id: Str, make_edit: fn(edit State)) -> Text? {
   before.people.insert(("p", "di"), :scientist)
   put_run(edit before, [500])
   put_page(edit before, 0, [(10, 1.0), (20, 2.0)])
+  put_count(edit before, 2)
   var after = copy before, tx = saved_state.fake_tx(user_id, Moment.epoch())
   make_edit(edit after)
   saved_state.run_rules(before, after, edit tx)
@@ -99,10 +100,39 @@ test "a stored measurement is never lost or changed" {
   expect broken_rule("bo", state => {
     put_page(edit state, 0, [(10, 1.0), (15, 1.5)])
     put_page(edit state, 20, [(20, 2.0)])
+    put_count(edit state, 3)
   }) is none
 
   rule = "a stored measurement is never lost or changed"
   expect broken_rule("bo", state => put_page(edit state, 0, [(10, 1.0), (15, 1.5)])) == rule
   expect broken_rule("bo", state => put_page(edit state, 0, [(10, 1.0), (20, 2.5)])) == rule
   expect broken_rule("ann", state => state.pages.remove(("p", "energy", "r", 0, 0))) == rule
+}
+
+fn put_volumes(edit state: State) {
+  energies = state.pages.get(("p", "energy", "r", 0, 0)) else panic("it's put first")
+  state.pages.put(("p", "volume", "r", 0, 0), energies)
+}
+
+test "a series always has a count" {
+  expect broken_rule("bo", state => {
+    put_volumes(edit state)
+    state.series_sizes.put(("p", "volume", "r"), 2)
+  }) is none
+
+  rule = "a series always has a count"
+  expect broken_rule("bo", state => put_volumes(edit state)) == rule
+  expect broken_rule("ann", state => state.series_sizes.remove(("p", "energy", "r"))) == rule
+}
+
+test "a series' count is the number of its measurements" {
+  rule = "a series' count is the number of its measurements"
+  expect broken_rule("bo", state => put_count(edit state, each(0, 1, 3))) == rule
+  expect broken_rule("bo", state => put_page(edit state, 30, [(30, 3.0)])) == rule
+
+  // The project's total is right, but one value is counted under the wrong quantity.
+  expect broken_rule("bo", state => {
+    put_page(edit state, 30, [(30, 3.0)])
+    state.series_sizes.put(("p", "volume", "r"), 1)
+  }) == rule
 }
