@@ -46,6 +46,9 @@ pub fn Viewer.open<T>(self, stored: Private<T>) -> read T {
   stored.read(@reader) else panic("a row is stored under the project that owns it")
 }
 
+// What `open` finds in a row, for claims. It's none if there's no such row in the viewer's project.
+pub spec fn Viewer.sees<T: Copy + Owned>(self, row: Private<T>?) -> T? { (try row).read(@reader) }
+
 pub fn Viewer.run(self, state: State, name: Str) -> Run {
   @open(error.found(state.runs.get((@project(), name))))
 }

@@ -1,7 +1,8 @@
 // Neighboring measurements of one quantity in one run, which are stored as one row. A report reads
 // millions of measurements, and a row for each would make that slow.
+import error
 import server/store
-import ./timeline { Measurement }
+import ./timeline { Measurement, Timeline }
 
 const max_stored_size = 128
 
@@ -23,6 +24,7 @@ pub fn Page.add(edit self, new: Measurement) -> Measurement? {
   }
 
   claim every it in old @measurements { @measurements.has(it) }
+  claim every it in @measurements { it == new or (old @measurements).has(it) }
 
   at = @measurements.partition_point(it => it.precedes(new))
   if @measurements.get(at) is some(first) and first.shares_place(new) { return first }
@@ -30,13 +32,57 @@ pub fn Page.add(edit self, new: Measurement) -> Measurement? {
   none
 }
 
+// Adds the measurements that are new, and returns how many those were. Fails if one contradicts the
+// value that its step already has.
+pub fn Page.add_all(edit self, timeline: Timeline, posted: [Measurement]) -> Size {
+  claim if succeeds {
+    every new in posted {
+      any first in @measurements { first.shares_place(new) and timeline.is_repeat(first, new) }
+    }
+  }
+
+  claim every it in old @measurements { @measurements.has(it) }
+  claim every it in @measurements { (old @measurements).has(it) or posted.has(it) }
+  claim if succeeds { @measurements.size == (old @measurements).size + result }
+  claim if succeeds and result == 0 { identical(self, old self) }
+
+  var added = 0
+  for done, new in posted {
+    invariant every earlier in posted[..done] {
+      any first in @measurements {
+        first.shares_place(earlier) and timeline.is_repeat(first, earlier)
+      }
+    }
+
+    match @add(new) {
+      none => added += 1
+      some(first) => if not timeline.is_repeat(first, new) {
+        fail error.conflict(
+          "step {new.step} already has another value, so announce the restart first",
+          code: "step_differs",
+        )
+      }
+    }
+  }
+
+  added
+}
+
 // Divides a page into ones that are small enough to store. They're even in size, so that steps
 // which arrive in reverse don't leave a trail of tiny pages.
 pub fn Page.split(self) -> List<Page> {
+  claim identical(result.flat_map(part => part.measurements), @measurements)
+  claim every part in result { 1 <= part.measurements.size <= max_stored_size }
+
   size = @measurements.size
   count = size.ceil_div(max_stored_size)
   var parts = List<Page>()
   for i in 0..count {
+    invariant identical(
+      parts.flat_map(part => part.measurements),
+      @measurements[..size * i / max(count, 1)],
+    )
+
     parts.push(Page { measurements: @measurements[size * i / count..size * (i + 1) / count] })
   }
 

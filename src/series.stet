@@ -2,7 +2,6 @@
 //
 // Its pages divide it up without gaps. Each holds what lies from its own key up to the next page's,
 // and the first one's key is attempt 0, step 0.
-import error
 import server/private_rows { Private }
 import ./access { Viewer }
 import ./limits
@@ -20,6 +19,42 @@ fn Series.page_key(self, attempt: Int, step: Int) -> PageKey {
 
 pub spec fn Series.covers(self, key: PageKey) -> Bool {
   key.0 == @project and key.1 == @quantity and key.2 == @run
+}
+
+spec fn page_holds(state: State, viewer: Viewer, key: PageKey, it: Measurement) -> Bool {
+  viewer.sees(state.pages.row(key)) is some(page) and page.measurements.has(it)
+}
+
+// The measurement is stored in one of this series' pages.
+pub spec fn Series.holds(self, state: State, viewer: Viewer, it: Measurement) -> Bool {
+  any key: PageKey { @covers(key) and page_holds(state, viewer, key, it) }
+}
+
+spec fn Series.holds_besides(
+  self,
+  state: State,
+  viewer: Viewer,
+  skipped: PageKey,
+  it: Measurement,
+) -> Bool {
+  any key: PageKey {
+    key != skipped and @covers(key) and page_holds(state, viewer, key, it)
+  }
+}
+
+// The posted measurement is stored, or else the one that it repeats is.
+pub spec fn Series.has_filed(
+  self,
+  state: State,
+  viewer: Viewer,
+  timeline: Timeline,
+  posted: Measurement,
+) -> Bool {
+  any first: Measurement {
+    @holds(state, viewer, first)
+      and first.shares_place(posted)
+      and timeline.is_repeat(first, posted)
+  }
 }
 
 spec fn Series.is_all_that_differs(self, now: State, earlier: State) -> Bool {
@@ -45,6 +80,21 @@ pub fn Series.add(
   timeline: Timeline,
   take posted: List<Measurement>,
 ) -> Size {
+  proved require @project == viewer.project()
+
+  // All that was posted is filed, nothing is lost, and nothing is made up.
+  claim if succeeds {
+    every it in old posted { @has_filed(state, viewer, timeline, it) }
+  }
+
+  claim every it: Measurement {
+    if @holds(old state, viewer, it) { @holds(state, viewer, it) }
+  }
+
+  claim every it: Measurement {
+    if @holds(state, viewer, it) { @holds(old state, viewer, it) or (old posted).has(it) }
+  }
+
   // Other series are left alone, and this one is counted if any of its pages is written.
   claim identical(state, State {
     ..old state,
@@ -63,6 +113,15 @@ pub fn Series.add(
   posted.sort_by(it => (it.attempt, it.step))
   var done = 0, added = 0
   while done < posted.size {
+    invariant every it in posted[..done] { @has_filed(state, viewer, timeline, it) }
+    invariant every it: Measurement {
+      if @holds(old state, viewer, it) { @holds(state, viewer, it) }
+    }
+
+    invariant every it: Measurement {
+      if @holds(state, viewer, it) { @holds(old state, viewer, it) or posted.has(it) }
+    }
+
     invariant @is_all_that_differs(state, old state)
     invariant added > 0 or identical(state.pages, old state.pages)
 
@@ -93,34 +152,65 @@ fn Series.add_to_page(
   key: PageKey,
   posted: [Measurement],
 ) -> Size {
-  proved require @covers(key)
+  proved require @project == viewer.project() and @covers(key)
+
+  claim if succeeds {
+    every it in posted { @has_filed(state, viewer, timeline, it) }
+  }
+
+  claim every it: Measurement {
+    if @holds(old state, viewer, it) { @holds(state, viewer, it) }
+  }
+
+  claim every it: Measurement {
+    if @holds(state, viewer, it) { @holds(old state, viewer, it) or posted.has(it) }
+  }
 
   claim identical(state, State { ..old state, pages: state.pages })
   claim @is_all_that_differs(state, old state)
   claim if succeeds and result == 0 { identical(state.pages, old state.pages) }
 
   var page = if state.pages.get(key) is some(stored) { copy viewer.open(stored) } else { Page() }
-  var added = 0
-  for new in posted {
-    match page.add(new) {
-      none => added += 1
-      some(first) => if not timeline.is_repeat(first, new) {
-        fail error.conflict(
-          "step {new.step} already has another value, so announce the restart first",
-          code: "step_differs",
-        )
-      }
-    }
-  }
-
-  if added == 0 { return 0 }
-  for i, part in page.split() {
-    first = part.measurements[0]
-    part_key = if i == 0 { key } else { @page_key(first.attempt, first.step) }
-    state.pages.put(part_key, Private(@project, part))
-  }
-
+  added = page.add_all(timeline, posted)
+  if added > 0 { @replace_page(edit state, viewer, key, page) }
   added
+}
+
+// Stores a page in place of the one at `key`, split into as many as it takes.
+fn Series.replace_page(self, edit state: State, viewer: Viewer, key: PageKey, page: Page) {
+  proved require @project == viewer.project() and @covers(key)
+  proved require page.measurements.size > 0
+  proved require every it: Measurement {
+    if page_holds(state, viewer, key, it) { page.measurements.has(it) }
+  }
+
+  claim every it: Measurement {
+    @holds(state, viewer, it) == (@holds(old state, viewer, it) or page.measurements.has(it))
+  }
+
+  claim identical(state, State { ..old state, pages: state.pages })
+  claim @is_all_that_differs(state, old state)
+
+  parts = page.split()
+  prove every it: Measurement {
+    page.measurements.has(it) == any j in 0..parts.size { parts[j].measurements.has(it) }
+  }
+
+  state.pages.put(key, Private(@project, parts[0]))
+  prove every it: Measurement {
+    page_holds(state, viewer, key, it) == parts[0].measurements.has(it)
+  }
+
+  for i in 1..parts.size {
+    invariant every it: Measurement {
+      @holds(state, viewer, it)
+        == (@holds_besides(old state, viewer, key, it)
+          or any j in 0..i { parts[j].measurements.has(it) })
+    }
+
+    first = parts[i].measurements[0]
+    state.pages.insert(@page_key(first.attempt, first.step), Private(@project, parts[i]))
+  }
 }
 
 // Returns every measurement, including abandoned ones.

@@ -15,6 +15,8 @@ pub data Measurement { attempt: Size, step: Step, value: Value }
 
 // Measurements are stored in the order of their attempts, and within one, of their steps.
 pub fn Measurement.precedes(self, other: Measurement) -> Bool {
+  claim result == ((@attempt, @step) < (other.attempt, other.step))
+
   @attempt < other.attempt or (@attempt == other.attempt and @step < other.step)
 }
 
