@@ -21,7 +21,7 @@
 - A restart keeps its checkpoint's own step, so one from step 0 keeps the first value that was posted for step 0.
 - A checkpoint may be later than any step that's been posted, and steps may have gaps. Every surviving value has the same weight, however the steps are spaced.
 - A step at or before a job's checkpoint is filed under the earlier attempt that computed it, so a restarted job may send its whole output again.
-- A second, different value for a step gets 409 `step_differs`, since it usually means a restart that wasn't announced. At a checkpoint's own step it counts as `repeated`, and the first value stands.
+- A second, different value for a step gets 409 `step_differs`, since it usually means a restart that wasn't announced. If a later restart has that step as its checkpoint, it counts as `repeated`, and the first value stands.
 - A batch is saved whole or not at all. One for an attempt that hasn't been announced gets 409 `wrong_attempt`, and one with a frame that has no values gets 400.
 - A restart that's announced again gets 200 in place of 201. One that skips a number, or gives an old number a new checkpoint, gets 409 `wrong_attempt`.
 - A run takes part in a quantity's verdict once it has posted that quantity, even if all of those values are later abandoned.

@@ -190,6 +190,20 @@ test "a step keeps its first value, and a batch that contradicts it is refused w
   })
 }
 
+test "a checkpoint that was itself abandoned doesn't excuse a second value" {
+  with_server(() => {
+    ann = sign_up("ann")
+    run = start_run(ann, start_project(ann), "r1")
+    _ = restart(ann, run, 1, 20)
+    _ = restart(ann, run, 2, 10)
+    expect post(ann, run, 2, [(20, 2.0)]).status() == 200
+    expect post(ann, run, 2, [(20, 9.0)]).status() == 409
+
+    _ = restart(ann, run, 3, 20)
+    expect post(ann, run, 3, [(20, 2.001)]).body == `{"added":0,"repeated":1}`
+  })
+}
+
 test "a malformed batch is refused" {
   with_server(() => {
     ann = sign_up("ann")

@@ -64,7 +64,14 @@ pub fn Timeline.author_of(self, step: Step, reporter: Size) -> Size {
 // checkpoint's step again, and its last digits may differ. At any other step, a new value means
 // that the job restarted without saying so.
 pub fn Timeline.is_repeat(self, first: Measurement, second: Measurement) -> Bool {
-  first.value == second.value or @checkpoints.has(first.step)
+  // Only a restart that came after the first value can have measured it again.
+  claim result
+    == (first.value == second.value
+      or any later in first.attempt..@checkpoints.size { @checkpoints[later] == first.step })
+
+  first.value == second.value
+    or (@checkpoints.find_last_where(it => it == first.step) is some(latest)
+      and latest >= first.attempt)
 }
 
 // The steps of one attempt that survive.
