@@ -4,10 +4,11 @@ import json { Json }
 import server/http { Request, Response, SignedIn }
 import server/verbs { Verbs }
 import ./access
+import ./batch { Batch }
 import ./limits
 import ./series { Series }
 import ./state { database, Name }
-import ./timeline { Measurement, Step, Timeline, Value }
+import ./timeline { Step }
 
 pub fn add_routes(edit router: http.Router<Text>) {
   router.with(http.Options { max_body: 1_000_000, cpu: 2s }, group => {
@@ -16,11 +17,6 @@ pub fn add_routes(edit router: http.Router<Text>) {
 
   router.read("GET /projects/:project/runs/:run/measurements/:quantity", list)
 }
-
-data Frame is Json { step: Step, values: Map<Text, Value> }
-
-// `attempt` has no default, since it's what tells a dead job's late batch from its successor's.
-data Batch is Json { attempt: Size, frames: List<Frame> }
 
 // Both count values.
 data Receipt is Json { added: Int, repeated: Int }
@@ -38,39 +34,26 @@ fn post(
   }
 
   database.write(request, caller, (state, tx) => {
+    // A batch is only acknowledged once it's stored, in the run that it was sent to.
+    claim if succeeds {
+      any Batch.store(stored, _, writer, name, _) returned _ {
+        identical(stored, batch) and writer.project() == project and name == run
+      }
+    }
+
     viewer = access.writer_for(state, tx, project)
     timeline = viewer.run_to_extend(state, tx, run).timeline
     if batch.attempt > timeline.current_attempt() {
       fail error.conflict("announce the restart first", code: "wrong_attempt")
     }
 
-    var added = 0
-    for quantity, measurements in batch.by_quantity(timeline) {
-      added += Series { project, quantity, run }.add(edit state, viewer, timeline, measurements)
-    }
-
+    added = batch.store(edit state, viewer, run, timeline)
     series = state.series_sizes.count_under(project)
     limits.check_quota(series, limits.max_series_per_project, "series in a project")
     values = state.series_sizes.sum_by(it => it.project, project)
     limits.check_quota(values, limits.max_values_per_project, "values in a project")
     http.json_of(200, Receipt { added, repeated: posted - added })
   })
-}
-
-// Files each value under the attempt that computed it, so a restarted job can send its whole output
-// again without any step being stored twice.
-fn Batch.by_quantity(self, timeline: Timeline) -> Map<Text, List<Measurement>> {
-  var grouped = Map<Text, List<Measurement>>()
-  for frame in @frames {
-    if frame.values.is_empty() { fail error.bad_request("step {frame.step} has no values") }
-    attempt = timeline.author_of(frame.step, @attempt)
-    for name, value in frame.values {
-      quantity = error.check_field("values", Name.of(name), "has a quantity whose name isn't valid")
-      grouped.get_or_insert(quantity, []).push(Measurement { attempt, step: frame.step, value })
-    }
-  }
-
-  grouped
 }
 
 type PageSize = Int where 1 <= it <= 10_000

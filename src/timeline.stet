@@ -40,12 +40,24 @@ pub spec fn Timeline.survives(self, attempt: Int, step: Int) -> Bool {
     and every later in attempt..@checkpoints.size { step <= @checkpoints[later] }
 }
 
+// The attempt computed this step itself, and `reporter` is that attempt or inherited the step from
+// it.
+pub spec fn Timeline.computed_for(self, attempt: Int, step: Int, reporter: Int) -> Bool {
+  0 <= attempt <= reporter <= @checkpoints.size
+    and (attempt == 0 or step > @checkpoints[attempt - 1])
+    and every later in attempt..reporter { step <= @checkpoints[later] }
+}
+
 // Returns the attempt that computed a step which `reporter` has in its output. That's an earlier
 // one if the reporter inherited the step through its checkpoint.
 pub fn Timeline.author_of(self, step: Step, reporter: Size) -> Size {
   require reporter <= @checkpoints.size
 
   claim result <= reporter
+  claim every attempt: Size {
+    @computed_for(attempt, step, reporter) == (attempt == result)
+  }
+
   claim @survives(result, step)
     == every later in reporter..@checkpoints.size { step <= @checkpoints[later] }
 
