@@ -29,15 +29,35 @@ pub fn standard_error_of(values: [F64]) -> F64 {
   (squares / F64(values.size - 1) / F64(values.size)).sqrt()
 }
 
+// The means of blocks of 2^doublings values. The blocks end with the latest value.
+pub spec fn block_means(values: [F64], doublings: Int) -> [F64] {
+  if doublings <= 0 { return values }
+  halves = block_means(values, doublings - 1)
+  skipped = halves.size % 2
+  range_list(0, halves.size / 2)
+    .map(i => (halves[skipped + 2 * i] + halves[skipped + 2 * i + 1]) / 2.0)
+}
+
 // Returns the estimates from blocks of 1, 2, 4 and more values.
 pub fn levels_of(values: [F64]) -> List<Level> {
   claim every level in result {
     level.block_size >= 1 and level.blocks == values.size / level.block_size
   }
 
+  // Each level has the error of its own blocks, and none is left out.
+  claim every i, level in result {
+    level.block_size == 1 << i
+      and level.blocks >= fewest_blocks
+      and block_means(values, i).size == level.blocks
+      and identical(level.standard_error, standard_error_of(block_means(values, i)))
+  }
+
+  claim values.size / (1 << result.size) < fewest_blocks
+
   var levels = List<Level>(), means = copy values, block_size = 1
   while means.size >= fewest_blocks {
     invariant block_size >= 1 and means.size == values.size / block_size
+    invariant block_size == 1 << levels.size and identical(means, block_means(values, levels.size))
 
     levels.push(Level { block_size, blocks: means.size, standard_error: standard_error_of(means) })
 

@@ -2,6 +2,19 @@ import ./signals { noise, plus, true_error }
 
 fn plateau_in(values: [F64]) -> Level { plateau_of(levels_of(values)) else panic("no plateau") }
 
+// The claims on estimates and verdicts all rest on these two functions.
+test "the mean and its error agree with exact arithmetic" (numbers: List<i16>, offset: i32) {
+  if numbers.size < 2 { return }
+  values = numbers.map(number => F64(Int(number) + offset))
+  count = numbers.size
+  sum = numbers.sum(number => Int(number))
+  squares = numbers.sum(number => Int(number) * number)
+  expect (mean_of(values) - F64(offset) - F64(sum) / F64(count)).abs() <= 1e-6
+
+  exact = (F64(count * squares - sum * sum) / F64(count * count * (count - 1))).sqrt()
+  expect (standard_error_of(values) - exact).abs() <= 1e-9 * exact
+}
+
 test "blocks double, and leave out the oldest value" {
   expect levels_of([100.0, 0.0, 0.0, 0.0, 0.0, 0.0, 0.0, 8.0, 8.0]).last()
     == Level { block_size: 2, blocks: 4, standard_error: 2.0 }

@@ -17,6 +17,12 @@ pub fn Estimate.of(values: [F64]) -> Estimate {
       and plateau.blocks == (values.size - result.warm_up.size) / plateau.block_size
   }
 
+  // Its error bar is that of one size of block, over the same values as its mean.
+  claim identical(result.levels, blocking.levels_of(values[result.warm_up.size..]))
+  claim if result.plateau is some(plateau) {
+    any level in result.levels { identical(level, plateau) }
+  }
+
   warm_up = find_warm_up(values)
   kept = values[warm_up.size..]
   levels = blocking.levels_of(kept)

@@ -41,6 +41,34 @@ spec fn agree(a: Estimate, b: Estimate, tolerance: F64) -> Bool {
   a.mean is not some(x) or b.mean is not some(y) or (x - y).abs() <= tolerance
 }
 
+spec fn squared_errors(runs: [Estimate]) -> F64 {
+  last = runs.last() else return 0.0
+  error = last.plateau?.standard_error else 0.0
+  squared_errors(runs[..runs.size - 1]) + error * error
+}
+
+// The standard error of the mean of independent runs, from their own errors alone.
+spec fn own_error(runs: [Estimate]) -> F64 { squared_errors(runs).sqrt() / F64(runs.size) }
+
+spec fn is_combined_error(error: F64?, runs: [Estimate], means: [F64]) -> Bool {
+  if runs.is_empty() or any run in runs { run.plateau is none } { return error is none }
+  own = own_error(runs)
+  identical(
+    error,
+    some(if means.size < 2 { own } else { max(own, blocking.standard_error_of(means)) }),
+  )
+}
+
+spec fn is_spread(spread: F64?, means: [F64]) -> Bool {
+  gap = spread else return means.size < 2
+  means.size >= 2
+    and ((any mean in means { mean.is_nan() }) or any high in means {
+      any low in means {
+        identical(gap, high - low) and every mean in means { low <= mean <= high }
+      }
+    })
+}
+
 pub fn judge(runs: [Estimate], target: Target?) -> Verdict {
   claim result.is_settled()
     == (target is some(wanted)
@@ -55,6 +83,21 @@ pub fn judge(runs: [Estimate], target: Target?) -> Verdict {
   // No target, however lax, lets a quantity settle on no data or on a handful of blocks.
   claim if result.is_settled() {
     runs.size > 0 and every run in runs { has_blocks(run, 8) }
+  }
+
+  // The mean gives each run that has one the same weight.
+  spec run_means = runs.filter_map(run => run.mean)
+  claim (result.mean is none) == every run in runs { run.mean is none }
+  claim if result.mean is some(mean) { identical(mean, blocking.mean_of(run_means)) }
+
+  claim is_combined_error(result.standard_error, runs, run_means)
+  claim is_spread(result.spread, run_means)
+
+  // Small errors of their own can't excuse runs that scatter, nor chance agreement large errors.
+  claim if result.is_settled() and target is some(wanted) {
+    own_error(runs) <= wanted.max_error
+      and (run_means.size < 2 or blocking.standard_error_of(run_means) <= wanted.max_error)
+      and (result.spread is not some(spread) or spread <= wanted.tolerance)
   }
 
   means = runs.filter_map(run => run.mean)
@@ -86,14 +129,24 @@ pub fn judge(runs: [Estimate], target: Target?) -> Verdict {
 // Returns the larger of what the runs' own errors imply and what their scatter shows, or none
 // unless every run has an error of its own.
 fn combined_error(runs: [Estimate], means: [F64]) -> F64? {
+  claim is_combined_error(result, runs, means)
+
   if runs.is_empty() { return none }
   var squares = 0.0
-  for run in runs { squares += (try run.plateau).standard_error.powi(2) }
+  for done, run in runs {
+    invariant identical(squares, squared_errors(runs[..done]))
+
+    error = (try run.plateau).standard_error
+    squares += error * error
+  }
+
   within_runs = squares.sqrt() / F64(runs.size)
   if means.size < 2 { within_runs } else { max(within_runs, blocking.standard_error_of(means)) }
 }
 
 fn spread_of(means: [F64]) -> F64? {
+  claim is_spread(result, means)
+
   if means.size < 2 { return none }
   (try means.max()) - (try means.min())
 }

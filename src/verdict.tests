@@ -1,5 +1,5 @@
 import ./blocking { Level }
-import ./signals { noise, plus }
+import ./signals { noise, plus, true_error }
 import ./warm_up { WarmUp }
 
 const target = Target { max_error: 0.5, tolerance: 1.0 }
@@ -39,6 +39,21 @@ test "runs that are each near the middle can still disagree with each other" {
   expect obstacles([run(3.6), run(3.0), run(4.2)]) == [:runs_disagree]
 }
 
+// Each pair is a run's mean and its own error.
+test "the combined numbers never flatter the runs" (pairs: List<(i16, u8)>) {
+  if pairs.size < 2 { return }
+  means = pairs.map(pair => F64(pair.0)).sorted()
+  (lowest, highest, count) = (means[0], means[means.size - 1], F64(means.size))
+  verdict = judge(pairs.map(((mean, error)) => run(F64(mean), F64(error))), target)
+  expect verdict.mean is some(mean) and lowest <= mean <= highest
+  expect verdict.spread == highest - lowest
+
+  // The least that one run's error, or the gap between two, implies if the rest are perfect.
+  error = (verdict.standard_error else panic("every run has an error")) * (1.0 + 1e-12)
+  expect pairs.all(pair => error >= F64(pair.1) / count)
+  expect error >= (highest - lowest) / (2.0 * count * (count - 1.0)).sqrt()
+}
+
 const lax = Target { max_error: 1e9, tolerance: 1e9, min_runs: 1 }
 
 // Judges 100 runs whose true mean is 0. Returns how many settled, and how many of those were within
@@ -74,6 +89,20 @@ test "short or drifting runs don't settle, even for a lax target" {
   expect settled_and_covered(1_000, 0.99, _ => 0.0).0 == 0
   expect settled_and_covered(4_000, 0.5, time => time / 1_000.0).0 == 0
   expect settled_and_covered(20_000, 0.0, time => time / 40_000.0).0 == 0
+}
+
+test "the error bar of several runs together covers the truth, and isn't needlessly wide" {
+  var covered = 0, errors = 0.0
+  for trial in 0..100 {
+    runs = List.filled_by(4, i => Estimate.of(noise(u64(4 * trial + i), 4_000, 0.5)))
+    Verdict { mean, standard_error, .. } = judge(runs, lax)
+    error = standard_error else panic("the runs are long enough")
+    if mean is some(found) and found.abs() <= 2.0 * error { covered += 1 }
+    errors += error
+  }
+
+  expect covered >= 90
+  expect 0.9 < errors / 100.0 / true_error(4 * 4_000, 0.5) < 1.4
 }
 
 test "the largest and smallest values give finite answers" {
