@@ -22,29 +22,33 @@ pub data RunReport is Json {
   levels: List<Level>?,
 }
 
-pub data Finding {
-  run: Text,
+// What one run's history says about one quantity.
+pub type Finding {
+  pub readonly run: Text,
+  pub readonly history: ProofOnly<List<Measurement>>,
   abandoned: Int,
   surviving: Int,
   first_step: Int?,
   last_step: Int?,
   estimate: Estimate,
 }
+  // The estimate is made from the history's values, in order, and with no step twice.
+  claim identical(@estimate, Estimate.of(@history.map(it => F64(it.value))))
+  claim every i in 1..@history.size { @history[i - 1].step < @history[i].step }
+  claim @surviving == @history.size
+  claim if @estimate.plateau is not none { @estimate.mean is not none }
 
 pub fn Finding.of(run: Str, timeline: Timeline, take stored: List<Measurement>) -> Finding {
-  // The estimate is made from the surviving values, and from nothing else.
-  claim identical(
-    result.estimate,
-    Estimate.of(
-      (old stored).filter(it => timeline.survives(it.attempt, it.step)).map(it => F64(it.value))
-    ),
-  )
+  claim result.run == run
+  claim identical(result.history, (old stored).filter(it => timeline.survives(it.attempt, it.step)))
+  claim result.abandoned == (old stored).size - result.history.size
 
   stored_count = stored.size
   history = timeline.surviving(stored)
   estimate = Estimate.of(history.map(it => F64(it.value)))
   Finding {
     run,
+    history: proof_only(history),
     abandoned: stored_count - history.size,
     surviving: history.size,
     first_step: history.get(estimate.warm_up.size)?.step,
@@ -53,7 +57,21 @@ pub fn Finding.of(run: Str, timeline: Timeline, take stored: List<Measurement>) 
   }
 }
 
-fn Finding.report(self) -> RunReport {
+spec fn RunReport.shows(self, finding: Finding) -> Bool {
+  estimate = finding.estimate
+  @run == finding.run
+    and @abandoned == finding.abandoned
+    and @trimmed == estimate.warm_up.size
+    and @trimmed + @averaged == finding.history.size
+    and @warmed_up == estimate.warm_up.has_ended
+    and identical(@mean, estimate.mean)
+    and identical(@standard_error, estimate.plateau?.standard_error)
+    and @blocks == (estimate.plateau?.blocks else 0)
+}
+
+fn Finding.report(self, lists_levels: Bool) -> RunReport {
+  claim result.shows(self)
+
   Estimate { warm_up, mean, levels, plateau } = @estimate
   RunReport {
     run: @run,
@@ -67,7 +85,7 @@ fn Finding.report(self) -> RunReport {
     standard_error: plateau?.standard_error,
     block_size: plateau?.block_size,
     blocks: plateau?.blocks else 0,
-    levels,
+    levels: if lists_levels { levels } else { none },
   }
 }
 
@@ -82,22 +100,41 @@ pub data QuantityReport is Json {
   runs: List<RunReport>,
 }
 
-pub fn QuantityReport.of(quantity: Str, findings: [Finding], target: Target?) -> QuantityReport {
-  claim result.runs.size == findings.size
-  claim every i, run in result.runs { identical(run.mean, findings[i].estimate.mean) }
-  claim result.settled
-    == verdict.judge(findings.map(finding => finding.estimate), target).is_settled()
+// The report shows each of these findings, and the verdict on all of them under its target.
+pub spec fn QuantityReport.shows(self, findings: [Finding]) -> Bool {
+  judged = verdict.judge(findings.map(finding => finding.estimate), @target)
+  @runs.size == findings.size
+    and (every i, run in @runs { run.shows(findings[i]) })
+    and @settled == judged.obstacles.is_empty()
+    and @obstacles == judged.obstacles
+    and identical(@mean, judged.mean)
+    and identical(@standard_error, judged.standard_error)
+    and identical(@spread, judged.spread)
+}
+
+// The numbers that the report gives are within the target.
+pub spec fn QuantityReport.meets(self, wanted: Target) -> Bool {
+  @runs.size >= wanted.min_runs
+    and (every run in @runs { run.warmed_up and run.blocks >= wanted.min_blocks })
+    and (every a in @runs {
+      every b in @runs {
+        a.mean is some(x) and b.mean is some(y) and (x - y).abs() <= wanted.tolerance
+      }
+    })
+    and @standard_error is some(error)
+    and error <= wanted.max_error
+}
+
+pub fn QuantityReport.of(
+  quantity: Str,
+  findings: [Finding],
+  target: Target?,
+  lists_levels: Bool,
+) -> QuantityReport {
+  claim result.quantity == quantity and identical(result.target, target) and result.shows(findings)
 
   // Nobody is told "settled" beside numbers that say otherwise.
-  claim if result.settled {
-    target is some(wanted)
-      and (every run in result.runs { run.warmed_up and run.blocks >= wanted.min_blocks })
-      and every a in result.runs {
-        every b in result.runs {
-          if a.mean is some(x) and b.mean is some(y) { (x - y).abs() <= wanted.tolerance }
-        }
-      }
-  }
+  claim if result.settled { target is some(wanted) and result.meets(wanted) }
 
   judged = verdict.judge(findings.map(finding => finding.estimate), target)
   QuantityReport {
@@ -108,6 +145,6 @@ pub fn QuantityReport.of(quantity: Str, findings: [Finding], target: Target?) ->
     standard_error: judged.standard_error,
     spread: judged.spread,
     target,
-    runs: findings.map(finding => finding.report()),
+    runs: findings.map(finding => finding.report(lists_levels)),
   }
 }

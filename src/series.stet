@@ -215,9 +215,20 @@ fn Series.replace_page(self, edit state: State, viewer: Viewer, key: PageKey, pa
 
 // Returns every measurement, including abandoned ones.
 pub fn Series.load(self, state: State, viewer: Viewer) -> List<Measurement> {
+  claim every it: Measurement { result.has(it) == @holds(state, viewer, it) }
+
   var found = List<Measurement>()
   found.reserve(state.series_sizes.get(@key()) else 0)
-  for row in state.pages.all().under(@key()) { found.extend(viewer.open(row.value()).measurements) }
+  for row in state.pages.all().under(@key()) {
+    invariant every it: Measurement {
+      found.has(it) == any key: PageKey {
+        @covers(key) and _rest.rows_left().get(key) is none and page_holds(state, viewer, key, it)
+      }
+    }
+
+    found.extend(viewer.open(row.value()).measurements)
+  }
+
   found
 }
 

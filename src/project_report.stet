@@ -1,0 +1,231 @@
+// Gathers a project's stored runs and targets into a report.
+import error
+import json { Json }
+import ./access { Viewer }
+import ./report { Finding, QuantityReport }
+import ./series { Series }
+import ./state { State }
+import ./timeline { Measurement }
+
+// `excluded_runs` gives each one's reason.
+pub data Report is Json {
+  settled: Bool,
+  quantities: List<QuantityReport>,
+  excluded_runs: Map<Text, Text>,
+}
+
+// ## What a report has to say
+
+// `State.rules` keeps a count for every series that has a measurement.
+spec fn has_posted(state: State, viewer: Viewer, quantity: Str, run: Str) -> Bool {
+  state.series_sizes.row((viewer.project(), quantity, run)) is not none
+}
+
+spec fn takes_part(state: State, viewer: Viewer, quantity: Str, run: Str) -> Bool {
+  has_posted(state, viewer, quantity, run) and state.exclusions.row((viewer.project(), run)) is none
+}
+
+spec fn is_known(state: State, viewer: Viewer, quantity: Str) -> Bool {
+  state.targets.row((viewer.project(), quantity)) is not none
+    or any run: Text { has_posted(state, viewer, quantity, run) }
+}
+
+// The finding's history is all of its run's stored values that survive that run's own restarts.
+spec fn has_its_history(finding: Finding, state: State, viewer: Viewer, quantity: Text) -> Bool {
+  run = viewer.sees(state.runs.row((viewer.project(), finding.run))) else return false
+  series = Series { project: viewer.project(), quantity, run: finding.run }
+  every it: Measurement {
+    finding.history.has(it)
+      == (series.holds(state, viewer, it) and run.timeline.survives(it.attempt, it.step))
+  }
+}
+
+// There's one finding for each run that takes part, and no other.
+spec fn are_all_findings(
+  findings: [Finding],
+  state: State,
+  viewer: Viewer,
+  quantity: Text,
+) -> Bool {
+  (every run: Text {
+    takes_part(state, viewer, quantity, run) == any finding in findings { finding.run == run }
+  })
+    and findings.all_distinct(finding => finding.run)
+    and every finding in findings { has_its_history(finding, state, viewer, quantity) }
+}
+
+spec fn lists_every_run(part: QuantityReport, state: State, viewer: Viewer) -> Bool {
+  every run: Text {
+    if takes_part(state, viewer, part.quantity, run) {
+      any listed in part.runs { listed.run == run }
+    }
+  }
+}
+
+spec fn is_faithful(part: QuantityReport, state: State, viewer: Viewer) -> Bool {
+  identical(part.target, viewer.sees(state.targets.row((viewer.project(), part.quantity))))
+    and (not part.settled or (part.target is some(wanted) and part.meets(wanted)))
+    and any findings: List<Finding> {
+      are_all_findings(findings, state, viewer, part.quantity) and part.shows(findings)
+    }
+}
+
+spec fn Report.is_faithful(self, state: State, viewer: Viewer) -> Bool {
+  (every part in @quantities { is_faithful(part, state, viewer) })
+    and @settled
+      == ((any part in @quantities { part.target is not none })
+        and every part in @quantities { part.target is none or part.settled })
+    and every run: Text {
+      @excluded_runs.get(run) == viewer.sees(state.exclusions.row((viewer.project(), run)))
+    }
+}
+
+// ## Making one
+
+// Reports on every quantity that has been posted or has a target.
+pub fn Report.on_project(state: State, viewer: Viewer) -> Report {
+  claim if succeeds {
+    result.is_faithful(state, viewer) and every name: Text {
+      is_known(state, viewer, name) == any part in result.quantities { part.quantity == name }
+    }
+  }
+
+  // Nobody stops computing while a target is unmet, or a run that should count is missing.
+  claim if succeeds and result.settled {
+    every name: Text {
+      if viewer.sees(state.targets.row((viewer.project(), name))) is some(wanted) {
+        any part in result.quantities {
+          part.quantity == name and part.meets(wanted) and lists_every_run(part, state, viewer)
+        }
+      }
+    }
+  }
+
+  // The levels would swamp a report on every quantity.
+  Report.on(state, viewer, known_quantities(state, viewer), lists_levels: false)
+}
+
+pub fn Report.on_quantity(state: State, viewer: Viewer, quantity: Text) -> Report {
+  claim if succeeds {
+    result.is_faithful(state, viewer) and result.quantities is [part] and part.quantity == quantity
+  }
+
+  is_measured = state.series_sizes.count_under((viewer.project(), quantity)) > 0
+  if not is_measured and viewer.target(state, quantity) is none { fail error.not_found() }
+  Report.on(state, viewer, [quantity], lists_levels: true)
+}
+
+fn known_quantities(state: State, viewer: Viewer) -> List<Text> {
+  claim every name: Text { result.has(name) == is_known(state, viewer, name) }
+
+  series = state.series_sizes.all().under(viewer.project()).keys()
+  targets = state.targets.all().under(viewer.project()).keys()
+  prove every key in series { has_posted(state, viewer, key.1, key.2) }
+  prove every key in targets { state.targets.row((viewer.project(), key.1)) is not none }
+  prove every name: Text {
+    every run: Text {
+      if has_posted(state, viewer, name, run) { series.has((viewer.project(), name, run)) }
+    }
+  }
+
+  prove every name: Text {
+    if state.targets.row((viewer.project(), name)) is not none {
+      targets.has((viewer.project(), name))
+    }
+  }
+
+  names = series.map(key => key.1) + targets.map(key => key.1)
+  prove every name: Text { names.has(name) == is_known(state, viewer, name) }
+  Set.of(names).keys().sorted()
+}
+
+fn Report.on(state: State, viewer: Viewer, names: [Text], lists_levels: Bool) -> Report {
+  claim if succeeds {
+    result.is_faithful(state, viewer) and result.quantities.map(part => part.quantity) == names
+  }
+
+  var quantities = List<QuantityReport>()
+  for done, name in names {
+    invariant quantities.map(part => part.quantity) == names[..done]
+    invariant every part in quantities { is_faithful(part, state, viewer) }
+
+    quantities.push(part_on(state, viewer, name, lists_levels))
+  }
+
+  Report {
+    settled: quantities.any(part => part.target is not none)
+      and quantities.all(part => part.target is none or part.settled),
+    quantities,
+    excluded_runs: excluded_runs(state, viewer),
+  }
+}
+
+fn part_on(state: State, viewer: Viewer, quantity: Text, lists_levels: Bool) -> QuantityReport {
+  claim if succeeds {
+    result.quantity == quantity and is_faithful(result, state, viewer)
+  }
+
+  findings = findings_on(state, viewer, quantity)
+  QuantityReport.of(quantity, findings, viewer.target(state, quantity), lists_levels)
+}
+
+// Returns a finding for each run that has ever posted the quantity, unless a lead has excluded it.
+fn findings_on(state: State, viewer: Viewer, quantity: Text) -> List<Finding> {
+  claim if succeeds { are_all_findings(result, state, viewer, quantity) }
+
+  runs = runs_taking_part(state, viewer, quantity)
+  var findings = List<Finding>()
+  for done, run in runs {
+    invariant findings.size == done
+    invariant every i, finding in findings {
+      finding.run == runs[i] and has_its_history(finding, state, viewer, quantity)
+    }
+
+    stored = Series { project: viewer.project(), quantity, run }.load(state, viewer)
+    findings.push(Finding.of(run, viewer.run(state, run).timeline, stored))
+  }
+
+  findings
+}
+
+fn runs_taking_part(state: State, viewer: Viewer, quantity: Str) -> List<Text> {
+  claim every run: Text { result.has(run) == takes_part(state, viewer, quantity, run) }
+  claim result.all_distinct(run => run)
+
+  series = state.series_sizes.all().under((viewer.project(), quantity)).keys()
+  prove every key in series {
+    key.0 == viewer.project() and key.1 == quantity and has_posted(state, viewer, quantity, key.2)
+  }
+
+  prove every run: Text {
+    if has_posted(state, viewer, quantity, run) { series.has((viewer.project(), quantity, run)) }
+  }
+
+  runs = series.map(key => key.2)
+  prove runs.all_distinct(run => run)
+  prove every run: Text { runs.has(run) == has_posted(state, viewer, quantity, run) }
+  runs.filter(run => not state.exclusions.has((viewer.project(), run)))
+}
+
+fn excluded_runs(state: State, viewer: Viewer) -> Map<Text, Text> {
+  claim every run: Text {
+    result.get(run) == viewer.sees(state.exclusions.row((viewer.project(), run)))
+  }
+
+  var reasons = Map<Text, Text>()
+  for row in state.exclusions.all().under(viewer.project()) {
+    invariant every run: Text {
+      key = (viewer.project(), run)
+      reasons.get(run)
+        == if _rest.rows_left().get(key) is none {
+          viewer.sees(state.exclusions.row(key))
+        } else {
+          none
+        }
+    }
+
+    reasons[row.key().1] = viewer.open(row.value())
+  }
+
+  reasons
+}
