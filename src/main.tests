@@ -4,6 +4,7 @@ import tasks
 import server/access_test { Customer }
 import server/request_search
 import server/scenarios { Reply, TestClient, anonymous, as_user, day, kill, start, wait }
+import server/two_worlds
 import ./signals
 
 with scenarios
@@ -488,6 +489,95 @@ test "a project is settled once it has targets, and all of them are met" {
   })
 }
 
+test "a report gives the mean, error and spread of its runs together" {
+  with_server(() => {
+    ann = sign_up("ann")
+    project = start_project(ann)
+    _ = post(ann, start_run(ann, project, "r1"), 0, List.filled_by(256, step => (step, 3.0)))
+    _ = post(ann, start_run(ann, project, "r2"), 0, List.filled_by(512, step => (step, 4.0)))
+    report = ann.get("{project}/report")
+    expect ["mean", "standard_error", "spread"].map(field => report.json_at("quantities.0.{field}"))
+      == ["3.5", "0.5", "1"]
+  })
+}
+
+// One name begins with the other, so that a range of keys which is too wide would mix them up.
+type Pair = a | ab
+type Slot = Int where 0 <= it <= 3
+type Move = post(Pair, Pair, Slot) | restart(Pair, Slot) | exclude(Pair) | include(Pair)
+type Moves = List<Move> where it.size <= 16
+
+data Line { run: Pair, quantity: Pair, step: Int, value: F64, survives: Bool }
+
+data RunSeen is json.Json { run: Text, abandoned: Int, trimmed: Int, averaged: Int, mean: F64? }
+
+data QuantitySeen is json.Json { quantity: Text, runs: List<RunSeen> }
+
+// The model is one list of all that was posted, in which a restart marks what it abandons.
+test "a report agrees with a plain model of several runs and quantities" (moves: Moves) {
+  set_time_limit(5m)
+  with_server(() => {
+    ann = sign_up("ann")
+    project = start_project(ann)
+    runs = Pair.all.map(run => start_run(ann, project, run.name))
+    var lines = List<Line>(), attempts = [0, 0], checkpoints = [-1, -1], excluded = [false, false]
+    for number, move in moves {
+      match move {
+        :post(run, quantity, slot) => {
+          (step, value) = (checkpoints[Int(run)] + 1 + slot, F64(number))
+          line = Line { run, quantity, step, value, survives: true }
+          if lines.any(it => Line { ..it, value } == line) { continue }
+          values = json.object().put(quantity.name, value).finish()
+          frame = `{"step":` + "{step}" + `,"values":` + values + "}"
+          batch = `{"attempt":` + "{attempts[Int(run)]}" + `,"frames":[` + frame + "]}"
+          expect ann.post("{runs[Int(run)]}/measurements", batch).int_at("added") == 1
+          lines.push(line)
+        }
+        :restart(run, checkpoint) => {
+          attempts[Int(run)] += 1
+          checkpoints[Int(run)] = checkpoint
+          expect restart(ann, runs[Int(run)], attempts[Int(run)], checkpoint).status() == 201
+          for edit line in lines {
+            if line.run == run and line.step > checkpoint { line.survives = false }
+          }
+        }
+        :exclude(run) => {
+          expect ann.put("{runs[Int(run)]}/exclusion", `{"reason":"slow"}`).status() == 200
+          excluded[Int(run)] = true
+        }
+        :include(run) => {
+          status = ann.delete("{runs[Int(run)]}/exclusion").status()
+          expect status == if excluded[Int(run)] { 204 } else { 404 }
+          excluded[Int(run)] = false
+        }
+      }
+    }
+
+    seen = json.decode<List<QuantitySeen>>(ann.get("{project}/report").json_at("quantities"))
+    quantities = Pair.all.filter(quantity => lines.any(line => line.quantity == quantity))
+    expect seen.map(it => it.quantity) == quantities.map(quantity => "{quantity.name}")
+    for i, quantity in quantities {
+      posted = lines.filter(line => line.quantity == quantity and not excluded[Int(line.run)])
+      counted = Pair.all.filter(run => posted.any(line => line.run == run))
+      expect seen[i].runs.map(it => it.run) == counted.map(run => "{run.name}")
+      for j, run in counted {
+        expect_run(seen[i].runs[j], posted.filter(line => line.run == run))
+      }
+    }
+  })
+}
+
+fn expect_run(seen: RunSeen, posted: [Line]) {
+  history = posted.filter(line => line.survives).sorted_by(line => line.step)
+  expect seen.abandoned == posted.size - history.size
+  expect seen.trimmed + seen.averaged == history.size
+  kept = history.last_items(seen.averaged)
+  match seen.mean {
+    some(mean) => expect (mean - kept.sum(line => line.value) / F64(kept.size)).abs() < 1e-9
+    none => expect history.is_empty()
+  }
+}
+
 // The next tests find each route by themselves, starting from what this sends.
 fn set_up_customer(name: Str) -> Customer {
   (lead, spare) = (sign_up(name), log_in(name))
@@ -526,6 +616,30 @@ test "each route keeps projects apart" {
   access_test.run(with_server, set_up_customer, [
     :shared_input("PUT /projects/:project/people/:name", "name"),
   ])
+}
+
+test "an outsider can't tell what happens in a project" {
+  set_time_limit(10m)
+  two_worlds.run(with_server, worlds => {
+    (ann, bo, _) = (sign_up("ann"), sign_up("bo"), sign_up("cy"))
+    project = start_project(ann)
+    run = start_run(ann, project, "r1")
+
+    // Bo has a project with the same names in it, and Di used to belong to Ann's.
+    _ = post(bo, start_run(bo, start_project(bo), "r1"), 0, [(10, 1.0)])
+    di = add_scientist(ann, project, "di")
+    _ = ann.delete("{project}/people/di")
+
+    _ = worlds.secretly(owner: ann, outsiders: [bo, di, anonymous()], () => {
+      expect ann.put("{project}/people/cy", `{"role":"scientist"}`).status() == 200
+      _ = start_run(ann, project, "r2")
+      expect post(ann, run, 0, [(10, 2.0)]).status() == 200
+      expect restart(ann, run, 1, 10).status() == 201
+      expect ann.put("{project}/targets/energy", `{"max_error":1,"tolerance":1}`).status() == 200
+      expect ann.put("{run}/exclusion", `{"reason":"wrong salt"}`).status() == 200
+      ann.post("/projects", `{"title":"Ligand 8"}`)
+    })
+  })
 }
 
 test "no sequence of requests breaks a rule" (seed: request_search.Seed) {
