@@ -2,9 +2,10 @@
 // themselves.
 import error
 import server/http
+import server/marks
 import server/private_rows { Private, Reader }
 import server/saved_state { Tx }
-import ./state { Role, Run, State }
+import ./state { database, Role, Run, State }
 import ./verdict { Target }
 
 // One of a project's people. The fields are private, so that handlers can't test a role.
@@ -12,25 +13,49 @@ pub check Viewer { reader: Reader, role: Role }
 
 // An outsider gets 404, as if the project didn't exist.
 pub fn viewer_for(state: State, caller: http.SignedIn<Text>, project: Str) -> Viewer {
-  claim if succeeds {
-    state.people.row((result.reader.owner, caller.id)) == result.role
+  claim if state.people.row((project, caller.id)) is some(role) {
+    succeeds and result.reader.owner == project and result.role == role
+  } else {
+    fails refusal and identical(refusal, error.not_found())
   }
 
-  role = error.found(state.role_of(project, caller.id))
+  role = state.role_of(project, caller.id) else fail error.not_found()
   Viewer { reader: private_rows.read_as(project), role }
 }
 
 // The same for whoever a change is for, which the store's rules know too.
 pub fn writer_for(state: State, tx: Tx, project: Str) -> Viewer {
-  claim if succeeds {
-    state.people.row((result.reader.owner, tx.user_id)) == result.role
+  claim if state.people.row((project, tx.user_id)) is some(role) {
+    succeeds and result.reader.owner == project and result.role == role
+  } else {
+    fails refusal and identical(refusal, error.not_found())
   }
 
-  role = error.found(state.role_of(project, tx.user_id))
+  role = state.role_of(project, tx.user_id) else fail error.not_found()
   Viewer { reader: private_rows.read_as(project), role }
 }
 
+// Runs a read for one of the project's people. Keys and counts aren't `Private`, so an outsider's
+// read mustn't get as far as the State.
+pub fn read_project<T: Copy + Owned>(
+  request: http.Request,
+  caller: http.SignedIn<Text>,
+  project: Str,
+  look: pure fn(State, Viewer) -> T fails error.Error allowing marks.Rows,
+) -> T {
+  database.read(request, state => {
+    // Whatever is stored, an outsider gets the same refusal.
+    claim if state.people.row((project, caller.id)) is none {
+      fails refusal and identical(refusal, error.not_found())
+    }
+
+    look(state, viewer_for(state, caller, project))
+  })
+}
+
 pub fn lead_for(state: State, tx: Tx, project: Str) -> Viewer {
+  claim succeeds == (state.people.row((project, tx.user_id)) == :lead)
+
   viewer = writer_for(state, tx, project)
   if viewer.role is not :lead {
     fail error.forbidden("only a lead may do that", code: "not_lead")
@@ -56,6 +81,10 @@ pub fn Viewer.run(self, state: State, name: Str) -> Run {
 // Returns a run for its owner or a lead to add measurements or a restart to.
 pub fn Viewer.run_to_extend(self, state: State, tx: Tx, name: Str) -> Run {
   claim if succeeds { result.owner_id == tx.user_id or @role is :lead }
+  claim if @sees(state.runs.row((@project(), name))) is some(run)
+      and (run.owner_id == tx.user_id or @role is :lead) {
+    succeeds and result == run
+  }
 
   run = @run(state, name)
   if run.owner_id != tx.user_id and @role is not :lead {

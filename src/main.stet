@@ -28,6 +28,10 @@ claim never uses private_rows.read_as except [
   state.State.rules,
 ]
 
+// Only the list of the caller's own projects is read without first asking who belongs to a project.
+claim never uses saved_state.Database.read except [access.read_project, projects.list]
+claim never uses saved_state.Database.state except [saved_state.Database.read]
+
 fn add_routes(edit router: http.Router<Text>) {
   accounts.add_routes(edit router)
   projects.add_routes(edit router)

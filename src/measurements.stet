@@ -71,8 +71,7 @@ fn list(
   quantity: Name,
   wanted: Wanted,
 ) -> MeasurementList {
-  database.read(request, state => {
-    viewer = access.viewer_for(state, caller, project)
+  access.read_project(request, caller, project, (state, viewer) => {
     windows = viewer.run(state, run).timeline.windows()
     _ = error.found(state.series_sizes.get((project, quantity, run)))
     series = Series { project, quantity, run }

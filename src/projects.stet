@@ -49,8 +49,7 @@ data Person is Json { name: Text, role: Role }
 data People is Json { people: List<Person> }
 
 fn list_people(caller: SignedIn<Text>, request: Request, project: Str) -> People {
-  roles = database.read(request, state => {
-    viewer = access.viewer_for(state, caller, project)
+  roles = access.read_project(request, caller, project, (state, viewer) => {
     state.people.all().under(viewer.project()).to_list()
   })
 

@@ -14,14 +14,11 @@ pub fn add_routes(edit router: http.Router<Text>) {
 }
 
 fn show_project(caller: SignedIn<Text>, request: Request, project: Str) -> Report {
-  database.read(
-    request,
-    state => Report.on_project(state, access.viewer_for(state, caller, project)),
-  )
+  access.read_project(request, caller, project, (state, viewer) => Report.on_project(state, viewer))
 }
 
 fn show_quantity(caller: SignedIn<Text>, request: Request, project: Str, quantity: Name) -> Report {
-  database.read(request, state => {
-    Report.on_quantity(state, access.viewer_for(state, caller, project), quantity)
+  access.read_project(request, caller, project, (state, viewer) => {
+    Report.on_quantity(state, viewer, quantity)
   })
 }

@@ -44,8 +44,7 @@ data RunSummary is Json { name: Text, attempt: Int, excluded: Text? }
 data RunList is Json { runs: List<RunSummary> }
 
 fn list(caller: SignedIn<Text>, request: Request, project: Str) -> RunList {
-  database.read(request, state => {
-    viewer = access.viewer_for(state, caller, project)
+  access.read_project(request, caller, project, (state, viewer) => {
     runs = state.runs.all().under(project).map(row => {
       (_, name) = row.key()
       attempt = viewer.open(row.value()).timeline.current_attempt()
@@ -57,9 +56,11 @@ fn list(caller: SignedIn<Text>, request: Request, project: Str) -> RunList {
 }
 
 fn show(caller: SignedIn<Text>, request: Request, project: Str, run: Name) -> RunView {
-  database.read(
+  access.read_project(
     request,
-    state => view(run, access.viewer_for(state, caller, project).run(state, run)),
+    caller,
+    project,
+    (state, viewer) => view(run, viewer.run(state, run)),
   )
 }
 

@@ -22,8 +22,7 @@ pub fn add_routes(edit router: http.Router<Text>) {
 data TargetList is Json { targets: Map<Text, Target> }
 
 fn list(caller: SignedIn<Text>, request: Request, project: Str) -> TargetList {
-  database.read(request, state => {
-    viewer = access.viewer_for(state, caller, project)
+  access.read_project(request, caller, project, (state, viewer) => {
     targets = state.targets.all().under(project).map(row => (row.key().1, viewer.open(row.value())))
     TargetList { targets: Map.of_pairs(targets) }
   })
