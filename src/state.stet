@@ -100,8 +100,11 @@ fn State.has_lead(self, project: Str, member: Str) -> Bool { @role_of(project, m
 
 // Returns whether the reader's project has this run, and the member is its owner or a lead.
 fn State.may_extend(self, reader: Reader, name: Str, member: Str) -> Bool {
-  run = @runs.get((reader.owner, name))?.read(reader) else return false
-  run.owner_id == member or @has_lead(reader.owner, member)
+  // This runs for each page, and `get` would copy all of the run's restarts.
+  is_lead = @has_lead(reader.owner, member)
+  @runs.read((reader.owner, name), row => {
+    row.read(reader) is some(run) and (is_lead or run.owner_id == member)
+  }) else false
 }
 
 // Returns whether all that a page had is still in it, or in the pages that were split from it.
@@ -117,6 +120,21 @@ fn State.still_holds(self, reader: Reader, key: PageKey, earlier: Page) -> Bool 
   }
 
   found == wanted.size
+}
+
+// Returns whether a page's measurements lie from its own key up to the next page's.
+fn State.is_in_place(self, key: PageKey, page: Page) -> Bool {
+  first = page.measurements.first() else return true
+  last = page.measurements[page.measurements.size - 1]
+  overlapped = @pages.all().after(key).through((key.0, key.1, key.2, last.attempt, last.step))
+  (key.3, key.4) <= (first.attempt, first.step) and overlapped.limit(1).keys().is_empty()
+}
+
+// Returns whether the series' page before this key, if it has one, ends before the key.
+fn State.has_room_at(self, reader: Reader, key: PageKey) -> Bool {
+  earlier = @pages.all().under((key.0, key.1, key.2)).before(key).reversed().limit(1).values()
+  previous = (earlier.first() else return true).read(reader) else return false
+  previous.measurements.last() is not some(last) or (last.attempt, last.step) < (key.3, key.4)
 }
 
 // Returns whether each series' count has moved by as much as its pages have since `before`.
@@ -215,6 +233,15 @@ pub State is saved_state.Stored {
     })
 
     tx.guard_rule("a stored measurement is never lost or changed", measurements_stay)
+
+    // Overlapping pages could hold a step twice, and no later change could take one of them out.
+    pages_apart = pages.all_changes(before.pages, (key, old_row, new_row) => {
+      reader = private_rows.read_as(key.0)
+      page = (new_row else return true).read(reader) else return false
+      after.is_in_place(key, page) and (old_row is not none or after.has_room_at(reader, key))
+    })
+
+    tx.guard_rule("a series' pages never overlap", pages_apart)
 
     // A report finds a quantity's runs by their counts, so it would miss a series that had none.
     series_stay = series_sizes.all_changes(

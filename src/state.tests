@@ -109,6 +109,17 @@ test "a stored measurement is never lost or changed" {
   expect broken_rule("ann", state => state.pages.remove(("p", "energy", "r", 0, 0))) == rule
 }
 
+test "a series' pages never overlap" {
+  rule = "a series' pages never overlap"
+  expect broken_rule("bo", state => put_page(edit state, 20, [(20, 9.0)])) == rule
+  expect broken_rule("bo", state => put_page(edit state, 15, [(15, 1.5)])) == rule
+  expect broken_rule("bo", state => put_page(edit state, 30, [(20, 9.0), (30, 3.0)])) == rule
+  expect broken_rule("bo", state => {
+    put_page(edit state, 0, [(10, 1.0), (20, 2.0), (30, 9.0)])
+    put_page(edit state, 30, [(30, 3.0)])
+  }) == rule
+}
+
 fn put_volumes(edit state: State) {
   energies = state.pages.get(("p", "energy", "r", 0, 0)) else panic("it's put first")
   state.pages.put(("p", "volume", "r", 0, 0), energies)
