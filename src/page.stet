@@ -47,13 +47,7 @@ pub fn Page.add_all(edit self, timeline: Timeline, posted: [Measurement]) -> Siz
   claim if succeeds and result == 0 { identical(self, old self) }
 
   var added = 0
-  for done, new in posted {
-    invariant every earlier in posted[..done] {
-      any first in @measurements {
-        first.shares_place(earlier) and timeline.is_repeat(first, earlier)
-      }
-    }
-
+  for new in posted {
     match @add(new) {
       none => added += 1
       some(first) => if not timeline.is_repeat(first, new) {

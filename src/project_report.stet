@@ -145,12 +145,7 @@ fn Report.on(state: State, viewer: Viewer, names: [Text], lists_levels: Bool) ->
   }
 
   var quantities = List<QuantityReport>()
-  for done, name in names {
-    invariant quantities.map(part => part.quantity) == names[..done]
-    invariant every part in quantities { is_faithful(part, state, viewer) }
-
-    quantities.push(part_on(state, viewer, name, lists_levels))
-  }
+  for name in names { quantities.push(part_on(state, viewer, name, lists_levels)) }
 
   Report {
     settled: quantities.any(part => part.target is not none)

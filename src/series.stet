@@ -118,6 +118,7 @@ pub fn Series.add(
       if @holds(old state, viewer, it) { @holds(state, viewer, it) }
     }
 
+    // Nothing is made up. Without this, the proof needs the longest search.
     invariant every it: Measurement {
       if @holds(state, viewer, it) { @holds(old state, viewer, it) or posted.has(it) }
     }

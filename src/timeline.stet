@@ -62,12 +62,7 @@ pub fn Timeline.author_of(self, step: Step, reporter: Size) -> Size {
     == every later in reporter..@checkpoints.size { step <= @checkpoints[later] }
 
   var author = reporter
-  while author > 0 and step <= @checkpoints[author - 1] {
-    invariant author <= reporter
-    invariant every later in author..reporter { step <= @checkpoints[later] }
-
-    author -= 1
-  }
+  while author > 0 and step <= @checkpoints[author - 1] { author -= 1 }
 
   author
 }
