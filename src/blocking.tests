@@ -56,3 +56,10 @@ test "equal values have no error, and a large offset costs no accuracy" {
   shifted = plateau_in(plus(values, _ => -1e9))
   expect (shifted.standard_error / plateau_in(values).standard_error - 1.0).abs() < 1e-4
 }
+
+test "blocks outlast the correlation just past the published bound" {
+  // The variance has grown fourfold, so 32³ is 2Ng² at N = 1,024.
+  level = Level { block_size: 32, blocks: 31, standard_error: 2.0 }
+  expect level.outlasts_correlation(Level { block_size: 1, blocks: 1_023, standard_error: 1.0 })
+  expect not level.outlasts_correlation(Level { block_size: 1, blocks: 1_024, standard_error: 1.0 })
+}

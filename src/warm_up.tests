@@ -33,3 +33,11 @@ test "no other cut leaves a smaller error" (numbers: List<i8>) {
     expect chosen <= plain_score(values[cut..]) + 1e-9
   }
 }
+
+test "a slope is a drift from three standard errors on, whichever way it goes" {
+  // This noise has no slope of its own, and gives a fitted one a standard error of 0.0409.
+  values = List.filled_by(20, i => if i % 4 is 0 | 3 { 1.0 } else { -1.0 })
+  sign = each(1.0, -1.0)
+  expect not has_trend(plus(values, time => sign * 0.122 * time))
+  expect has_trend(plus(values, time => sign * 0.123 * time))
+}
