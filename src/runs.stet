@@ -78,6 +78,14 @@ fn restart(
   new: Restart,
 ) -> Response {
   database.write(request, caller, (state, tx) => {
+    // A restart is only acknowledged once its attempt has the checkpoint that was announced.
+    claim if succeeds {
+      any access.writer_for(_, _, _) returned viewer {
+        viewer.sees(state.runs.row((project, run))) is some(saved)
+          and saved.timeline.checkpoints.get(new.attempt - 1) == new.checkpoint
+      }
+    }
+
     var restarted = access.writer_for(state, tx, project).run_to_extend(state, tx, run)
     if restarted.timeline.checkpoints.get(new.attempt - 1) == new.checkpoint {
       return http.json_of(200, view(run, restarted))

@@ -21,6 +21,8 @@ pub fn Measurement.precedes(self, other: Measurement) -> Bool {
 }
 
 pub fn Measurement.shares_place(self, other: Measurement) -> Bool {
+  claim result == not (@precedes(other) or other.precedes(self))
+
   @attempt == other.attempt and @step == other.step
 }
 
