@@ -3,6 +3,7 @@ import json
 import tasks
 import server/access_test { Customer }
 import server/request_search
+import server/rules
 import server/scenarios { Reply, TestClient, anonymous, as_user, day, kill, start, wait }
 import server/two_worlds
 import ./signals
@@ -103,6 +104,51 @@ test "a lead chooses who sees a project" {
     expect ann.delete("{project}/people/bo").status() == 204
     expect bo.get("{project}/people").status() == 404
     expect bo.get("/projects").int_at("projects.size") == 0
+  })
+}
+
+fn join(name: Str) -> Reply {
+  anonymous()
+    .post("/join", json.object().put("name", name).put("password", "a long password").finish())
+}
+
+test "nobody signs up under an email address, since no lead could add them" {
+  with_server(() => {
+    expect join("bo@example.com").status() == 400
+    expect join("bo@example.com").text_at("error") == "bad_name"
+    expect join("bo.example.com").status() == 200
+  })
+}
+
+// A store can still have accounts from when an email address could be a name.
+fn save_old_account(name: Str) {
+  with saved_state.Store = saved_state_disk.open(database) {
+    password = members.hash_password("{name} password", database)
+    database.change(rules.no_caller(), (_, tx) => {
+      _ = members.add_account(edit tx, name, password, database)
+    })
+  }
+}
+
+fn main_with_old_account() -> u8 {
+  save_old_account("fay@example.com") catch _ { return 1 }
+  main()
+}
+
+test "a founder whose name is an email address can be demoted and removed, but not added" {
+  scenarios.run(main_with_old_account, () => {
+    (fay, ann) = (log_in("fay@example.com"), sign_up("ann"))
+    project = start_project(fay)
+    expect fay.put("{project}/people/ann", `{"role":"lead"}`).status() == 200
+
+    path = "{project}/people/fay@example.com"
+    expect ann.put(path, `{"role":"scientist"}`).status() == 200
+    expect fay.put(path, `{"role":"lead"}`).status() == 403
+    expect ann.delete(path).status() == 204
+    expect fay.get("{project}/report").status() == 404
+
+    // Nothing shows that the address is Fay's, so it doesn't get her a project's data.
+    expect ann.put(path, `{"role":"scientist"}`).status() == 404
   })
 }
 
