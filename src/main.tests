@@ -112,6 +112,33 @@ fn join(name: Str) -> Reply {
     .post("/join", json.object().put("name", name).put("password", "a long password").finish())
 }
 
+// Between them, these spell plain names, email addresses, and what a path treats specially.
+const name_pieces: List<Text> = ["", "Bo", "É", "@", ".", "/", "%2F", " ", "?"]
+
+test "whoever can sign up can be added and removed by that name" {
+  set_time_limit(5m)
+  first = each(name_pieces)
+  names = name_pieces.flat_map(second => name_pieces.map(third => "{first}{second}{third}"))
+  with_server(() => {
+    ann = sign_up("ann")
+    project = start_project(ann)
+    for name in Set.of(names) {
+      joined = join(name)
+      if joined.status() == 400 {
+        expect name.is_empty() or name.bytes.any(byte => byte is '@' | '.' | '/' | ' ')
+        continue
+      }
+
+      newcomer = as_user(name).with_login(joined)
+      path = "{project}/people/{name.percent_encode()}"
+      expect ann.put(path, `{"role":"lead"}`).status() == 200
+      expect newcomer.get("{project}/report").status() == 200
+      expect ann.delete(path).status() == 204
+      expect newcomer.get("{project}/report").status() == 404
+    }
+  })
+}
+
 test "nobody signs up under an email address, since no lead could add them" {
   with_server(() => {
     expect join("bo@example.com").status() == 400
