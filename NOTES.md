@@ -31,4 +31,5 @@
 - A step is a whole number from 0 to 2^53 - 1, a value is within ±1e100, and a target's `max_error` and `tolerance` are from 1e-100 to 1e100.
 - A run's or a quantity's name is case-sensitive, has up to 64 ASCII letters, digits or `_.-`, and begins with a letter or a digit.
 - Abandoned values count toward the limits. A write past a limit gets 409 `over_quota`, or 413 for a batch that's too large.
+- An account's name can't be an email address, so one with an `@` after its first character gets 400 `bad_name`. An older account with such a name still works, and a lead can change its role or remove it, but can't add it to a project.
 - Accounts, projects and runs can't be deleted. Someone who's removed from a project loses it at once, as do their keys, and their runs stay.

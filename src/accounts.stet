@@ -1,4 +1,5 @@
 // Signing up, logging in and out, and the keys that jobs sign in with.
+import error
 import json { Json }
 import server/account
 import server/api_keys
@@ -26,7 +27,14 @@ pub fn add_routes(edit router: http.Router<Text>) {
 
 // server/members limits the rate of these two itself.
 fn join(_: Anyone<NoLimit>, request: Request) -> Response {
-  members.sign_up_by_name(request, database)
+  members.sign_up_and_log_in(request, members.login_in(request, "name"), database, (_, member) => {
+    // The service sends no mail, so it could never tell a lead whose an address really is.
+    if member.unconfirmed {
+      fail error.bad_request("a name can't be an email address", code: "bad_name")
+    }
+
+    member.to_member().to_response()
+  })
 }
 
 fn log_in(_: Anyone<NoLimit>, request: Request) -> Response {

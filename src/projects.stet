@@ -2,11 +2,13 @@
 import error
 import json { Json }
 import server/http { Created, Reply, Request, Response, SignedIn }
+import server/members { Member }
 import server/private_rows { Private }
+import server/saved_state { Tx }
 import server/verbs { Verbs }
 import ./access
 import ./limits
-import ./state { database, Project, Role, Title }
+import ./state { database, Project, Role, State, Title }
 
 pub fn add_routes(edit router: http.Router<Text>) {
   router.write("POST /projects", create)
@@ -62,6 +64,14 @@ fn list_people(caller: SignedIn<Text>, request: Request, project: Str) -> People
   People { people: people.sorted_by(person => person.name[..]) }
 }
 
+// An older account may be named by an email address, which anyone could have typed. It's only found
+// if it already belongs to the project, so that a lead can demote or remove it.
+fn account_named(state: State, tx: Tx, project: Str, name: Str) -> Member {
+  account = error.found(tx.members.any_by_name(name))
+  if account.unconfirmed and state.role_of(project, account.id) is none { fail error.not_found() }
+  account
+}
+
 data NewRole is Json { role: Role }
 
 fn set_role(
@@ -73,7 +83,7 @@ fn set_role(
 ) -> Response {
   database.write(request, caller, (state, tx) => {
     _ = access.lead_for(state, tx, project)
-    account = error.found(tx.members.by_name(name))
+    account = account_named(state, tx, project, name)
     state.people.put((project, account.id), new.role)
     people = state.people.count_under(project)
     limits.check_quota(people, limits.max_people_per_project, "people in a project")
@@ -84,7 +94,7 @@ fn set_role(
 fn remove_person(caller: SignedIn<Text>, request: Request, project: Str, name: Str) -> Response {
   database.write(request, caller, (state, tx) => {
     _ = access.lead_for(state, tx, project)
-    account = error.found(tx.members.by_name(name))
+    account = account_named(state, tx, project, name)
     _ = error.found(state.role_of(project, account.id))
     state.people.remove((project, account.id))
     tx.withhold_stored_responses(account.id)
