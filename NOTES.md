@@ -1,10 +1,13 @@
 # Notes
 
 ## Open questions
-- **Which runs are compared?** The spec doesn't say how runs are grouped. A project is taken to be one simulated system, and all of its runs to be independent copies of it. Nothing checks that they really are independent.
+- **Which runs are compared?** The spec doesn't say how runs are grouped. A project is taken to be one simulated system, and all of its runs to be independent copies of it. Nothing checks that they really are independent, so one file posted as two runs meets `min_runs`, agrees with itself and shrinks the error bar by 29%. The alternative is to flag runs whose values are identical.
 - **May a run be left out?** A run that died early would keep a quantity unsettled for good, so a lead may exclude one. That can also hide a real disagreement, so it takes a reason, and every report names the excluded runs.
-- **Can a job go back to a checkpoint that was itself abandoned?** The spec says that abandoned steps never enter an average, so they never come back. A checkpoint is always taken to lie on the surviving history.
-- **Who may sign up?** Anyone who can reach the service may sign up and start a project. They see no other project until its lead adds them.
+- **Can a job go back to a checkpoint that was itself abandoned?** The spec says that abandoned steps never enter an average, so they never come back. A checkpoint is always taken to lie on the surviving history. So if a job restarts from step 10, dies at 15, and then restarts from its first attempt's checkpoint at 20, the dead attempt's steps 11 to 15 are averaged without warning. README.md says how a job avoids that. The alternative is for a restart to name the attempt that wrote its checkpoint.
+- **Who may sign up?** Anyone who can reach the service may sign up and start a project. They see no other project until its lead adds them. But they can take a name that a lead mistakes for a colleague's, and they can fill the server: with 2 GB of memory, one account's 900 batches of new quantities took under two minutes, and then everyone's measurements got 507. Nothing can be deleted to undo that. The alternative is sign-up by invitation, since a quota for each account wouldn't stop someone who opens several.
+- **Should a lead's key have a lead's reach?** It can post to or restart any run in any of that lead's projects, and a restart can't be taken back. The alternative is to limit a key to its owner's own runs.
+- **Should one run's chance drift hold up a whole report?** A run that has truly settled is still called `warming_up` about 0.7% of the time, however long it is. So a project with 10 runs of 20 quantities is settled as a whole at most about a quarter of the time. The alternative is a threshold that rises with the number of runs, which would miss more real drifts.
+- **Is the choice of block size strict enough?** A slow motion under fast noise can pass for independent blocks. With one a fifth as large as the noise, in runs only 20 times as long as its memory, 40% of single runs had enough blocks and no drift, and 15% of those were over four error bars from the truth. The alternative is a stricter test, which needs longer runs. A higher `min_runs` also helps.
 
 ## What must always hold
 1. A step that a restart abandoned never enters an average, even if it arrives after the restart.

@@ -7,7 +7,7 @@ An HTTP service that collects values from long molecular simulations, and decide
     stet build
     tmp/main
 
-It listens on `HOST` and `PORT` (127.0.0.1:8080), and keeps its data in the folder `DATA` (data/). Set `HOSTS` to the names that it's called by. Allow it 2 GB of memory if several people will ask for reports on the longest runs at once.
+Anyone who can reach it can sign up and fill its memory, so keep it on a network that you trust. It listens on `HOST` and `PORT` (127.0.0.1:8080), and keeps its data in the folder `DATA` (data/). Set `HOSTS` to the names that it's called by. Allow it 2 GB of memory if several people will ask for reports on the longest runs at once.
 
 This signs up, starts a project with a target, and posts a run that restarts:
 
@@ -30,7 +30,7 @@ A project is one simulated system, and its runs are independent copies of it. `P
 
 | Route | Body or query | Who may |
 |-|-|-|
-| `POST /join`, `POST /login` | `name`, `password` | Anyone |
+| `POST /join`, `POST /login` | `name` (not an email address), `password` | Anyone |
 | `POST /logout` | | Signed in |
 | `POST /keys`, `GET /keys`, `DELETE /keys/ID` | `label`, `password` | Signed in |
 | `POST /projects`, `GET /projects` | `title`, or `?from=` the last reply's `next` | Signed in. The founder becomes a lead |
@@ -48,6 +48,8 @@ A project is one simulated system, and its runs are independent copies of it. `P
 A session lasts 30 days, so give a job a key. It's sent as a bearer token, acts as its owner, and works only on the routes marked *.
 
 **Restarts.** A run begins as attempt 0. A job that restarts reads the run's `attempt`, announces the next one with its checkpoint's step, and posts under that number from then on. Steps after the checkpoint are abandoned. A batch or an announcement can safely be sent again, and batches may arrive in any order.
+
+If a job goes back to a checkpoint that an earlier restart abandoned, it has to announce the last step that its history shares with the surviving one, and then send its whole output again. Announcing the checkpoint's own step would mix the two histories.
 
 ## Reading a report
 For each run and quantity, the service:
@@ -67,7 +69,7 @@ The combined `mean` weights the runs equally. Its `standard_error` is the larger
 | `error_unknown` | There's no run, or one is too short to have an error bar |
 | `error_too_large` | The combined standard error is over `max_error` |
 
-The report as a whole is `settled` when it has a quantity with a target, and all such quantities are. No statistic can see a state that no run has visited, or a drift that's small beside the noise.
+The report as a whole is `settled` when it has a quantity with a target, and all such quantities are. No statistic can see a state that no run has visited, or a drift that's small beside the noise. A slow motion under fast noise can also leave an error bar several times too small.
 
 ## Limits
 A batch has up to 5,000 values and 1 MB. A run has up to 10,000 restarts, and 5 million values of each quantity. A project has up to 1,000 people, 1,000 targets, 500 runs, 10,000 pairs of a run and a quantity, and 200 million values, and a member can found 1,000 projects. On a four-core machine, a report takes about 0.15 s for each million values that it covers.
