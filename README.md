@@ -79,14 +79,14 @@ The proofs take the store's library and its sign-in on trust. They're about requ
 
 **Proved**
 - **Filing.** Once a batch is acknowledged, each of its values is stored under its own run, quantity and step, and the attempt that computed it. The exception is a second value at a later restart's checkpoint, where the first stands. A batch removes no value and adds no other, even when pages split. An acknowledged restart is saved with the checkpoint that was announced. The numbers in a batch's receipt are only tested.
-- **History.** A run's estimate is made from all of its stored values that survive its own restarts and no others, in order of step and with no step twice. No restart brings an abandoned step back. This rests on the values being loaded in order, which is checked on every report.
+- **History.** A run's estimate is made from all of its stored values that survive its own restarts and no others, in order of step and with no step twice. This rests on the values being loaded in order, which is checked on every report. No restart brings a stored value back once it's abandoned. The service takes a job's word for its checkpoint, and for which attempt a batch is from.
 - **Which runs count.** A quantity's report has each run that has posted it and isn't excluded, once, and the quantity's stored target. Reports find the runs by their counts of values, and no route can remove a count or store a value without one. A project's report has every quantity that's been posted or has a target, and every report names every exclusion.
 - **Settled.** A quantity is reported as settled exactly when it has a target, enough runs, every run warmed up with enough blocks, every two runs' means within the tolerance, and a small enough error. A report as a whole is settled exactly when it has a quantity with a target, and all such quantities are. Which obstacles are named is only tested.
-- **The numbers.** A run's mean and error bar come from the same trimmed values, and the blocks that are counted fit in them. The combined `mean`, `standard_error` and `spread` are as described above, in 64-bit floats. The two formulas underneath, for the mean and the standard error of a list, are only tested. So are where the warm-up ends and which size of block is chosen.
-- **Who may change what,** on every route. Only a lead changes a project's targets, exclusions or people, once its founder has started it. Only a run's owner or a lead adds measurements or restarts to it, and only while they belong to the project. The access checks also let in everyone who has that right.
+- **The numbers.** A run's mean and error bar come from the same trimmed values, and the blocks that are counted fit in them. The combined `mean`, `standard_error` and `spread` are as described above, in 64-bit floats. The two formulas underneath, for the mean and the standard error of a list, are only tested. So are where the warm-up ends, whether a run still drifts, and which size of block is chosen.
+- **Who may change what,** on every route. Only a lead changes a project's targets, exclusions or people, once its founder has started it. Only a run's owner or a lead adds measurements or restarts to it, and only while they belong to the project. The access checks also let in everyone who has that right. That a lead's change is saved as it was sent, and reaches the person that it names, is only tested.
 - **Who may see what.** A project's title, runs, measurements, targets and exclusions are only read for its people. An outsider's read of a project gets the same 404 whatever is stored. A project's list of people, and the names and counts of its runs and quantities, aren't sealed like its rows. That they don't leak through a write, `GET /projects` or a read of another project is only tested.
 
-The proofs about reports end at the record that a route returns. The lines in src/reports.stet that return it, and its JSON, are only tested.
+The proofs about reports end at the record that a route returns. They leave out a run's `first_step`, `last_step`, `block_size` and `levels`. Those, the lines in src/reports.stet that return the record, and its JSON are only tested.
 
 **Checked on every change,** which is refused if it breaks one of these: no stored measurement or restart is lost or altered, each count equals the number of values that it counts, no attempt's step is stored in two pages, and a project keeps a lead.
 
@@ -94,6 +94,7 @@ The proofs about reports end at the record that a route returns. The lines in sr
 - The statistics, against exact arithmetic and on made-up series whose true mean and error are known.
 - Repeated, late and simultaneous batches, the list of stored values, and reports on several runs, against a plain model or an exact answer.
 - Crashes and disk faults.
+- That whoever can sign up can be added to a project and removed from it by that name.
 - What keys may do, and that outsiders get the same replies from every route whether or not a project has changed.
 - That each rule on stored data refuses a bad change (src/state.tests).
 - The largest series (test/run.stet) and project (slow/full_project.stet).
