@@ -574,6 +574,83 @@ test "a report gives the mean, error and spread of its runs together" {
   })
 }
 
+// Returns the step to this power, mod 101, at each of `count` steps.
+fn residues(power: Size, count: Int, from: Int = 0) -> List<(Int, F64)> {
+  List.filled_by(count, i => (from + i, F64((from + i).pow(power) % 101)))
+}
+
+// Starts a project with a target, in which the runs a, b and so on have posted these energies.
+fn project_with(lead: TestClient, runs: [List<(Int, F64)>]) -> Text {
+  project = start_project(lead)
+  expect lead.put("{project}/targets/energy", `{"max_error":2,"tolerance":5}`).status() == 200
+  for i, energies in runs {
+    expect post(lead, start_run(lead, project, run_names[i]), 0, energies).status() == 200
+  }
+
+  project
+}
+
+const run_names: List<Text> = ["a", "b", "c", "d", "e"]
+
+data CopySeen is json.Json { run: Text, copy_of: Text? }
+
+// Returns "b copies a" for each such run in the project's report.
+fn copies_in(client: TestClient, project: Str) -> List<Text> {
+  runs = json.decode<List<CopySeen>>(client.get("{project}/report").json_at("quantities.0.runs"))
+  runs.filter_map(it => it.copy_of.map(original => "{it.run} copies {original}"))
+}
+
+test "a copied run keeps a quantity from settling, until a lead excludes it" {
+  with_server(() => {
+    ann = sign_up("ann")
+    project = project_with(ann, [residues(2, 2_000), residues(2, 2_000)])
+    expect obstacles(ann, project) == `["runs_identical"]`
+    expect copies_in(ann, project) == ["b copies a"]
+    report = ann.get("{project}/report/energy")
+    expect report.json_at("settled") == "false"
+    expect (json.decode<F64>(report.json_at("quantities.0.mean")) - 50.0245).abs() < 1e-9
+
+    _ = post(ann, start_run(ann, project, "c"), 0, residues(3, 2_000))
+    expect obstacles(ann, project) == `["runs_identical"]`
+    _ = ann.put("{project}/runs/b/exclusion", `{"reason":"reused seed"}`)
+    expect ann.get("{project}/report").json_at("settled") == "true"
+  })
+}
+
+test "a copy names the longest run that it copies, whatever their steps" {
+  with_server(() => {
+    ann = sign_up("ann")
+    spaced = residues(2, 2_000).map(((step, energy)) => (10 * step, energy))
+    project = project_with(ann, [residues(2, 1_500), residues(2, 2_000), spaced])
+    expect copies_in(ann, project) == ["a copies b", "c copies b"]
+  })
+}
+
+test "a copy that restarts is one until it takes its own way" {
+  with_server(() => {
+    ann = sign_up("ann")
+    project = project_with(ann, [residues(2, 2_000), residues(2, 2_000)])
+    _ = restart(ann, "{project}/runs/b", 1, 99)
+    expect copies_in(ann, project) == ["b copies a"]
+    _ = post(ann, "{project}/runs/b", 1, residues(3, 1_900, from: 100))
+    expect copies_in(ann, project).is_empty() and obstacles(ann, project) == `[]`
+  })
+}
+
+test "a run is only a copy once its values have changed 20 times" {
+  with_server(() => {
+    ann = sign_up("ann")
+    project = project_with(ann, [residues(2, 2_000), residues(2, 20)])
+    expect copies_in(ann, project).is_empty()
+    _ = post(ann, "{project}/runs/b", 0, residues(2, 1, from: 20))
+    expect copies_in(ann, project) == ["b copies a"]
+
+    sevens = List.filled_by(2_000, step => (step, 7.0))
+    constant = project_with(ann, [sevens, sevens])
+    expect copies_in(ann, constant).is_empty() and obstacles(ann, constant) == `[]`
+  })
+}
+
 // One name begins with the other, so that a range of keys which is too wide would mix them up.
 type Pair = a | ab
 type Slot = Int where 0 <= it <= 3
