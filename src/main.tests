@@ -651,6 +651,85 @@ test "a run is only a copy once its values have changed 20 times" {
   })
 }
 
+// These lie on both sides of the 20th change in `DrawnRun.values`, and far beyond it.
+table Index   | at: Int {
+  first       | 0
+  before_20th | 39
+  at_20th     | 40
+  after_20th  | 41
+  middle      | 150
+  last        | 299
+}
+
+// A run of one shared trajectory, which it may leave for a single value.
+data DrawnRun {
+  end: Index,
+  differs_at: Index?,
+  checkpoint: Index?,
+  stride: Stride,
+  has_negative_zeros: Bool,
+  is_excluded: Bool,
+}
+
+fn DrawnRun.values(self) -> List<F64> {
+  List.filled_by(@end.at + 1, i => {
+    value = if @differs_at?.at == i { 0.5 } else { F64(i / 2 % 7) }
+    if value == 0.0 and @has_negative_zeros { -value } else { value }
+  })
+}
+
+// The model holds every run's values at once, and compares every pair in full.
+fn plain_copies(runs: [(Text, List<F64>)]) -> List<Text> {
+  var found = List<Text>()
+  for i, (name, values) in runs {
+    changes = List.filled_by(values.size - 1, at => values[at] != values[at + 1]).count(it => it)
+    var best: (Text, Int)? = none
+    for j, (other, others) in runs {
+      is_copy =
+        changes >= 20 and others.first_items(values.size) == values and (others != values or j < i)
+      if is_copy and others.size > (best?.1 else 0) { best = (other, others.size) }
+    }
+
+    if best is some((original, _)) { found.push("{name} copies {original}") }
+  }
+
+  found
+}
+
+type DrawnRuns = [DrawnRun; 5]
+
+test "a report names the same copies as a plain model" (drawn: DrawnRuns, has_target: Bool) {
+  set_time_limit(5m)
+  with_server(() => {
+    ann = sign_up("ann")
+    project = project_with(ann, drawn.map(run => {
+      values = run.values()
+      List.filled_by(values.size, i => (i * run.stride, values[i]))
+    }))
+
+    if not has_target { _ = ann.delete("{project}/targets/energy") }
+    var counted = List<(Text, List<F64>)>()
+    for i, run in drawn {
+      path = "{project}/runs/{run_names[i]}"
+      var values = run.values()
+      if run.checkpoint is some(checkpoint) {
+        expect restart(ann, path, 1, checkpoint.at * run.stride).status() == 201
+        values.truncate(checkpoint.at + 1)
+      }
+
+      if run.is_excluded {
+        expect ann.put("{path}/exclusion", `{"reason":"slow"}`).status() == 200
+      } else {
+        counted.push((run_names[i], values))
+      }
+    }
+
+    expected = plain_copies(counted)
+    expect copies_in(ann, project) == expected
+    expect obstacles(ann, project).contains("runs_identical") == not expected.is_empty()
+  })
+}
+
 // One name begins with the other, so that a range of keys which is too wide would mix them up.
 type Pair = a | ab
 type Slot = Int where 0 <= it <= 3

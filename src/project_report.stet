@@ -2,6 +2,7 @@
 import error
 import json { Json }
 import ./access { Viewer }
+import ./copies
 import ./report { Finding, QuantityReport }
 import ./series { Series }
 import ./state { State }
@@ -62,11 +63,20 @@ spec fn lists_every_run(part: QuantityReport, state: State, viewer: Viewer) -> B
   }
 }
 
+// No trajectory passes for two runs.
+spec fn are_independent(findings: [Finding]) -> Bool {
+  every i, a in findings {
+    every j, b in findings { i == j or not copies.repeats(a.values(), b.values()) }
+  }
+}
+
 spec fn is_faithful(part: QuantityReport, state: State, viewer: Viewer) -> Bool {
   identical(part.target, viewer.sees(state.targets.row((viewer.project(), part.quantity))))
     and (not part.settled or (part.target is some(wanted) and part.meets(wanted)))
     and any findings: List<Finding> {
-      are_all_findings(findings, state, viewer, part.quantity) and part.shows(findings)
+      are_all_findings(findings, state, viewer, part.quantity)
+        and part.shows(findings)
+        and (not part.settled or are_independent(findings))
     }
 }
 

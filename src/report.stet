@@ -38,6 +38,8 @@ pub type Finding {
   claim @surviving == @history.size
   claim if @estimate.plateau is not none { @estimate.mean is not none }
 
+pub spec fn Finding.values(self) -> [F64] { @history.map(it => F64(it.value)) }
+
 pub fn Finding.of(run: Str, timeline: Timeline, take stored: List<Measurement>) -> Finding {
   claim result.run == run
   claim identical(result.history, (old stored).filter(it => timeline.survives(it.attempt, it.step)))
