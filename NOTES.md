@@ -1,7 +1,6 @@
 # Notes
 
 ## Open questions
-- **Which runs are compared?** The spec doesn't say how runs are grouped. A project is taken to be one simulated system, and all of its runs to be independent copies of it. Nothing checks that they really are independent, so one file posted as two runs meets `min_runs`, agrees with itself and shrinks the error bar by 29%. The alternative is to flag runs whose values are identical.
 - **May a run be left out?** A run that died early would keep a quantity unsettled for good, so a lead may exclude one. That can also hide a real disagreement, so it takes a reason, and every report names the excluded runs.
 - **Can a job go back to a checkpoint that was itself abandoned?** The spec says that abandoned steps never enter an average, so they never come back. A checkpoint is always taken to lie on the surviving history. So if a job restarts from step 10, dies at 15, and then restarts from its first attempt's checkpoint at 20, the dead attempt's steps 11 to 15 are averaged without warning. README.md says how a job avoids that. The alternative is for a restart to name the attempt that wrote its checkpoint.
 - **Who may sign up?** Anyone who can reach the service may sign up and start a project. They see no other project until its lead adds them. But they can take a name that a lead mistakes for a colleague's, and they can fill the server: with 2 GB of memory, one account's 900 batches of new quantities took under two minutes, and then everyone's measurements got 507. Nothing can be deleted to undo that. The alternative is sign-up by invitation, since a quota for each account wouldn't stop someone who opens several.
@@ -19,6 +18,7 @@
 7. Nobody outside a project sees or changes anything in it.
 8. Only a run's owner or a lead adds measurements or restarts to it.
 9. A run that has posted a quantity is part of its verdict, unless a lead has excluded it.
+10. A quantity is never called settled while one of the runs that count is a copy of another.
 
 ## Other rules
 - A restart keeps its checkpoint's own step, so one from step 0 keeps the first value that was posted for step 0.
@@ -28,6 +28,7 @@
 - A batch is saved whole or not at all. One for an attempt that hasn't been announced gets 409 `wrong_attempt`, and one with a frame that has no values gets 400.
 - A restart that's announced again gets 200 in place of 201. One that skips a number, or gives an old number a new checkpoint, gets 409 `wrong_attempt`.
 - A run takes part in a quantity's verdict once it has posted that quantity, even if all of those values are later abandoned.
+- In finding copies, 0 and -0 are the same value. A copy counts toward `min_runs`, as it does toward the averages.
 - An excluded run still takes measurements, and they count again if the exclusion is lifted.
 - "Settled" isn't final. New values, a restart or a new target can undo it.
 - A difference or an error that equals its target meets it. The comparison is of 64-bit floats, so a tie in decimal may fall either way.

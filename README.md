@@ -63,6 +63,7 @@ The combined `mean` weights the runs equally. Its `standard_error` is the larger
 |-|-|
 | `no_target` | No lead has set one |
 | `too_few_runs` | Fewer than `min_runs` have posted it |
+| `runs_identical` | A run is a copy of another. This one needs no target |
 | `warming_up` | More than half of a run was trimmed, or the rest still drifts |
 | `too_few_blocks` | A run has fewer than `min_blocks` independent blocks |
 | `runs_disagree` | Two runs' means differ by more than `tolerance` |
@@ -71,8 +72,17 @@ The combined `mean` weights the runs equally. Its `standard_error` is the larger
 
 The report as a whole is `settled` when it has a quantity with a target, and all such quantities are. No statistic can see a state that no run has visited, or a drift that's small beside the noise. A slow motion under fast noise can also leave an error bar several times too small.
 
+**Copies.** For each quantity, a run is a copy of another if its surviving values, in order of step and before trimming, equal the other's first values or all of them, and change from one to the next at least 20 times. The step numbers needn't match, and excluded runs take no part. Of two runs that are equal throughout, only the later in the report is a copy. A copy's `copy_of` names the longest run that it copies, or the first on a tie. It stays in the averages until a lead excludes it.
+
+That misses a copy which:
+- differs in any one value, as when it's rounded, in another unit, or rerun on hardware that doesn't repeat exactly
+- starts later than the other, is sampled at another interval, or has a gap that the other doesn't
+- shares a beginning with the other, however long, and then goes its own way
+- has changed fewer than 20 times
+- is posted under another quantity's name, or in another project.
+
 ## Limits
-A batch has up to 5,000 values and 1 MB. A run has up to 10,000 restarts, and 5 million values of each quantity. A project has up to 1,000 people, 1,000 targets, 500 runs, 10,000 pairs of a run and a quantity, and 200 million values, and a member can found 1,000 projects. On a four-core machine, a report takes about 0.15 s for each million values that it covers.
+A batch has up to 5,000 values and 1 MB. A run has up to 10,000 restarts, and 5 million values of each quantity. A project has up to 1,000 people, 1,000 targets, 500 runs, 10,000 pairs of a run and a quantity, and 200 million values, and a member can found 1,000 projects. On a four-core machine, a report takes about 0.15 s for each million values that it covers, and up to twice that if runs begin with the same values.
 
 ## What's proved and what's tested
 The proofs take the store's library and its sign-in on trust. They're about requests that succeed, so unless it says otherwise below, that a valid request is accepted is only tested.
@@ -81,7 +91,8 @@ The proofs take the store's library and its sign-in on trust. They're about requ
 - **Filing.** Once a batch is acknowledged, each of its values is stored under its own run, quantity and step, and the attempt that computed it. The exception is a second value at a later restart's checkpoint, where the first stands. A batch removes no value and adds no other, even when pages split. An acknowledged restart is saved with the checkpoint that was announced. The numbers in a batch's receipt are only tested.
 - **History.** A run's estimate is made from all of its stored values that survive its own restarts and no others, in order of step and with no step twice. This rests on the values being loaded in order, which is checked on every report. No restart brings a stored value back once it's abandoned. The service takes a job's word for its checkpoint, and for which attempt a batch is from.
 - **Which runs count.** A quantity's report has each run that has posted it and isn't excluded, once, and the quantity's stored target. Reports find the runs by their counts of values, and no route can remove a count or store a value without one. A project's report has every quantity that's been posted or has a target, and every report names every exclusion.
-- **Settled.** A quantity is reported as settled exactly when it has a target, enough runs, every run warmed up with enough blocks, every two runs' means within the tolerance, and a small enough error. A report as a whole is settled exactly when it has a quantity with a target, and all such quantities are. Which obstacles are named is only tested.
+- **Settled.** A quantity is reported as settled exactly when it has a target, enough runs, no run with a `copy_of`, every run warmed up with enough blocks, every two runs' means within the tolerance, and a small enough error. A report as a whole is settled exactly when it has a quantity with a target, and all such quantities are. Which obstacles are named is only tested.
+- **Copies.** A quantity is never reported as settled while one of the runs that count is a copy of another. That only a copy gets a `copy_of`, and which run that names, are only tested. Runs are compared by 64-bit hashes, so values that were crafted to collide could be taken for a copy.
 - **The numbers.** A run's mean and error bar come from the same trimmed values, and the blocks that are counted fit in them. The combined `mean`, `standard_error` and `spread` are as described above, in 64-bit floats. The two formulas underneath, for the mean and the standard error of a list, are only tested. So are where the warm-up ends, whether a run still drifts, and which size of block is chosen.
 - **Who may change what,** on every route. Only a lead changes a project's targets, exclusions or people, once its founder has started it. Only a run's owner or a lead adds measurements or restarts to it, and only while they belong to the project. The access checks also let in everyone who has that right. That a lead's change is saved as it was sent, and reaches the person that it names, is only tested.
 - **Who may see what.** A project's title, runs, measurements, targets and exclusions are only read for its people. An outsider's read of a project gets the same 404 whatever is stored. A project's list of people, and the names and counts of its runs and quantities, aren't sealed like its rows. That they don't leak through a write, `GET /projects` or a read of another project is only tested.
@@ -92,7 +103,7 @@ The proofs about reports end at the record that a route returns. They leave out 
 
 **Only tested**
 - The statistics, against exact arithmetic and on made-up series whose true mean and error are known.
-- Repeated, late and simultaneous batches, the list of stored values, and reports on several runs, against a plain model or an exact answer.
+- Repeated, late and simultaneous batches, the list of stored values, reports on several runs, and which runs are copies, against a plain model or an exact answer.
 - Crashes and disk faults.
 - That whoever can sign up can be added to a project and removed from it by that name.
 - What keys may do, and that outsiders get the same replies from every route whether or not a project has changed.

@@ -19,7 +19,9 @@ fn main() {
   ensure(project.post_batch("extra", 0, 1) == 409, "a full project takes no more")
 
   began = Clock.monotonic()
-  ensure(project.reported_values() == runs * series_size, "the report covers every value")
+  report = project.report()
   Console.print("The report took {Clock.monotonic() - began}.")
+  ensure(report.value_count() == runs * series_size, "the report covers every value")
+  ensure(report.copies_of("r0") == runs - 1, "each later run is a copy of the first")
   ensure(exec.stop(server, :term, 10s) is :exited(0), "the server stops cleanly")
 }

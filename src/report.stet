@@ -1,6 +1,7 @@
 // What scientists are told about a quantity.
 import json { Json }
 import ./blocking { Level }
+import ./copies { Fingerprint }
 import ./estimate { Estimate }
 import ./timeline { Measurement, Timeline }
 import ./verdict { Obstacle, Target }
@@ -9,6 +10,7 @@ import ./verdict { Obstacle, Target }
 // stored. The average is over the surviving steps from `first_step` to `last_step`.
 pub data RunReport is Json {
   run: Text,
+  copy_of: Text?,
   abandoned: Int,
   trimmed: Int,
   averaged: Int,
@@ -26,6 +28,7 @@ pub data RunReport is Json {
 pub type Finding {
   pub readonly run: Text,
   pub readonly history: ProofOnly<List<Measurement>>,
+  pub readonly fingerprint: Fingerprint,
   abandoned: Int,
   surviving: Int,
   first_step: Int?,
@@ -36,6 +39,7 @@ pub type Finding {
   claim identical(@estimate, Estimate.of(@history.map(it => F64(it.value))))
   claim every i in 1..@history.size { @history[i - 1].step < @history[i].step }
   claim @surviving == @history.size
+  claim identical(@fingerprint.values, @history.map(it => F64(it.value)))
   claim if @estimate.plateau is not none { @estimate.mean is not none }
 
 pub spec fn Finding.values(self) -> [F64] { @history.map(it => F64(it.value)) }
@@ -47,10 +51,12 @@ pub fn Finding.of(run: Str, timeline: Timeline, take stored: List<Measurement>) 
 
   stored_count = stored.size
   history = timeline.surviving(stored)
-  estimate = Estimate.of(history.map(it => F64(it.value)))
+  values = history.map(it => F64(it.value))
+  estimate = Estimate.of(values)
   Finding {
     run,
     history: proof_only(history),
+    fingerprint: Fingerprint.of(values),
     abandoned: stored_count - history.size,
     surviving: history.size,
     first_step: history.get(estimate.warm_up.size)?.step,
@@ -71,12 +77,13 @@ spec fn RunReport.shows(self, finding: Finding) -> Bool {
     and @blocks == (estimate.plateau?.blocks else 0)
 }
 
-fn Finding.report(self, lists_levels: Bool) -> RunReport {
-  claim result.shows(self)
+fn Finding.report(self, copy_of: Text?, lists_levels: Bool) -> RunReport {
+  claim result.shows(self) and result.copy_of == copy_of
 
   Estimate { warm_up, mean, levels, plateau } = @estimate
   RunReport {
     run: @run,
+    copy_of,
     abandoned: @abandoned,
     trimmed: warm_up.size,
     averaged: @surviving - warm_up.size,
@@ -104,7 +111,8 @@ pub data QuantityReport is Json {
 
 // The report shows each of these findings, and the verdict on all of them under its target.
 pub spec fn QuantityReport.shows(self, findings: [Finding]) -> Bool {
-  judged = verdict.judge(findings.map(finding => finding.estimate), @target)
+  has_copy = @runs.any(run => run.copy_of is not none)
+  judged = verdict.judge(findings.map(finding => finding.estimate), has_copy, @target)
   @runs.size == findings.size
     and (every i, run in @runs { run.shows(findings[i]) })
     and @settled == judged.obstacles.is_empty()
@@ -117,6 +125,7 @@ pub spec fn QuantityReport.shows(self, findings: [Finding]) -> Bool {
 // The numbers that the report gives are within the target.
 pub spec fn QuantityReport.meets(self, wanted: Target) -> Bool {
   @runs.size >= wanted.min_runs
+    and (every run in @runs { run.copy_of is none })
     and (every run in @runs { run.warmed_up and run.blocks >= wanted.min_blocks })
     and (every a in @runs {
       every b in @runs {
@@ -127,18 +136,25 @@ pub spec fn QuantityReport.meets(self, wanted: Target) -> Bool {
     and error <= wanted.max_error
 }
 
+// `originals` has, for each finding, the name of the run that it's a copy of.
 pub fn QuantityReport.of(
   quantity: Str,
   findings: [Finding],
+  originals: [Text?],
   target: Target?,
   lists_levels: Bool,
 ) -> QuantityReport {
+  require originals.size == findings.size
+
   claim result.quantity == quantity and identical(result.target, target) and result.shows(findings)
+  claim every i, run in result.runs { run.copy_of == originals[i] }
 
   // Nobody is told "settled" beside numbers that say otherwise.
   claim if result.settled { target is some(wanted) and result.meets(wanted) }
 
-  judged = verdict.judge(findings.map(finding => finding.estimate), target)
+  runs = List.filled_by(findings.size, i => findings[i].report(originals[i], lists_levels))
+  has_copy = runs.any(run => run.copy_of is not none)
+  judged = verdict.judge(findings.map(finding => finding.estimate), has_copy, target)
   QuantityReport {
     quantity,
     settled: judged.is_settled(),
@@ -147,6 +163,6 @@ pub fn QuantityReport.of(
     standard_error: judged.standard_error,
     spread: judged.spread,
     target,
-    runs: findings.map(finding => finding.report(lists_levels)),
+    runs,
   }
 }

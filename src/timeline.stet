@@ -141,3 +141,17 @@ pub proof fn abandoned_for_good(
   claim after.survives(it.attempt, it.step)
     == (before.survives(it.attempt, it.step) and it.step <= checkpoint)
 }
+
+// Two histories that have the same measurements have them in the same order.
+pub proof fn has_one_order(a: [Measurement], b: [Measurement]) {
+  require every i in 1..a.size { a[i - 1].step < a[i].step }
+  require every i in 1..b.size { b[i - 1].step < b[i].step }
+  require every it in a { b.has(it) }, every it in b { a.has(it) }
+
+  claim a == b
+
+  if not a.is_empty() and not b.is_empty() {
+    prove a[a.size - 1] == b[b.size - 1]
+    has_one_order(a[..a.size - 1], b[..b.size - 1])
+  }
+}

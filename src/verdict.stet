@@ -20,6 +20,7 @@ pub data Target is Json {
 pub type Obstacle =
   | no_target
   | too_few_runs
+  | runs_identical
   | warming_up
   | too_few_blocks
   | runs_disagree
@@ -69,10 +70,11 @@ spec fn is_spread(spread: F64?, means: [F64]) -> Bool {
     })
 }
 
-pub fn judge(runs: [Estimate], target: Target?) -> Verdict {
+pub fn judge(runs: [Estimate], has_copy: Bool, target: Target?) -> Verdict {
   claim result.is_settled()
     == (target is some(wanted)
       and runs.size >= wanted.min_runs
+      and not has_copy
       and (every run in runs { run.warm_up.has_ended and has_blocks(run, wanted.min_blocks) })
       and (every a in runs {
         every b in runs { agree(a, b, wanted.tolerance) }
@@ -103,6 +105,7 @@ pub fn judge(runs: [Estimate], target: Target?) -> Verdict {
   means = runs.filter_map(run => run.mean)
   standard_error = combined_error(runs, means)
   var obstacles = List<Obstacle>()
+  if has_copy { obstacles.push(:runs_identical) }
   if runs.any(run => not run.warm_up.has_ended) { obstacles.push(:warming_up) }
   if target is some(wanted) {
     if runs.size < wanted.min_runs { obstacles.push(:too_few_runs) }

@@ -13,21 +13,22 @@ fn run(mean: F64, standard_error: F64 = 0.25, blocks: Size = 20) -> Estimate {
   }
 }
 
-fn obstacles(runs: [Estimate]) -> List<Obstacle> { judge(runs, target).obstacles }
+fn obstacles(runs: [Estimate]) -> List<Obstacle> { judge(runs, has_copy: false, target).obstacles }
 
 test "a target that's just met is met" {
-  expect judge([run(3.0), run(4.0)], target)
+  expect judge([run(3.0), run(4.0)], has_copy: false, target)
     == Verdict { mean: 3.5, standard_error: 0.5, spread: 1.0, obstacles: [] }
 }
 
 test "the runs' own errors count when their means agree by chance" {
-  expect judge([run(3.0, 3.0), run(3.0, 4.0)], target).standard_error == 2.5
+  expect judge([run(3.0, 3.0), run(3.0, 4.0)], has_copy: false, target).standard_error == 2.5
 }
 
 test "each obstacle is named" {
   drifting = Estimate { ..run(3.0), warm_up: WarmUp { size: 900, has_ended: false } }
-  expect judge([run(3.0), run(3.0)], none).obstacles == [:no_target]
+  expect judge([run(3.0), run(3.0)], has_copy: false, none).obstacles == [:no_target]
   expect obstacles([run(3.0)]) == [:too_few_runs]
+  expect judge([run(3.0), run(3.0)], has_copy: true, target).obstacles == [:runs_identical]
   expect obstacles([run(3.0), drifting]) == [:warming_up]
   expect obstacles([run(3.0), run(3.0, blocks: 19)]) == [:too_few_blocks]
   expect obstacles([run(3.0), run(3.0, 1.0)]) == [:error_too_large]
@@ -44,7 +45,7 @@ test "the combined numbers never flatter the runs" (pairs: List<(i16, u8)>) {
   if pairs.size < 2 { return }
   means = pairs.map(pair => F64(pair.0)).sorted()
   (lowest, highest, count) = (means[0], means[means.size - 1], F64(means.size))
-  verdict = judge(pairs.map(((mean, error)) => run(F64(mean), F64(error))), target)
+  verdict = judge(pairs.map(((mean, error)) => run(F64(mean), F64(error))), has_copy: false, target)
   expect verdict.mean is some(mean) and lowest <= mean <= highest
   expect verdict.spread == highest - lowest
 
@@ -61,7 +62,8 @@ const lax = Target { max_error: 1e9, tolerance: 1e9, min_runs: 1 }
 fn settled_and_covered(size: Size, correlation: F64, trend: fn(F64) -> F64) -> (Int, Int) {
   var settled = 0, covered = 0
   for seed in 0..100 {
-    verdict = judge([Estimate.of(plus(noise(u64(seed), size, correlation), trend))], lax)
+    verdict =
+      judge([Estimate.of(plus(noise(u64(seed), size, correlation), trend))], has_copy: false, lax)
     if not verdict.is_settled() { continue }
     settled += 1
     if verdict.mean is some(mean)
@@ -95,7 +97,7 @@ test "the error bar of several runs together covers the truth, and isn't needles
   var covered = 0, errors = 0.0
   for trial in 0..100 {
     runs = List.filled_by(4, i => Estimate.of(noise(u64(4 * trial + i), 4_000, 0.5)))
-    Verdict { mean, standard_error, .. } = judge(runs, lax)
+    Verdict { mean, standard_error, .. } = judge(runs, has_copy: false, lax)
     error = standard_error else panic("the runs are long enough")
     if mean is some(found) and found.abs() <= 2.0 * error { covered += 1 }
     errors += error
@@ -109,6 +111,7 @@ test "the largest and smallest values give finite answers" {
   scale = each(1e99, 1e-300)
   verdict = judge(
     [1, 2].map(seed => Estimate.of(noise(u64(seed), 2_000, 0.5).map(value => value * scale))),
+    has_copy: false,
     lax,
   )
   expect verdict.standard_error is some(error) and 0.0 <= error < scale

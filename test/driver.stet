@@ -57,14 +57,19 @@ pub fn Project.post_batch(self, run: Str, from: Int, stride: Int) -> Int {
   response.status
 }
 
-data RunReport is Json { trimmed: Int, averaged: Int }
+data RunReport is Json { copy_of: Text?, trimmed: Int, averaged: Int }
 data QuantityReport is Json { runs: List<RunReport> }
-data Report is Json { quantities: List<QuantityReport> }
+pub data Report is Json { quantities: List<QuantityReport> }
 
-// Returns how many surviving values the project's report accounts for.
-pub fn Project.reported_values(self) -> Int {
-  report = @api.get_json<Report>("/projects/{@id}/report")
-  report.quantities.sum(quantity => quantity.runs.sum(run => run.trimmed + run.averaged))
+pub fn Project.report(self) -> Report { @api.get_json<Report>("/projects/{@id}/report") }
+
+// Returns how many surviving values the report accounts for.
+pub fn Report.value_count(self) -> Int {
+  @quantities.sum(quantity => quantity.runs.sum(run => run.trimmed + run.averaged))
+}
+
+pub fn Report.copies_of(self, original: Str) -> Int {
+  @quantities.sum(quantity => quantity.runs.count(run => run.copy_of == original))
 }
 
 pub fn ensure(holds: Bool, what: Literal) {

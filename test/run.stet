@@ -17,6 +17,6 @@ fn main() {
 
   _ = exec.stop(server, :kill, 0s)
   server = driver.start()
-  ensure(project.reported_values() == series_size, "every value outlasts a kill")
+  ensure(project.report().value_count() == series_size, "every value outlasts a kill")
   ensure(exec.stop(server, :term, 10s) is :exited(0), "the server stops cleanly")
 }
