@@ -574,6 +574,36 @@ test "a report gives the mean, error and spread of its runs together" {
   })
 }
 
+test "chance in one run of ten doesn't hold a quantity up, and only the runs that count excuse it" {
+  set_time_limit(5m)
+  with_server(() => {
+    ann = sign_up("ann")
+    project = start_project(ann)
+    _ = ann.put("{project}/targets/energy", `{"max_error":0.2,"tolerance":1}`)
+
+    // All of these are steady, but by chance 65 seems to have a slow motion, and 95 to drift.
+    runs = List.filled_by(10, i => start_run(ann, project, "r{i}"))
+    for i, seed in [65, 95, 1, 2, 3, 4, 5, 6, 7, 8] {
+      values = signals.noise(u64(seed), 20_000, 0.0)
+      for batch in List.filled_by(values.size, step => (step, values[step])).chunks(5_000) {
+        expect post(ann, runs[i], 0, batch).status() == 200
+      }
+    }
+
+    expect obstacles(ann, project) == `[]`
+
+    // Neither excluded runs nor those that have only posted other quantities count.
+    for run in runs[2..] { _ = ann.put("{run}/exclusion", `{"reason":"wrong salt"}`) }
+
+    other = start_run(ann, project, "other")
+    _ = ann.post(
+      "{other}/measurements",
+      `{"attempt":0,"frames":[{"step":1,"values":{"volume":3}}]}`,
+    )
+    expect obstacles(ann, project) == `["warming_up","too_few_blocks"]`
+  })
+}
+
 // Returns the step to this power, mod 101, at each of `count` steps.
 fn residues(power: Size, count: Int, from: Int = 0) -> List<(Int, F64)> {
   List.filled_by(count, i => (from + i, F64((from + i).pow(power) % 101)))
