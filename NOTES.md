@@ -5,7 +5,6 @@
 - **Can a job go back to a checkpoint that was itself abandoned?** The spec says that abandoned steps never enter an average, so they never come back. A checkpoint is always taken to lie on the surviving history. So if a job restarts from step 10, dies at 15, and then restarts from its first attempt's checkpoint at 20, the dead attempt's steps 11 to 15 are averaged without warning. README.md says how a job avoids that. The alternative is for a restart to name the attempt that wrote its checkpoint.
 - **Who may sign up?** Anyone who can reach the service may sign up and start a project. They see no other project until its lead adds them. But they can take a name that a lead mistakes for a colleague's, and they can fill the server: with 2 GB of memory, one account's 900 batches of new quantities took under two minutes, and then everyone's measurements got 507. Nothing can be deleted to undo that. The alternative is sign-up by invitation, since a quota for each account wouldn't stop someone who opens several.
 - **Should a lead's key have a lead's reach?** It can post to or restart any run in any of that lead's projects, and a restart can't be taken back. The alternative is to limit a key to its owner's own runs.
-- **Should one run's chance drift hold up a whole report?** A run that has truly settled is still called `warming_up` about 0.7% of the time, however long it is. So a project with 10 runs of 20 quantities is settled as a whole at most about a quarter of the time. The alternative is a threshold that rises with the number of runs, which would miss more real drifts.
 - **Is the choice of block size strict enough?** A slow motion under fast noise can pass for independent blocks. With one a fifth as large as the noise, in runs only 20 times as long as its memory, 40% of single runs had enough blocks and no drift, and 15% of those were over four error bars from the truth. The alternative is a stricter test, which needs longer runs. A higher `min_runs` also helps.
 
 ## What must always hold
@@ -28,9 +27,10 @@
 - A batch is saved whole or not at all. One for an attempt that hasn't been announced gets 409 `wrong_attempt`, and one with a frame that has no values gets 400.
 - A restart that's announced again gets 200 in place of 201. One that skips a number, or gives an old number a new checkpoint, gets 409 `wrong_attempt`.
 - A run takes part in a quantity's verdict once it has posted that quantity, even if all of those values are later abandoned.
-- In finding copies, 0 and -0 are the same value. A copy counts toward `min_runs`, as it does toward the averages.
+- In finding copies, 0 and -0 are the same value.
+- A copy, or a run whose values were all abandoned, still counts toward `min_runs`, and toward the number of runs that sets the allowance for chance.
 - An excluded run still takes measurements, and they count again if the exclusion is lifted.
-- "Settled" isn't final. New values, a restart or a new target can undo it.
+- "Settled" isn't final. New values, a restart, an exclusion or a new target can undo it.
 - A difference or an error that equals its target meets it. The comparison is of 64-bit floats, so a tie in decimal may fall either way.
 - A step is a whole number from 0 to 2^53 - 1, a value is within ±1e100, and a target's `max_error` and `tolerance` are from 1e-100 to 1e100.
 - A run's or a quantity's name is case-sensitive, has up to 64 ASCII letters, digits or `_.-`, and begins with a letter or a digit.

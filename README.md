@@ -72,6 +72,22 @@ The combined `mean` weights the runs equally. Its `standard_error` is the larger
 
 The report as a whole is `settled` when it has a quantity with a target, and all such quantities are. No statistic can see a state that no run has visited, or a drift that's small beside the noise. A slow motion under fast noise can also leave an error bar several times too small.
 
+**Chance.** Any one run can hold up its quantity, so the evidence that's needed against a run grows with the number n of runs that count for that quantity. With one or two, a drift is a slope of over 3 standard errors, and "clearly exceeds" means by over 2.5. With more, both rise by 1.2 √ln(n/2), which is 1.5 for 10 runs. So adding or excluding a run can change the others' `warmed_up`, `blocks` and `standard_error`, but not their trims or means.
+
+These rates were measured on runs of 20,000 independent normal values with a standard deviation of 1, against a `max_error` of 0.2 and a `tolerance` of 1:
+
+| Runs | Outcome | Rate | Draws |
+|-|-|-|-|
+| 2, steady | The quantity settles | 97.1% | 5,000 |
+| 3, steady | The same | 99.4% | 5,000 |
+| 5, steady | The same | 99.6% | 5,000 |
+| 10, steady | The same | 99.7% | 10,000 |
+| 25, steady | The same | 99.7% | 5,000 |
+| 10, steady, of 20 quantities | The whole project settles | 95% | 500 |
+| 10, one of which rises evenly by 0.5 | The quantity has `warming_up` | 99.9% | 5,000 |
+| 10, each with a slow motion added (standard deviation 0.2, correlation 0.999) | The quantity settles | 21% | 5,000 |
+| The same | It settles with its mean over four error bars from the truth | 0.1% | 5,000 |
+
 **Copies.** For each quantity, a run is a copy of another if its surviving values, in order of step and before trimming, equal the other's first values or all of them, and change from one to the next at least 20 times. The step numbers needn't match, and excluded runs take no part. Of two runs that are equal throughout, only the later in the report is a copy. A copy's `copy_of` names the longest run that it copies, or the first on a tie. It stays in the averages until a lead excludes it.
 
 That misses a copy which:
@@ -102,7 +118,7 @@ The proofs about reports end at the record that a route returns. They leave out 
 **Checked on every change,** which is refused if it breaks one of these: no stored measurement or restart is lost or altered, each count equals the number of values that it counts, no attempt's step is stored in two pages, and a project keeps a lead.
 
 **Only tested**
-- The statistics, against exact arithmetic and on made-up series whose true mean and error are known.
+- The statistics, against exact arithmetic and on made-up series whose true mean and error are known. That includes how often steady and troubled runs settle (src/report.tests).
 - Repeated, late and simultaneous batches, the list of stored values, reports on several runs, and which runs are copies, against a plain model or an exact answer.
 - Crashes and disk faults.
 - That whoever can sign up can be added to a project and removed from it by that name.

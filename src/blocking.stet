@@ -74,14 +74,14 @@ pub fn levels_of(values: [F64]) -> List<Level> {
 }
 
 // Returns the first level whose blocks are independent, or none if the series is too short to have
-// one.
-pub fn plateau_of(levels: [Level]) -> Level? {
+// one. An estimate has to rise by `allowance` more standard deviations than usual to be growing.
+pub fn plateau_of(levels: [Level], allowance: F64 = 0.0) -> Level? {
   claim if result is some(plateau) {
     any level in levels { identical(level, plateau) }
   }
 
   for at, level in levels {
-    is_growing = levels[at + 1..].any(later => later.is_clearly_above(level))
+    is_growing = levels[at + 1..].any(later => later.is_clearly_above(level, allowance))
     if level.outlasts_correlation(levels[0]) and not is_growing { return level }
   }
 
@@ -101,7 +101,7 @@ fn Level.outlasts_correlation(self, unblocked: Level) -> Bool {
 }
 
 // A slow motion under fast noise passes that test too early, and only shows in larger blocks.
-fn Level.is_clearly_above(self, earlier: Level) -> Bool {
+fn Level.is_clearly_above(self, earlier: Level, allowance: F64) -> Bool {
   relative_noise = 1.0 / (2.0 * F64(@blocks - 1)).sqrt()
-  @standard_error > earlier.standard_error * (1.0 + significant_rise * relative_noise)
+  @standard_error > earlier.standard_error * (1.0 + (significant_rise + allowance) * relative_noise)
 }

@@ -41,7 +41,7 @@ spec fn has_its_history(finding: Finding, state: State, viewer: Viewer, quantity
   }
 }
 
-// There's one finding for each run that takes part, and no other.
+// There's one finding for each run that takes part, and no other. Each allows for that many runs.
 spec fn are_all_findings(
   findings: [Finding],
   state: State,
@@ -52,6 +52,7 @@ spec fn are_all_findings(
     takes_part(state, viewer, quantity, run) == any finding in findings { finding.run == run }
   })
     and findings.all_distinct(finding => finding.run)
+    and (every finding in findings { finding.run_count == findings.size })
     and every finding in findings { has_its_history(finding, state, viewer, quantity) }
 }
 
@@ -268,12 +269,15 @@ fn findings_on(state: State, viewer: Viewer, quantity: Text) -> List<Finding> {
   var findings = List<Finding>()
   for done, run in runs {
     invariant findings.size == done
+    invariant every finding in findings { finding.run_count == runs.size }
     invariant every i, finding in findings {
       finding.run == runs[i] and has_its_history(finding, state, viewer, quantity)
     }
 
     stored = Series { project: viewer.project(), quantity, run }.load(state, viewer)
-    findings.push(Finding.of(run, viewer.run(state, run).timeline, stored))
+    found = Finding.of(run, viewer.run(state, run).timeline, stored, runs.size)
+    prove has_its_history(found, state, viewer, quantity)
+    findings.push(found)
   }
 
   findings

@@ -28,6 +28,7 @@ pub data RunReport is Json {
 pub type Finding {
   pub readonly run: Text,
   pub readonly history: ProofOnly<List<Measurement>>,
+  pub readonly run_count: ProofOnly<Size>,
   pub readonly fingerprint: Fingerprint,
   abandoned: Int,
   surviving: Int,
@@ -36,7 +37,7 @@ pub type Finding {
   estimate: Estimate,
 }
   // The estimate is made from the history's values, in order, and with no step twice.
-  claim identical(@estimate, Estimate.of(@history.map(it => F64(it.value))))
+  claim identical(@estimate, Estimate.of(@history.map(it => F64(it.value)), @run_count))
   claim every i in 1..@history.size { @history[i - 1].step < @history[i].step }
   claim @surviving == @history.size
   claim identical(@fingerprint.values, @history.map(it => F64(it.value)))
@@ -44,18 +45,24 @@ pub type Finding {
 
 pub spec fn Finding.values(self) -> [F64] { @history.map(it => F64(it.value)) }
 
-pub fn Finding.of(run: Str, timeline: Timeline, take stored: List<Measurement>) -> Finding {
-  claim result.run == run
+pub fn Finding.of(
+  run: Str,
+  timeline: Timeline,
+  take stored: List<Measurement>,
+  run_count: Size,
+) -> Finding {
+  claim result.run == run and result.run_count == run_count
   claim identical(result.history, (old stored).filter(it => timeline.survives(it.attempt, it.step)))
   claim result.abandoned == (old stored).size - result.history.size
 
   stored_count = stored.size
   history = timeline.surviving(stored)
   values = history.map(it => F64(it.value))
-  estimate = Estimate.of(values)
+  estimate = Estimate.of(values, run_count)
   Finding {
     run,
     history: proof_only(history),
+    run_count: proof_only(run_count),
     fingerprint: Fingerprint.of(values),
     abandoned: stored_count - history.size,
     surviving: history.size,

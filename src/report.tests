@@ -12,7 +12,7 @@ fn report_on(draw: Int, run_count: Size, values_of: fn(Int, u64) -> List<F64>) -
     values = values_of(run, u64((draw * run_count + run) * 1_000 + run_count))
     stored =
       List.filled_by(values.size, step => Measurement { attempt: 0, step, value: values[step] })
-    Finding.of("r{run}", Timeline {}, stored)
+    Finding.of("r{run}", Timeline {}, stored, run_count)
   })
 
   QuantityReport.of("energy", findings, List.filled(run_count, none), target, lists_levels: false)

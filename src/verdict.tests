@@ -32,7 +32,7 @@ test "each obstacle is named" {
   expect obstacles([run(3.0), drifting]) == [:warming_up]
   expect obstacles([run(3.0), run(3.0, blocks: 19)]) == [:too_few_blocks]
   expect obstacles([run(3.0), run(3.0, 1.0)]) == [:error_too_large]
-  expect obstacles([run(3.0), run(3.0), Estimate.of([])]) == [:too_few_blocks, :error_unknown]
+  expect obstacles([run(3.0), run(3.0), Estimate.of([], 3)]) == [:too_few_blocks, :error_unknown]
   expect obstacles([]) == [:too_few_runs, :error_unknown]
 }
 
@@ -62,8 +62,11 @@ const lax = Target { max_error: 1e9, tolerance: 1e9, min_runs: 1 }
 fn settled_and_covered(size: Size, correlation: F64, trend: fn(F64) -> F64) -> (Int, Int) {
   var settled = 0, covered = 0
   for seed in 0..100 {
-    verdict =
-      judge([Estimate.of(plus(noise(u64(seed), size, correlation), trend))], has_copy: false, lax)
+    verdict = judge(
+      [Estimate.of(plus(noise(u64(seed), size, correlation), trend), 1)],
+      has_copy: false,
+      lax,
+    )
     if not verdict.is_settled() { continue }
     settled += 1
     if verdict.mean is some(mean)
@@ -96,7 +99,7 @@ test "short or drifting runs don't settle, even for a lax target" {
 test "the error bar of several runs together covers the truth, and isn't needlessly wide" {
   var covered = 0, errors = 0.0
   for trial in 0..100 {
-    runs = List.filled_by(4, i => Estimate.of(noise(u64(4 * trial + i), 4_000, 0.5)))
+    runs = List.filled_by(4, i => Estimate.of(noise(u64(4 * trial + i), 4_000, 0.5), 4))
     Verdict { mean, standard_error, .. } = judge(runs, has_copy: false, lax)
     error = standard_error else panic("the runs are long enough")
     if mean is some(found) and found.abs() <= 2.0 * error { covered += 1 }
@@ -110,7 +113,7 @@ test "the error bar of several runs together covers the truth, and isn't needles
 test "the largest and smallest values give finite answers" {
   scale = each(1e99, 1e-300)
   verdict = judge(
-    [1, 2].map(seed => Estimate.of(noise(u64(seed), 2_000, 0.5).map(value => value * scale))),
+    [1, 2].map(seed => Estimate.of(noise(u64(seed), 2_000, 0.5).map(value => value * scale), 2)),
     has_copy: false,
     lax,
   )

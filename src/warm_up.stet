@@ -14,7 +14,8 @@ const significant_slope = 3.0
 // rest still drift.
 pub data WarmUp { size: Size, has_ended: Bool }
 
-pub fn find_warm_up(values: [F64]) -> WarmUp {
+// A drift has to be `allowance` more standard errors than usual. That doesn't change the trim.
+pub fn find_warm_up(values: [F64], allowance: F64 = 0.0) -> WarmUp {
   claim values.is_empty() or result.size < values.size
   claim if result.has_ended { 2 * result.size <= values.size }
 
@@ -23,7 +24,7 @@ pub fn find_warm_up(values: [F64]) -> WarmUp {
 
   // The cut comes where the bias sinks into the batches' noise, and the last of it lies beyond.
   size = cut + min(cut / 2, (values.size - cut) / 8)
-  WarmUp { size, has_ended: 2 * size <= values.size and not has_trend(values[size..]) }
+  WarmUp { size, has_ended: 2 * size <= values.size and not has_trend(values[size..], allowance) }
 }
 
 fn batch_means(values: [F64], count: Size) -> List<F64> {
@@ -60,7 +61,7 @@ fn steadiest_cut(values: [F64]) -> Size {
 }
 
 // Fits a line by least squares. Trimming alone would shorten a gentle drift until it looked flat.
-fn has_trend(values: [F64]) -> Bool {
+fn has_trend(values: [F64], allowance: F64 = 0.0) -> Bool {
   if values.size < trend_batch_count { return false }
   means = batch_means(values, trend_batch_count)
   center = blocking.mean_of(means)
@@ -74,5 +75,6 @@ fn has_trend(values: [F64]) -> Bool {
 
   explained = products * products / time_squares
   noise = (value_squares - explained) / F64(trend_batch_count - 2)
-  explained > significant_slope * significant_slope * noise
+  threshold = significant_slope + allowance
+  explained > threshold * threshold * noise
 }
