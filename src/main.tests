@@ -376,6 +376,32 @@ test "a job can't post to someone else's run, or once its owner has left the pro
   })
 }
 
+fn is_not_owner(reply: Reply) -> Bool {
+  reply.status() == 403 and reply.text_at("error") == "not_owner"
+}
+
+test "a lead's key reads a colleague's run, but only adds to the lead's own" {
+  with_server(() => {
+    ann = sign_up("ann")
+    project = start_project(ann)
+    bo = add_scientist(ann, project, "bo")
+    (anns_job, bos_job) = (job_with(create_key(ann), "job"), job_with(create_key(bo), "bo's job"))
+    r1 = start_run(bo, project, "r1")
+    _ = post(bo, r1, 0, energies_at(0, 3))
+    before = stored_energies(ann, r1)
+
+    expect is_not_owner(restart(anns_job, r1, 1, 0))
+    expect is_not_owner(post(anns_job, r1, 0, [(10, 1.0)]))
+    expect anns_job.get(r1).int_at("attempt") == 0 and stored_energies(anns_job, r1) == before
+
+    r2 = start_run(anns_job, project, "r2")
+    expect post(anns_job, r2, 0, [(10, 1.0)]).status() == 200
+    expect restart(anns_job, r2, 1, 0).status() == 201
+    expect post(bos_job, r1, 0, [(10, 1.0)]).status() == 200
+    expect restart(ann, r1, 1, 0).status() == 201
+  })
+}
+
 fn energies_at(from: Int, count: Int, stride: Int = 1) -> List<(Int, F64)> {
   List.filled_by(count, i => (from + i * stride, F64(from + i * stride)))
 }
