@@ -402,6 +402,63 @@ test "a lead's key reads a colleague's run, but only adds to the lead's own" {
   })
 }
 
+type Addition = batch | restart
+
+fn Addition.send(self, client: TestClient, run: Str) -> Reply {
+  match self {
+    :batch => post(client, run, 0, [(20, 2.0)])
+    :restart => restart(client, run, 1, 0)
+  }
+}
+
+// Whether the same request was already made, and under the same idempotency key.
+type Earlier = nothing | same_request | same_request_and_key
+
+test "whatever its owner's role, a key adds to their runs and no others, even in a repeat" {
+  set_time_limit(5m)
+  (role, addition) = (each("lead", "scientist"), each(Addition.all))
+  with_server(() => {
+    (ann, bo) = (sign_up("ann"), sign_up("bo"))
+    job = job_with(create_key(bo), "job")
+    for earlier in Earlier.all {
+      for owner in [ann, bo] {
+        // Bo begins as a lead, so that he can make the first request while he's logged in.
+        project = start_project(ann)
+        _ = ann.put("{project}/people/bo", `{"role":"lead"}`)
+        run = start_run(owner, project, "r1")
+        _ = post(owner, run, 0, [(10, 1.0)])
+        if earlier is not :nothing {
+          expect addition.send(bo.with_header("idempotency-key", "{project}-1"), run).status() < 300
+        }
+
+        _ = ann.put("{project}/people/bo", json.object().put("role", role).finish())
+        before = (ann.get(run).body, stored_energies(ann, run))
+        number = if earlier is :same_request_and_key { 1 } else { 2 }
+        reply = addition.send(job.with_header("idempotency-key", "{project}-{number}"), run)
+        is_own = owner.name == "bo"
+        expect if is_own { reply.status() < 300 } else { is_not_owner(reply) }
+        is_changed = (ann.get(run).body, stored_energies(ann, run)) != before
+        expect is_changed == (is_own and earlier is :nothing)
+      }
+    }
+  })
+}
+
+test "a key can't add to a run that a colleague starts at the same moment" {
+  with_server(() => {
+    ann = sign_up("ann")
+    project = start_project(ann)
+    (bo, job) = (add_scientist(ann, project, "bo"), job_with(create_key(ann), "job"))
+    run = "{project}/runs/r1"
+    statuses = simulate(only: [], () => tasks.map_index(3, i => {
+      if i == 0 { return bo.post("{project}/runs", `{"name":"r1"}`).status() }
+      Addition.all[i - 1].send(job, run).status()
+    }))
+
+    expect statuses[0] == 201 and statuses[1..].all(status => status is 403 | 404)
+  })
+}
+
 fn energies_at(from: Int, count: Int, stride: Int = 1) -> List<(Int, F64)> {
   List.filled_by(count, i => (from + i * stride, F64(from + i * stride)))
 }
@@ -880,9 +937,15 @@ fn set_up_customer(name: Str) -> Customer {
   _ = create_key(lead)
   broken = start_run(lead, project, "{name}-broken")
   _ = lead.put("{broken}/exclusion", json.object().put("reason", "{name}'s mistake").finish())
+
+  // This lead has started no run, so their key may not write to any, by any route.
+  second_lead = add_scientist(lead, project, "{name}-second")
+  _ = lead.put("{project}/people/{name}-second", `{"role":"lead"}`)
+  leads_job = job_with(create_key(second_lead), "{name}-lead-job")
   Customer {
-    people: [lead, scientist, job_with(create_key(scientist), "{name}-job")],
+    people: [lead, scientist, job_with(create_key(scientist), "{name}-job"), leads_job],
     refused: [
+      (leads_job, "POST PUT PATCH DELETE /projects/:project/runs/:run/*"),
       (scientist, "PUT DELETE /projects/:project/people/*"),
       (scientist, "PUT DELETE /projects/:project/targets/*"),
       (scientist, "PUT DELETE /projects/:project/runs/:run/exclusion"),
