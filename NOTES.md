@@ -4,7 +4,6 @@
 - **May a run be left out?** A run that died early would keep a quantity unsettled for good, so a lead may exclude one. That can also hide a real disagreement, so it takes a reason, and every report names the excluded runs.
 - **Can a job go back to a checkpoint that was itself abandoned?** The spec says that abandoned steps never enter an average, so they never come back. A checkpoint is always taken to lie on the surviving history. So if a job restarts from step 10, dies at 15, and then restarts from its first attempt's checkpoint at 20, the dead attempt's steps 11 to 15 are averaged without warning. README.md says how a job avoids that. The alternative is for a restart to name the attempt that wrote its checkpoint.
 - **Who may sign up?** Anyone who can reach the service may sign up and start a project. They see no other project until its lead adds them. But they can take a name that a lead mistakes for a colleague's, and they can fill the server: with 2 GB of memory, one account's 900 batches of new quantities took under two minutes, and then everyone's measurements got 507. Nothing can be deleted to undo that. The alternative is sign-up by invitation, since a quota for each account wouldn't stop someone who opens several.
-- **Should a lead's key have a lead's reach?** It can post to or restart any run in any of that lead's projects, and a restart can't be taken back. The alternative is to limit a key to its owner's own runs.
 - **Is the choice of block size strict enough?** A slow motion under fast noise can pass for independent blocks. With one a fifth as large as the noise, in runs only 20 times as long as its memory, 40% of single runs had enough blocks and no drift, and 15% of those were over four error bars from the truth. The alternative is a stricter test, which needs longer runs. A higher `min_runs` also helps.
 
 ## What must always hold
@@ -15,7 +14,7 @@
 5. A quantity is never called settled while a run has too few blocks.
 6. Only a project's leads set its targets, exclude its runs and choose its people.
 7. Nobody outside a project sees or changes anything in it.
-8. Only a run's owner or a lead adds measurements or restarts to it.
+8. Only a run's owner, or a lead who has logged in, adds measurements or restarts to it. A key never adds them to someone else's run.
 9. A run that has posted a quantity is part of its verdict, unless a lead has excluded it.
 10. A quantity is never called settled while one of the runs that count is a copy of another.
 

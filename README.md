@@ -39,13 +39,13 @@ A project is one simulated system, and its runs are independent copies of it. `P
 | `PUT`, `DELETE P/targets/QUANTITY` | `max_error`, `tolerance`, `min_blocks` (20, at least 8), `min_runs` (2) | A lead |
 | `PUT`, `DELETE P/runs/RUN/exclusion` | `reason` | A lead |
 | `POST P/runs`, `GET P/runs`, `GET P/runs/RUN` * | `name` | The project's people |
-| `POST P/runs/RUN/measurements` * | `attempt`, `frames` | The run's owner or a lead |
-| `POST P/runs/RUN/restarts` * | `attempt`, `checkpoint` | The run's owner or a lead |
+| `POST P/runs/RUN/measurements` * | `attempt`, `frames` | The run's owner, or a lead who has logged in |
+| `POST P/runs/RUN/restarts` * | `attempt`, `checkpoint` | The run's owner, or a lead who has logged in |
 | `GET P/runs/RUN/measurements/QUANTITY` * | `?attempt=&step=` from the last reply's `next`, and `limit` | The project's people |
 | `GET P/report`, `GET P/report/QUANTITY` * | | The project's people |
 | `GET /healthz` | | Anyone |
 
-A session lasts 30 days, so give a job a key. It's sent as a bearer token, acts as its owner, and works only on the routes marked *.
+A session lasts 30 days, so give a job a key. It's sent as a bearer token, acts as its owner, and works only on the routes marked *. It adds measurements and restarts only to runs that its owner created, even if they're a lead. On another run of the project it gets 403 `not_owner`, even for a repeat.
 
 **Restarts.** A run begins as attempt 0. A job that restarts reads the run's `attempt`, announces the next one with its checkpoint's step, and posts under that number from then on. Steps after the checkpoint are abandoned. A batch or an announcement can safely be sent again, and batches may arrive in any order.
 
@@ -110,7 +110,7 @@ The proofs take the store's library and its sign-in on trust. They're about requ
 - **Settled.** A quantity is reported as settled exactly when it has a target, enough runs, no run with a `copy_of`, every run warmed up with enough blocks, every two runs' means within the tolerance, and a small enough error. A report as a whole is settled exactly when it has a quantity with a target, and all such quantities are. Which obstacles are named is only tested.
 - **Copies.** A quantity is never reported as settled while one of the runs that count is a copy of another. That only a copy gets a `copy_of`, and which run that names, are only tested. Runs are compared by 64-bit hashes, so values that were crafted to collide could be taken for a copy.
 - **The numbers.** A run's mean and error bar come from the same trimmed values, and the blocks that are counted fit in them. The combined `mean`, `standard_error` and `spread` are as described above, in 64-bit floats. The two formulas underneath, for the mean and the standard error of a list, are only tested. So are where the warm-up ends, whether a run still drifts, and which size of block is chosen.
-- **Who may change what,** on every route. Only a lead changes a project's targets, exclusions or people, once its founder has started it. Only a run's owner or a lead adds measurements or restarts to it, and only while they belong to the project. The access checks also let in everyone who has that right. That a lead's change is saved as it was sent, and reaches the person that it names, is only tested.
+- **Who may change what,** on every route. Only a lead changes a project's targets, exclusions or people, once its founder has started it. Only a run's owner or a lead adds measurements or restarts to it, and only while they belong to the project. On the two routes that do so, a key only adds to its owner's runs. Telling a key from a session, and refusing a key's repeat under the same `Idempotency-Key`, are only tested. The check inside each change also lets in everyone who has that right. That a lead's change is saved as it was sent, and reaches the person that it names, is only tested.
 - **Who may see what.** A project's title, runs, measurements, targets and exclusions are only read for its people. An outsider's read of a project gets the same 404 whatever is stored. A project's list of people, and the names and counts of its runs and quantities, aren't sealed like its rows. That they don't leak through a write, `GET /projects` or a read of another project is only tested.
 
 The proofs about reports end at the record that a route returns. They leave out a run's `first_step`, `last_step`, `block_size` and `levels`. Those, the lines in src/reports.stet that return the record, and its JSON are only tested.
@@ -122,6 +122,6 @@ The proofs about reports end at the record that a route returns. They leave out 
 - Repeated, late and simultaneous batches, the list of stored values, reports on several runs, and which runs are copies, against a plain model or an exact answer.
 - Crashes and disk faults.
 - That whoever can sign up can be added to a project and removed from it by that name.
-- What keys may do, and that outsiders get the same replies from every route whether or not a project has changed.
+- What else keys may do, that a lead's key is refused by every route that writes under someone else's run, and that outsiders get the same replies from every route whether or not a project has changed.
 - That each rule on stored data refuses a bad change (src/state.tests).
 - The largest series (test/run.stet) and project (slow/full_project.stet).

@@ -4,6 +4,7 @@ import error
 import server/http
 import server/marks
 import server/private_rows { Private, Reader }
+import server/rules
 import server/saved_state { Tx }
 import ./state { database, Role, Run, State }
 import ./verdict { Target }
@@ -78,19 +79,64 @@ pub fn Viewer.run(self, state: State, name: Str) -> Run {
   @open(error.found(state.runs.get((@project(), name))))
 }
 
-// Returns a run for its owner or a lead to add measurements or a restart to.
-pub fn Viewer.run_to_extend(self, state: State, tx: Tx, name: Str) -> Run {
-  claim if succeeds { result.owner_id == tx.user_id or @role is :lead }
+// How someone who wants to add to a run has signed in.
+pub check Credential { is_key: Bool }
+
+// Call this before the write. A repeat under the same idempotency key gets the first reply and
+// skips the write's checks, so a key on someone else's run is refused here too.
+pub fn credential_for(
+  request: http.Request,
+  caller: http.SignedIn<Text>,
+  project: Str,
+  run: Str,
+) -> Credential {
+  if not has_sent_key(caller) { return Credential { is_key: false } }
+
+  // A project or a run that isn't found is left to the write.
+  is_anothers = read_project(request, caller, project, (state, viewer) => {
+    viewer.run(state, run).owner_id != caller.id
+  }) catch error.Error { status: 404, .. } {
+    false
+  }
+
+  if is_anothers { fail not_owner() }
+  Credential { is_key: true }
+}
+
+// The library only tells a key from a session by refusing to show a key its owner's sessions.
+fn has_sent_key(caller: http.SignedIn<Text>) -> Bool {
+  _ = database.members().list_sessions(rules.caller(caller)) catch error.Error { status: 403, .. } {
+    return true
+  }
+
+  false
+}
+
+fn not_owner() -> error.Error {
+  error.forbidden(
+    "only the run's owner, or a lead who has logged in, may do that",
+    code: "not_owner",
+  )
+}
+
+// The caller didn't send a key, or else the run is their own.
+pub spec fn Credential.reaches(self, run: Run, tx: Tx) -> Bool {
+  not @is_key or run.owner_id == tx.user_id
+}
+
+// Returns a run for its owner, or a lead who has logged in, to add measurements or a restart to.
+pub fn Viewer.run_to_extend(self, state: State, tx: Tx, credential: Credential, name: Str) -> Run {
+  claim if succeeds {
+    result.owner_id == tx.user_id or (@role is :lead and not credential.is_key)
+  }
+
   claim if @sees(state.runs.row((@project(), name))) is some(run)
-      and (run.owner_id == tx.user_id or @role is :lead) {
+      and (run.owner_id == tx.user_id or (@role is :lead and not credential.is_key)) {
     succeeds and result == run
   }
 
   run = @run(state, name)
-  if run.owner_id != tx.user_id and @role is not :lead {
-    fail error.forbidden("only the run's owner or a lead may do that", code: "not_owner")
-  }
-
+  if run.owner_id != tx.user_id and (@role is not :lead or credential.is_key) { fail not_owner() }
   run
 }
 

@@ -33,6 +33,7 @@ fn post(
     fail error.new(413, "the limit is {limits.max_values_per_batch} values in a batch")
   }
 
+  credential = access.credential_for(request, caller, project, run)
   database.write(request, caller, (state, tx) => {
     // A batch is only acknowledged once it's stored, in the run that it was sent to.
     claim if succeeds {
@@ -41,8 +42,16 @@ fn post(
       }
     }
 
+    // A key never adds to someone else's run.
+    claim if succeeds {
+      any access.writer_for(_, _, _) returned writer {
+        writer.sees((old state).runs.row((project, run))) is some(found)
+          and credential.reaches(found, tx)
+      }
+    }
+
     viewer = access.writer_for(state, tx, project)
-    timeline = viewer.run_to_extend(state, tx, run).timeline
+    timeline = viewer.run_to_extend(state, tx, credential, run).timeline
     if batch.attempt > timeline.current_attempt() {
       fail error.conflict("announce the restart first", code: "wrong_attempt")
     }

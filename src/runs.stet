@@ -77,6 +77,7 @@ fn restart(
   run: Name,
   new: Restart,
 ) -> Response {
+  credential = access.credential_for(request, caller, project, run)
   database.write(request, caller, (state, tx) => {
     // A restart is only acknowledged once its attempt has the checkpoint that was announced.
     claim if succeeds {
@@ -86,7 +87,15 @@ fn restart(
       }
     }
 
-    var restarted = access.writer_for(state, tx, project).run_to_extend(state, tx, run)
+    // A key never adds to someone else's run.
+    claim if succeeds {
+      any access.writer_for(_, _, _) returned viewer {
+        viewer.sees((old state).runs.row((project, run))) is some(found)
+          and credential.reaches(found, tx)
+      }
+    }
+
+    var restarted = access.writer_for(state, tx, project).run_to_extend(state, tx, credential, run)
     if restarted.timeline.checkpoints.get(new.attempt - 1) == new.checkpoint {
       return http.json_of(200, view(run, restarted))
     }

@@ -198,6 +198,7 @@ pub State is saved_state.Stored {
     kept_only_people = tx.keeps_rule("only a project's people change its runs", only_people)
     proved require kept_only_people
 
+    // A lead's key has less reach, but only access.stet can tell a key from a session.
     owners_extend = runs.all_changes(before.runs, ((project, run), old_row, _) => {
       reader = private_rows.read_as(project)
       if old_row is none {
