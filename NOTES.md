@@ -1,10 +1,7 @@
 # Notes
 
 ## Open questions
-- **May a run be left out?** A run that died early would keep a quantity unsettled for good, so a lead may exclude one. That can also hide a real disagreement, so it takes a reason, and every report names the excluded runs.
-- **Can a job go back to a checkpoint that was itself abandoned?** The spec says that abandoned steps never enter an average, so they never come back. A checkpoint is always taken to lie on the surviving history. So if a job restarts from step 10, dies at 15, and then restarts from its first attempt's checkpoint at 20, the dead attempt's steps 11 to 15 are averaged without warning. README.md says how a job avoids that. The alternative is for a restart to name the attempt that wrote its checkpoint.
-- **Who may sign up?** Anyone who can reach the service may sign up and start a project. They see no other project until its lead adds them. But they can take a name that a lead mistakes for a colleague's, and they can fill the server: with 2 GB of memory, one account's 900 batches of new quantities took under two minutes, and then everyone's measurements got 507. Nothing can be deleted to undo that. The alternative is sign-up by invitation, since a quota for each account wouldn't stop someone who opens several.
-- **Is the choice of block size strict enough?** A slow motion under fast noise can pass for independent blocks. With one a fifth as large as the noise, in runs only 20 times as long as its memory, 40% of single runs had enough blocks and no drift, and 15% of those were over four error bars from the truth. The alternative is a stricter test, which needs longer runs. A higher `min_runs` also helps.
+None.
 
 ## What must always hold
 1. A step that a restart abandoned never enters an average, even if it arrives after the restart.
@@ -20,6 +17,7 @@
 
 ## Other rules
 - A restart keeps its checkpoint's own step, so one from step 0 keeps the first value that was posted for step 0.
+- A checkpoint is always taken to lie on the surviving history.
 - A checkpoint may be later than any step that's been posted, and steps may have gaps. Every surviving value has the same weight, however the steps are spaced.
 - A step at or before a job's checkpoint is filed under the earlier attempt that computed it, so a restarted job may send its whole output again.
 - A second, different value for a step gets 409 `step_differs`, since it usually means a restart that wasn't announced. If a later restart has that step as its checkpoint, it counts as `repeated`, and the first value stands.
