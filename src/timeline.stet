@@ -150,8 +150,5 @@ pub proof fn has_one_order(a: [Measurement], b: [Measurement]) {
 
   claim a == b
 
-  if not a.is_empty() and not b.is_empty() {
-    prove a[a.size - 1] == b[b.size - 1]
-    has_one_order(a[..a.size - 1], b[..b.size - 1])
-  }
+  if not a.is_empty() and not b.is_empty() { has_one_order(a[..a.size - 1], b[..b.size - 1]) }
 }
