@@ -110,7 +110,7 @@ The proofs take the store's library and its sign-in on trust. They're about requ
 - **Settled.** A quantity is reported as settled exactly when it has a target, enough runs, no run with a `copy_of`, every run warmed up with enough blocks, every two runs' means within the tolerance, and a small enough error. A report as a whole is settled exactly when it has a quantity with a target, and all such quantities are. Which obstacles are named is only tested.
 - **Copies.** A quantity is never reported as settled while one of the runs that count is a copy of another. That only a copy gets a `copy_of`, and which run that names, are only tested. Runs are compared by 64-bit hashes, so values that were crafted to collide could be taken for a copy.
 - **The numbers.** A run's mean and error bar come from the same trimmed values, and the blocks that are counted fit in them. The combined `mean`, `standard_error` and `spread` are as described above, in 64-bit floats. The two formulas underneath, for the mean and the standard error of a list, are only tested. So are where the warm-up ends, whether a run still drifts, and which size of block is chosen.
-- **Who may change what,** on every route. Only a lead changes a project's targets, exclusions or people, once its founder has started it. Only a run's owner or a lead adds measurements or restarts to it, and only while they belong to the project. On the two routes that do so, a key only adds to its owner's runs. Telling a key from a session, and refusing a key's repeat under the same `Idempotency-Key`, are only tested. The check inside each change also lets in everyone who has that right. That a lead's change is saved as it was sent, and reaches the person that it names, is only tested.
+- **Who may change what,** on every route. Only a lead changes a project's targets, exclusions or people, once its founder has started it. Only a run's owner or a lead adds measurements or restarts to it, and only while they belong to the project. On the two routes that do so, a key only adds to its owner's runs. The access checks also let in everyone who has that right. Telling a key from a session is only tested, and so is the extra check that a key meets before its change, which refuses a repeat under the same `Idempotency-Key`. That a lead's change is saved as it was sent, and reaches the person that it names, is only tested.
 - **Who may see what.** A project's title, runs, measurements, targets and exclusions are only read for its people. An outsider's read of a project gets the same 404 whatever is stored. A project's list of people, and the names and counts of its runs and quantities, aren't sealed like its rows. That they don't leak through a write, `GET /projects` or a read of another project is only tested.
 
 The proofs about reports end at the record that a route returns. They leave out a run's `first_step`, `last_step`, `block_size` and `levels`. Those, the lines in src/reports.stet that return the record, and its JSON are only tested.
