@@ -1,7 +1,7 @@
 # Notes
 
 ## Open questions
-None.
+- Should a lead get a task when a run is told to continue to a step that it has already reached? A plan goes by each quantity's gap, and not by how far the job has got. So a run at the budget has `continue` and no `raise_budget` if one of its needs has no gap, or if its next value is really further off than the gap says. A run that has stopped posting a quantity which it needs is stuck in the same way, with or without a budget. For now, plans follow the rules as they were given.
 
 ## What must always hold
 1. A step that a restart abandoned never enters an average, even if it arrives after the restart.
@@ -9,11 +9,14 @@ None.
 3. A measurement that was accepted is never lost or changed, even once it's abandoned.
 4. A quantity is never called settled while two runs disagree by more than the tolerance.
 5. A quantity is never called settled while a run has too few blocks.
-6. Only a project's leads set its targets, exclude its runs and choose its people.
+6. Only a project's leads set its targets and its budget, exclude its runs and choose its people.
 7. Nobody outside a project sees or changes anything in it.
 8. Only a run's owner, or a lead who has logged in, adds measurements or restarts to it. A key never adds them to someone else's run.
 9. A run that has posted a quantity is part of its verdict, unless a lead has excluded it.
 10. A quantity is never called settled while one of the runs that count is a copy of another.
+11. A run that isn't excluded is told to stop only when the project is settled.
+12. Until a project is settled, its plan has a run to continue or a task for a lead.
+13. No run is told to go past the budget.
 
 ## Other rules
 - A restart keeps its checkpoint's own step, so one from step 0 keeps the first value that was posted for step 0.
@@ -28,6 +31,10 @@ None.
 - A copy, or a run whose values were all abandoned, still counts toward `min_runs`, and toward the number of runs that sets the allowance for chance.
 - An excluded run still takes measurements, and they count again if the exclusion is lifted.
 - "Settled" isn't final. New values, a restart, an exclusion or a new target can undo it.
+- Nor is `stop`. A run that was told to stop may be told to continue once the project is no longer settled, or its exclusion is lifted.
+- A run whose values of a quantity were all abandoned has a need for it, with no `step`.
+- A need's ratio is worked out in 64-bit floats, so a need that's a whole number in decimal may be rounded up to one value more.
+- Setting the budget gets 200 with its `max_step`, which may be 0. Lifting it gets 204, or 404 if there's none.
 - A difference or an error that equals its target meets it. The comparison is of 64-bit floats, so a tie in decimal may fall either way.
 - A step is a whole number from 0 to 2^53 - 1, a value is within ±1e100, and a target's `max_error` and `tolerance` are from 1e-100 to 1e100.
 - A run's or a quantity's name is case-sensitive, has up to 64 ASCII letters, digits or `_.-`, and begins with a letter or a digit.
