@@ -7,6 +7,7 @@ import server/private_rows { Private, Reader }
 import server/rules
 import server/saved_state { Tx }
 import ./state { database, Role, Run, State }
+import ./timeline { Step }
 import ./verdict { Target }
 
 // One of a project's people. The fields are private, so that handlers can't test a role.
@@ -148,3 +149,5 @@ pub fn Viewer.target(self, state: State, quantity: Str) -> Target? {
 pub fn Viewer.exclusion(self, state: State, run: Str) -> Text? {
   @open(try state.exclusions.get((@project(), run)))
 }
+
+pub fn Viewer.budget(self, state: State) -> Step? { @open(try state.budgets.get(@project())) }

@@ -340,6 +340,42 @@ test "a target that would mean nothing is refused" {
   })
 }
 
+fn set_budget(client: TestClient, project: Str, max_step: Int) -> Reply {
+  client.put("{project}/budget", json.object().put("max_step", max_step).finish())
+}
+
+test "only a lead who has logged in sets or lifts the budget" {
+  with_server(() => {
+    ann = sign_up("ann")
+    project = start_project(ann)
+    expect set_budget(ann, project, 100).body == `{"max_step":100}`
+    for (client, status) in [
+      (add_scientist(ann, project, "bo"), 403),
+      (job_with(create_key(ann), "job"), 401),
+      (sign_up("cy"), 404),
+    ] {
+      expect set_budget(client, project, 200).status() == status
+      expect client.delete("{project}/budget").status() == status
+    }
+
+    expect ann.delete("{project}/budget").status() == 204
+    expect ann.delete("{project}/budget").status() == 404
+  })
+}
+
+test "a budget has to be a step" {
+  with_server(() => {
+    ann = sign_up("ann")
+    project = start_project(ann)
+    for max_step in [-1, 1 << 53] { expect set_budget(ann, project, max_step).status() == 400 }
+    for body in [`{}`, `{"max_step":null}`, `{"max_step":1.5}`] {
+      expect ann.put("{project}/budget", body).status() == 400
+    }
+
+    for max_step in [0, (1 << 53) - 1] { expect set_budget(ann, project, max_step).status() == 200 }
+  })
+}
+
 test "a job's key outlasts a session, and can't do what only a lead may" {
   with_server(() => {
     ann = sign_up("ann")
@@ -933,6 +969,7 @@ fn set_up_customer(name: Str) -> Customer {
   _ = scientist.get("{run}/measurements/energy")
   _ = lead.put("{project}/targets/energy", `{"max_error":0.1,"tolerance":0.5}`)
   _ = lead.put("{project}/targets/{name}-contacts", `{"max_error":1,"tolerance":2}`)
+  _ = set_budget(lead, project, 5_000)
   _ = lead.get("{project}/report/energy")
   _ = create_key(lead)
   broken = start_run(lead, project, "{name}-broken")
@@ -949,6 +986,7 @@ fn set_up_customer(name: Str) -> Customer {
       (scientist, "PUT DELETE /projects/:project/people/*"),
       (scientist, "PUT DELETE /projects/:project/targets/*"),
       (scientist, "PUT DELETE /projects/:project/runs/:run/exclusion"),
+      (scientist, "PUT DELETE /projects/:project/budget"),
     ],
     leavers: [
       (spare, spare.new_request("POST", "/logout", "")),
@@ -985,6 +1023,7 @@ test "an outsider can't tell what happens in a project" {
       expect restart(ann, run, 1, 10).status() == 201
       expect ann.put("{project}/targets/energy", `{"max_error":1,"tolerance":1}`).status() == 200
       expect ann.put("{run}/exclusion", `{"reason":"wrong salt"}`).status() == 200
+      expect set_budget(ann, project, 5_000).status() == 200
       ann.post("/projects", `{"title":"Ligand 8"}`)
     })
   })

@@ -4,7 +4,7 @@ import server/private_rows { Private, Reader }
 import server/saved_state { Tx }
 import server/store
 import ./page { Page }
-import ./timeline { Timeline }
+import ./timeline { Step, Timeline }
 import ./verdict { Target }
 
 pub type Title = Text
@@ -79,6 +79,9 @@ pub type State {
 
   // Why a run is left out of every verdict, by project and run.
   pub exclusions: store.Table<(Text, Text), Private<Text>> = store.Table(),
+
+  // The step that no run is told to go past, by project.
+  pub budgets: store.Table<Text, Private<Step>> = store.Table(),
 }
 
 pub State is store.Tables
@@ -158,7 +161,7 @@ pub State is saved_state.Stored {
 
   fn rules(before: State, after: State, edit tx: Tx) {
     // A new table won't compile until it's listed here.
-    State { projects, people, runs, series_sizes, pages, targets, exclusions } = after
+    State { projects, people, runs, series_sizes, pages, targets, exclusions, budgets } = after
 
     projects_stay = projects.all_changes(before.projects, (id, _, _) => projects.has(id))
     kept_projects_stay = tx.keeps_rule("a project is never removed", projects_stay)
@@ -188,6 +191,11 @@ pub State is saved_state.Stored {
       )
     kept_leads_judge = tx.keeps_rule("only a lead sets a target or excludes a run", leads_judge)
     proved require kept_leads_judge
+
+    leads_budget =
+      budgets.all_changes(before.budgets, (id, _, _) => before.has_lead(id, tx.user_id))
+    kept_leads_budget = tx.keeps_rule("only a lead changes the budget", leads_budget)
+    proved require kept_leads_budget
 
     only_people = runs.all_changes(before.runs, (key, _, _) => before.has_person(key.0, tx.user_id))
       and series_sizes.all_changes(

@@ -1,4 +1,5 @@
-// The routes by which leads say what a quantity has to meet, and which runs are compared.
+// The routes by which leads say what a quantity has to meet, which runs are compared, and how far
+// they may go.
 import error
 import json { Json }
 import server/http { Request, Response, SignedIn }
@@ -7,6 +8,7 @@ import server/verbs { Verbs }
 import ./access
 import ./limits
 import ./state { database, Name, Title }
+import ./timeline { Step }
 import ./verdict { Target }
 
 pub fn add_routes(edit router: http.Router<Text>) {
@@ -17,6 +19,8 @@ pub fn add_routes(edit router: http.Router<Text>) {
   router.write("DELETE /projects/:project/targets/:quantity", remove)
   router.write("PUT /projects/:project/runs/:run/exclusion", exclude)
   router.write("DELETE /projects/:project/runs/:run/exclusion", include)
+  router.write("PUT /projects/:project/budget", set_budget)
+  router.write("DELETE /projects/:project/budget", lift_budget)
 }
 
 data TargetList is Json { targets: Map<Text, Target> }
@@ -72,6 +76,24 @@ fn include(caller: SignedIn<Text>, request: Request, project: Str, run: Name) ->
   database.write(request, caller, (state, tx) => {
     _ = error.found(access.lead_for(state, tx, project).exclusion(state, run))
     state.exclusions.remove((project, run))
+    http.empty(204)
+  })
+}
+
+data Budget is Json { max_step: Step }
+
+fn set_budget(caller: SignedIn<Text>, request: Request, project: Str, new: Budget) -> Response {
+  database.write(request, caller, (state, tx) => {
+    _ = access.lead_for(state, tx, project)
+    state.budgets.put(project, Private(project, new.max_step))
+    http.json_of(200, new)
+  })
+}
+
+fn lift_budget(caller: SignedIn<Text>, request: Request, project: Str) -> Response {
+  database.write(request, caller, (state, tx) => {
+    _ = error.found(access.lead_for(state, tx, project).budget(state))
+    state.budgets.remove(project)
     http.empty(204)
   })
 }
