@@ -4,7 +4,7 @@
 // checkpoint at step C keeps the steps up to and including C, and abandons those after it.
 
 // The largest integer that every JSON reader keeps exact.
-const max_step = (1 << 53) - 1
+pub const max_step = (1 << 53) - 1
 
 pub type Step = Int where 0 <= it <= max_step
 
