@@ -956,6 +956,222 @@ fn expect_run(seen: RunSeen, posted: [Line]) {
   }
 }
 
+// Posts values number `from` up to `to` of a series, in which number i falls at step 10i.
+fn post_series(
+  job: TestClient,
+  run: Str,
+  from: Int,
+  to: Int,
+  value: fn(Int) -> Int,
+  quantities: [Text] = ["e"],
+) {
+  frames = List.filled_by(to - from, i => {
+    Frame { step: 10 * (from + i), values: Map.of(quantities, name => (name, value(from + i))) }
+  })
+
+  batch = Batch { attempt: job.get(run).int_at("attempt"), frames }
+  expect job.post("{run}/measurements", json.encode(batch)).status() == 200
+}
+
+data Frame is json.Json { step: Int, values: Map<Text, Int> }
+data Batch is json.Json { attempt: Int, frames: List<Frame> }
+
+fn series_a(i: Int) -> Int { i.pow(2) % 101 }
+fn series_b(i: Int) -> Int { i.pow(3) % 101 }
+
+fn set_target(lead: TestClient, project: Str, quantity: Str, max_error: F64, min_runs: Int = 2) {
+  target = json.object().put("max_error", max_error).put("tolerance", 5).put("min_runs", min_runs)
+  expect lead.put("{project}/targets/{quantity}", target.finish()).status() == 200
+}
+
+// Starts a project in which run a has 2,000 values of series A, and b has some of series B.
+fn project_of_two(lead: TestClient, size_of_b: Int, quantities: [Text] = ["e"]) -> Text {
+  project = start_project(lead)
+  post_series(lead, start_run(lead, project, "b"), 0, size_of_b, series_b, quantities)
+  post_series(lead, start_run(lead, project, "a"), 0, 2_000, series_a, quantities)
+  set_target(lead, project, "e", 2.0)
+  project
+}
+
+data NeedSeen is json.Json { quantity: Text, step: Int? }
+data EntrySeen is json.Json { run: Text, action: Text, needs: List<NeedSeen>, until_step: Int? }
+data TaskSeen is json.Json { task: Text, quantity: Text? = none, run: Text? = none }
+
+data PlanSeen is json.Json {
+  settled: Bool,
+  max_step: Int?,
+  runs: List<EntrySeen>,
+  tasks: List<TaskSeen>,
+}
+
+fn plan_of(client: TestClient, project: Str) -> PlanSeen {
+  json.decode_strict<PlanSeen>(client.get("{project}/plan").body)
+}
+
+// Returns a line for each run, as in "b: continue until 3290, e at 3290", and then for each task.
+fn advice(client: TestClient, project: Str) -> List<Text> {
+  plan = plan_of(client, project)
+  entries = plan.runs.map(entry => {
+    until = entry.until_step.map(step => " until {step}") else ""
+    needs =
+      entry.needs.map(need => ", {need.quantity}{need.step.map(step => " at {step}") else ""}")
+    "{entry.run}: {entry.action}{until}{needs.join("")}"
+  })
+
+  entries
+    + plan.tasks.map(it => "{it.task}{(it.quantity else it.run).map(name => " {name}") else ""}")
+}
+
+const b_goes_on =
+  `{"run":"b","action":"continue","needs":[{"quantity":"e","step":3290}],"until_step":3290}`
+
+fn plan_for_short_b() -> Text {
+  `{"settled":false,"runs":[{"run":"a","action":"wait","needs":[]},` + b_goes_on + `],"tasks":[]}`
+}
+
+test "a short run continues while the other waits, and then both stop" {
+  with_server(() => {
+    ann = sign_up("ann")
+    project = project_of_two(ann, 300)
+    expect ann.get("{project}/plan").body == plan_for_short_b()
+    post_series(ann, "{project}/runs/b", 300, 330, series_b)
+    expect plan_of(ann, project).settled and advice(ann, project) == ["a: stop", "b: stop"]
+  })
+}
+
+test "a restart brings a run that had stopped back" {
+  with_server(() => {
+    ann = sign_up("ann")
+    project = project_of_two(ann, 2_000)
+    expect advice(ann, project) == ["a: stop", "b: stop"]
+    _ = restart(ann, "{project}/runs/b", 1, 2_990)
+    expect ann.get("{project}/plan").body == plan_for_short_b()
+    _ = restart(ann, "{project}/runs/b", 2, 0)
+    expect advice(ann, project) == ["a: wait", "b: continue, e"]
+
+    // With no gap, nothing says that its next value would be past the budget.
+    _ = set_budget(ann, project, 0)
+    expect advice(ann, project) == ["a: wait", "b: continue until 0, e"]
+  })
+}
+
+test "a run continues until the furthest of its needs" {
+  with_server(() => {
+    ann = sign_up("ann")
+    project = project_of_two(ann, 2_000, ["f", "e"])
+    set_target(ann, project, "e", 0.4)
+    expect advice(ann, project)
+      == ["a: continue until 30870, e at 30870", "b: continue until 23260, e at 23260"]
+    set_target(ann, project, "f", 0.25)
+    expect advice(ann, project) == [
+      "a: continue until 79030, e at 30870, f at 79030",
+      "b: continue until 59200, e at 23260, f at 59200",
+    ]
+  })
+}
+
+test "runs that disagree all continue, up to the largest step" {
+  with_server(() => {
+    ann = sign_up("ann")
+    project = start_project(ann)
+    post_series(ann, start_run(ann, project, "a"), 0, 2_000, series_a)
+    post_series(ann, start_run(ann, project, "b"), 0, 2_000, i => series_b(i) + 7)
+    set_target(ann, project, "e", 4.0)
+    expect ann.get("{project}/report").json_at("quantities.0.obstacles") == `["runs_disagree"]`
+    expect advice(ann, project)
+      == ["a: continue until 38980, e at 38980", "b: continue until 38770, e at 38770"]
+    set_target(ann, project, "e", 1e-100)
+    expect advice(ann, project)
+      == ["a", "b"].map(run => "{run}: continue until 9007199254740991, e at 9007199254740991")
+  })
+}
+
+test "a budget holds runs back until it's lifted, even across a crash" {
+  with_server(() => {
+    ann = sign_up("ann")
+    project = project_of_two(ann, 2_000, ["e", "f"])
+    set_target(ann, project, "e", 0.4)
+    first = ann.get("{project}/plan").body
+    _ = set_budget(ann, project, 25_000)
+    expect advice(ann, project)
+      == ["a: continue until 25000, e at 30870", "b: continue until 23260, e at 23260"]
+    _ = set_budget(ann, project, 20_000)
+    expect advice(ann, project)
+      == ["a: continue until 20000, e at 30870", "b: continue until 20000, e at 23260"]
+
+    _ = set_budget(ann, project, 19_999)
+    held = ann.get("{project}/plan")
+    expect held.int_at("max_step") == 19_999
+    expect advice(ann, project)[..2] == ["a: wait, e at 30870", "b: wait, e at 23260"]
+    expect held.json_at("tasks")
+      == `[{"task":"raise_budget","run":"a"},{"task":"raise_budget","run":"b"}]`
+
+    kill()
+    start([])
+    expect ann.get("{project}/plan").body == held.body
+    expect ann.delete("{project}/budget").status() == 204
+    expect ann.get("{project}/plan").body == first
+  })
+}
+
+test "a lead is asked for more runs, and to exclude a copy" {
+  with_server(() => {
+    ann = sign_up("ann")
+    project = start_project(ann)
+    set_target(ann, project, "e", 2.0, min_runs: 3)
+    post_series(ann, start_run(ann, project, "a"), 0, 2_000, series_a)
+    post_series(ann, start_run(ann, project, "b"), 0, 300, series_a)
+    _ = start_run(ann, project, "c")
+    expect advice(ann, project)
+      == ["a: wait", "b: wait, e at 3290", "c: continue", "add_runs e", "exclude_copy b"]
+    expect ann.get("{project}/plan").json_at("tasks")
+      == `[{"task":"add_runs","quantity":"e"},{"task":"exclude_copy","run":"b"}]`
+    _ = ann.put("{project}/runs/b/exclusion", `{"reason":"reused seed"}`)
+    expect advice(ann, project) == ["a: wait", "b: stop", "c: continue", "add_runs e"]
+  })
+}
+
+test "every run continues until there's a target" {
+  with_server(() => {
+    ann = sign_up("ann")
+    project = start_project(ann)
+    expect ann.get("{project}/plan").body
+      == `{"settled":false,"runs":[],"tasks":[{"task":"set_target"}]}`
+    post_series(ann, start_run(ann, project, "a"), 0, 2_000, series_a)
+    post_series(ann, start_run(ann, project, "b"), 0, 1_000, i => i)
+    expect advice(ann, project) == ["a: continue", "b: continue", "set_target"]
+    set_target(ann, project, "e", 2.0)
+    expect advice(ann, project) == ["a: wait", "b: continue until 19990, e at 19990"]
+  })
+}
+
+test "a project's people and their keys read its plan, and outsiders don't" {
+  with_server(() => {
+    ann = sign_up("ann")
+    project = project_of_two(ann, 300)
+    job = job_with(create_key(add_scientist(ann, project, "bo")), "job")
+    expect job.get("{project}/plan").body == plan_for_short_b()
+    expect job.get("{project}/runs/b/plan").body == b_goes_on
+    expect job.get("{project}/runs/c/plan").status() == 404
+
+    cy = sign_up("cy")
+    expect cy.get("{project}/plan").status() == 404
+    expect cy.get("{project}/runs/b/plan").status() == 404
+  })
+}
+
+test "steps past the budget are still accepted and averaged" {
+  with_server(() => {
+    ann = sign_up("ann")
+    project = project_of_two(ann, 300)
+    report = ann.get("{project}/report").body
+    expect set_budget(ann, project, 100).status() == 200
+    expect ann.get("{project}/report").body == report
+    post_series(ann, "{project}/runs/b", 300, 330, series_b)
+    expect plan_of(ann, project).settled and advice(ann, project) == ["a: stop", "b: stop"]
+  })
+}
+
 // The next tests find each route by themselves, starting from what this sends.
 fn set_up_customer(name: Str) -> Customer {
   (lead, spare) = (sign_up(name), log_in(name))
@@ -1004,10 +1220,24 @@ test "each route keeps projects apart" {
   ])
 }
 
-test "an outsider can't tell what happens in a project" {
+// Every word in a scene is tried in every part of a path, so one scene with all of these changes
+// would send more requests than a test can log.
+type Secrets = results | management
+
+test "an outsider can't tell what happens to a project's runs and targets" {
   set_time_limit(10m)
+  expect_hidden(:results)
+}
+
+test "an outsider can't tell what happens to a project's people and budget" {
+  set_time_limit(10m)
+  expect_hidden(:management)
+}
+
+fn expect_hidden(secrets: Secrets) {
   two_worlds.run(with_server, worlds => {
-    (ann, bo, _) = (sign_up("ann"), sign_up("bo"), sign_up("cy"))
+    (ann, bo) = (sign_up("ann"), sign_up("bo"))
+    if secrets is :management { _ = sign_up("cy") }
     project = start_project(ann)
     run = start_run(ann, project, "r1")
 
@@ -1016,15 +1246,21 @@ test "an outsider can't tell what happens in a project" {
     di = add_scientist(ann, project, "di")
     _ = ann.delete("{project}/people/di")
 
-    _ = worlds.secretly(owner: ann, outsiders: [bo, di, anonymous()], () => {
-      expect ann.put("{project}/people/cy", `{"role":"scientist"}`).status() == 200
-      _ = start_run(ann, project, "r2")
-      expect post(ann, run, 0, [(10, 2.0)]).status() == 200
-      expect restart(ann, run, 1, 10).status() == 201
-      expect ann.put("{project}/targets/energy", `{"max_error":1,"tolerance":1}`).status() == 200
-      expect ann.put("{run}/exclusion", `{"reason":"wrong salt"}`).status() == 200
-      expect set_budget(ann, project, 5_000).status() == 200
-      ann.post("/projects", `{"title":"Ligand 8"}`)
+    _ = worlds.secretly(owner: ann, outsiders: [bo, di, anonymous()], () => match secrets {
+      :results => {
+        _ = start_run(ann, project, "r2")
+        expect post(ann, run, 0, [(10, 2.0)]).status() == 200
+        expect restart(ann, run, 1, 10).status() == 201
+        expect ann.put("{project}/targets/energy", `{"max_error":1,"tolerance":1}`).status() == 200
+        excluded = ann.put("{run}/exclusion", `{"reason":"wrong salt"}`)
+        expect excluded.status() == 200
+        excluded
+      }
+      :management => {
+        expect ann.put("{project}/people/cy", `{"role":"scientist"}`).status() == 200
+        expect set_budget(ann, project, 5_000).status() == 200
+        ann.post("/projects", `{"title":"Ligand 8"}`)
+      }
     })
   })
 }

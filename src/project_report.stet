@@ -138,6 +138,12 @@ pub fn Report.on_project(state: State, viewer: Viewer) -> Report {
   Report.on(state, viewer, known_quantities(state, viewer), lists_levels: false)
 }
 
+// Leaves out the quantities that have no target, which have no say in whether it's settled.
+pub fn Report.on_targets(state: State, viewer: Viewer) -> Report {
+  names = state.targets.all().under(viewer.project()).keys().map(key => key.1)
+  Report.on(state, viewer, names, lists_levels: false)
+}
+
 pub fn Report.on_quantity(state: State, viewer: Viewer, quantity: Text) -> Report {
   claim if succeeds {
     result.is_faithful(state, viewer) and result.quantities is [part] and part.quantity == quantity

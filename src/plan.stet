@@ -1,0 +1,90 @@
+// Tells each run whether to go on and how far, and the leads what only they can do.
+import json { Json }
+import ./access { Viewer }
+import ./needs { Need, needs_in }
+import ./project_report { Report }
+import ./state { State }
+import ./timeline { Step }
+
+pub type Action = stop | wait | go_on
+pub Action is Json { go_on as "continue" }
+
+pub data RunPlan is Json { run: Text, action: Action, needs: List<Need>, until_step: Step? }
+
+pub data ForQuantity { quantity: Text }
+pub data ForRun { run: Text }
+
+pub type Task = set_target | add_runs(ForQuantity) | exclude_copy(ForRun) | raise_budget(ForRun)
+pub Task is Json { tag = :member("task") }
+
+pub data Plan is Json { settled: Bool, max_step: Step?, runs: List<RunPlan>, tasks: List<Task> }
+
+// What a quantity with a target says about one of the runs that count for it.
+data Standing { run: Text, is_copy: Bool, need: Need? }
+
+table Reason  | action: Action {
+  finished    | :stop
+  copied      | :wait
+  over_budget | :wait
+  needed      | :go_on
+  spare       | :wait
+}
+
+pub fn Plan.for_project(state: State, viewer: Viewer) -> Plan {
+  names = state.runs.all().under(viewer.project()).keys().map(key => key.1)
+  Plan.of(Report.on_targets(state, viewer), names, viewer.budget(state))
+}
+
+// `names` are all of the project's runs, in order.
+fn Plan.of(report: Report, names: [Text], max_step: Step?) -> Plan {
+  by_run = standings_in(report).group_by(it => it.run)
+  var runs = List<RunPlan>(), copied = List<Task>(), over_budget = List<Task>()
+  for run in names {
+    standings = by_run.get(run) else []
+    is_finished = report.settled or report.excluded_runs.has(run)
+    reason = reason_for(is_finished, standings, max_step)
+    if reason is :copied { copied.push(:exclude_copy(ForRun { run })) }
+    if reason is :over_budget { over_budget.push(:raise_budget(ForRun { run })) }
+    runs.push(RunPlan.of(run, reason.action, standings.filter_map(it => it.need), max_step))
+  }
+
+  Plan { settled: report.settled, max_step, runs, tasks: tasks_in(report) + copied + over_budget }
+}
+
+fn standings_in(report: Report) -> List<Standing> {
+  report.quantities.flat_map(part => {
+    needs = needs_in(part, part.target else return [])
+    List.filled_by(part.runs.size, i => {
+      Standing { run: part.runs[i].run, is_copy: part.runs[i].copy_of is not none, need: needs[i] }
+    })
+  })
+}
+
+fn reason_for(is_finished: Bool, standings: [Standing], max_step: Step?) -> Reason {
+  if is_finished { return :finished }
+  if standings.any(it => it.is_copy) { return :copied }
+
+  // It hasn't posted any quantity with a target.
+  if standings.is_empty() { return :needed }
+  if standings.all(it => it.need is none) { return :spare }
+  has_room = standings.any(it => it.need is some(need) and not is_past(need.next_step, max_step))
+  if has_room { :needed } else { :over_budget }
+}
+
+fn is_past(step: Int?, max_step: Step?) -> Bool {
+  step is some(next) and max_step is some(limit) and next > limit
+}
+
+fn RunPlan.of(run: Str, action: Action, take needs: List<Need>, max_step: Step?) -> RunPlan {
+  furthest = needs.filter_map(need => need.step).max()
+  until_step = if is_past(furthest, max_step) { max_step } else { furthest else max_step }
+  RunPlan { run, action, needs, until_step: if action is :go_on { until_step } else { none } }
+}
+
+// Returns the tasks that aren't about one run.
+fn tasks_in(report: Report) -> List<Task> {
+  if report.quantities.all(part => part.target is none) { return [:set_target] }
+  report.quantities
+    .filter(part => part.obstacles.has(:too_few_runs))
+    .map(part => Task.add_runs(ForQuantity { quantity: part.quantity }))
+}
