@@ -1172,6 +1172,224 @@ test "steps past the budget are still accepted and averaged" {
   })
 }
 
+data RunFigures is json.Json {
+  run: Text,
+  copy_of: Text?,
+  trimmed: Int,
+  averaged: Int,
+  first_step: Int?,
+  last_step: Int?,
+  warmed_up: Bool,
+  standard_error: F64?,
+  block_size: Int?,
+  blocks: Int,
+}
+
+data TargetFigures is json.Json { max_error: F64, tolerance: F64, min_blocks: Int, min_runs: Int }
+
+data Figures is json.Json {
+  quantity: Text,
+  obstacles: List<Text>,
+  standard_error: F64?,
+  spread: F64?,
+  target: TargetFigures?,
+  runs: List<RunFigures>,
+}
+
+data ReportSeen is json.Json {
+  settled: Bool,
+  quantities: List<Figures>,
+  excluded_runs: Map<Text, Text>,
+}
+
+// Returns every number of values that applies to the run before the runs are taken together.
+fn plain_wants(run: RunFigures, part: Figures, target: TargetFigures) -> List<F64> {
+  error = run.standard_error else return [F64(run.trimmed + run.averaged)]
+  var wants = List<F64>()
+  if not run.warmed_up { wants.push(F64(run.trimmed + run.averaged)) }
+  missing = target.min_blocks * (run.block_size else panic("it has an error bar")) - run.averaged
+  if missing > 0 { wants.push(F64(missing)) }
+  r = error / (target.max_error * F64(max(target.min_runs, part.runs.size)).sqrt())
+  is_loose = part.obstacles.has("error_too_large") or part.obstacles.has("error_unknown")
+  if is_loose and r > 1.0 { wants.push(F64(run.averaged) * (r * r - 1.0)) }
+  wants
+}
+
+// Returns the run's need, and the step of its next value.
+fn plain_need(name: Str, part: Figures) -> (NeedSeen, Int?)? {
+  (target, run) = (try part.target, try part.runs.first_where(it => it.run == name))
+  var wants = plain_wants(run, part, target)
+  others = part.obstacles.count(it => it != "error_too_large" and it != "runs_disagree")
+  if part.runs.all(it => plain_wants(it, part, target).is_empty())
+      and others == 0
+      and part.obstacles.size > 0 {
+    r = max((try part.standard_error) / target.max_error, (part.spread else 0.0) / target.tolerance)
+    wants.push(F64(run.averaged) * (r * r - 1.0))
+  }
+
+  values = max(try wants.max(), F64(run.averaged) / 10.0).ceil()
+  if run.averaged < 2 {
+    return (NeedSeen { quantity: part.quantity, step: none }, none)
+  }
+
+  last = F64(try run.last_step)
+  gap = ((last - F64(try run.first_step)) / F64(run.averaged - 1)).ceil()
+  step = min(last + values * gap, 9_007_199_254_740_991.0).to_int()
+  (NeedSeen { quantity: part.quantity, step }, (last + gap).to_int())
+}
+
+// The model searches the project's whole report for each run in turn.
+fn plain_plan(report: ReportSeen, names: [Text], max_step: Int?) -> PlanSeen {
+  targeted = report.quantities.filter(part => part.target is not none)
+  var runs = List<EntrySeen>(), tasks = List<TaskSeen>()
+  if targeted.is_empty() { tasks.push(TaskSeen { task: "set_target" }) }
+  for part in targeted.filter(part => part.obstacles.has("too_few_runs")) {
+    tasks.push(TaskSeen { task: "add_runs", quantity: part.quantity })
+  }
+
+  for run in names {
+    mine = targeted.flat_map(part => part.runs.filter(it => it.run == run))
+    found = targeted.filter_map(part => plain_need(run, part))
+    is_held = found.all(it => it.1 is some(next) and max_step is some(limit) and next > limit)
+    var entry = EntrySeen { run, action: "wait", needs: found.map(it => it.0), until_step: none }
+    if report.settled or report.excluded_runs.has(run) {
+      entry.action = "stop"
+    } else if mine.any(it => it.copy_of is not none) {
+      tasks.push(TaskSeen { task: "exclude_copy", run })
+    } else if found.size > 0 and is_held {
+      tasks.push(TaskSeen { task: "raise_budget", run })
+    } else if found.size > 0 or mine.is_empty() {
+      entry.action = "continue"
+      highest = entry.needs.filter_map(need => need.step).max()
+      entry.until_step = [highest, max_step].filter_map(it => it).min()
+    }
+
+    runs.push(entry)
+  }
+
+  // The tasks' names happen to be in the order that they're given in.
+  ordered = tasks.sorted_by(it => (it.task != "set_target", it.task[..]))
+  PlanSeen { settled: report.settled, max_step, runs, tasks: ordered }
+}
+
+// What a run has posted of one quantity. Two runs that post the `shared` series are copies.
+table Output | size: Int {
+  steady     | 600
+  short      | 200
+  single     | 1
+  offset     | 600
+  noisy      | 600
+  rising     | 200
+  shared     | 600
+  nothing    | 0
+}
+
+fn Output.values(self, seed: u64) -> List<Int> {
+  noise = signals.noise(if self is :shared { 0 } else { seed }, @size, 0.0)
+  List.filled_by(@size, i => {
+    value = (noise[i] * if self is :noisy { 100.0 } else { 20.0 }).to_int() else panic("it's small")
+    value + if self is :offset { 9 } else if self is :rising { i } else { 0 }
+  })
+}
+
+table Strictness | max_error: F64 {
+  lax            | 8.0
+  usual          | 2.0
+  strict         | 0.5
+  hopeless       | 1e-100
+}
+
+// These lie on both sides of the steps that follow the outputs' last ones.
+table Limit | step: Int {
+  zero      | 0
+  at_short  | 1_999
+  short     | 2_000
+  at_steady | 5_999
+  steady    | 6_000
+  far       | 9_000
+}
+
+data PlannedRun { outputs: [Output; 2], restarts_at: Limit?, is_excluded: Bool }
+data DrawnProject { runs: [PlannedRun; 3], targets: [(Strictness, Stride)?; 2], budget: Limit? }
+
+test "a plan agrees with a plain model of its report" (drawn: DrawnProject) {
+  set_time_limit(5m)
+  with_server(() => {
+    ann = sign_up("ann")
+    project = start_project(ann)
+    for i, run in reverse drawn.runs {
+      path = start_run(ann, project, run_names[i])
+      for j, output in run.outputs {
+        if output is :nothing { continue }
+        values = output.values(u64(1 + 2 * i + j))
+        post_series(ann, path, 0, values.size, at => values[at], ["q{j}"])
+      }
+
+      if run.restarts_at is some(it) { expect restart(ann, path, 1, it.step).status() == 201 }
+      if run.is_excluded {
+        expect ann.put("{path}/exclusion", `{"reason":"slow"}`).status() == 200
+      }
+    }
+
+    if drawn.budget is some(it) { expect set_budget(ann, project, it.step).status() == 200 }
+    for j, target in drawn.targets {
+      if target is some((it, min_runs)) { set_target(ann, project, "q{j}", it.max_error, min_runs) }
+    }
+
+    report = json.decode<ReportSeen>(ann.get("{project}/report").body)
+    expected = plain_plan(report, run_names[..3], drawn.budget?.step)
+    expect plan_of(ann, project) == expected
+    for entry in expected.runs {
+      expect json.decode<EntrySeen>(ann.get("{project}/runs/{entry.run}/plan").body) == entry
+    }
+  })
+}
+
+// Plays a job that asks for its plan after each stretch, until it has nothing left to do. Returns
+// the last step that it posted.
+fn follow_plan(job: TestClient, run: Str, value: fn(Int) -> Int) -> Int {
+  var posted = 0
+  loop {
+    entry = json.decode<EntrySeen>(job.get("{run}/plan").body)
+    if entry.action != "continue" { return 10 * (posted - 1) }
+    end = entry.until_step.map(step => step / 10 + 1) else (posted + 100)
+    expect end > posted
+    post_series(job, run, posted, end, value)
+    posted = end
+  }
+}
+
+test "jobs that follow their plans at once bring a project to settle" {
+  set_time_limit(5m)
+  with_server(() => {
+    ann = sign_up("ann")
+    project = start_project(ann)
+    set_target(ann, project, "e", 2.0, min_runs: 3)
+    runs = run_names[..3].map(name => start_run(ann, project, name))
+    _ = simulate(only: [], () => tasks.map_index(3, i => {
+      noise = signals.noise(u64(i), 5_000, 0.5)
+      follow_plan(ann, runs[i], at => (20.0 * noise[at]).to_int() else panic("it's small"))
+    }))
+
+    expect advice(ann, project) == ["a: stop", "b: stop", "c: stop"]
+  })
+}
+
+test "jobs that never agree end at the budget, and a lead is told" {
+  set_time_limit(5m)
+  with_server(() => {
+    ann = sign_up("ann")
+    project = start_project(ann)
+    set_target(ann, project, "e", 2.0)
+    _ = set_budget(ann, project, 25_005)
+    (a, b) = (start_run(ann, project, "a"), start_run(ann, project, "b"))
+    post_series(ann, a, 0, 2_000, series_a)
+    expect follow_plan(ann, b, i => series_b(i) + 50) == 25_000
+    expect follow_plan(ann, a, series_a) == 25_000
+    expect advice(ann, project).last_items(2) == ["raise_budget a", "raise_budget b"]
+  })
+}
+
 // The next tests find each route by themselves, starting from what this sends.
 fn set_up_customer(name: Str) -> Customer {
   (lead, spare) = (sign_up(name), log_in(name))
