@@ -1,5 +1,5 @@
-// Fills the largest project that the built server takes, and times its report. This takes a few
-// minutes, and several GB of disk.
+// Fills the largest project that the built server takes, and times its report and its plan. This
+// takes a few minutes, and several GB of disk.
 import exec
 import /test/driver { Project, batch_size, ensure, series_size }
 
@@ -23,5 +23,12 @@ fn main() {
   Console.print("The report took {Clock.monotonic() - began}.")
   ensure(report.value_count() == runs * series_size, "the report covers every value")
   ensure(report.copies_of("r0") == runs - 1, "each later run is a copy of the first")
+
+  project.ask_too_much(max_step: 20_000_000)
+  asked = Clock.monotonic()
+  plan = project.plan()
+  Console.print("The plan took {Clock.monotonic() - asked}.")
+  ensure(plan.runs.count(run => run.action == "wait") == runs - 1, "each copy waits")
+  ensure(plan.runs.count(run => run.until_step == 20_000_000) == 2, "the others continue")
   ensure(exec.stop(server, :term, 10s) is :exited(0), "the server stops cleanly")
 }

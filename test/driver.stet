@@ -72,6 +72,23 @@ pub fn Report.copies_of(self, original: Str) -> Int {
   @quantities.sum(quantity => quantity.runs.count(run => run.copy_of == original))
 }
 
+// Sets a target that no run can meet, and a budget.
+pub fn Project.ask_too_much(self, max_step: Int) {
+  target = `{"max_error":1e-100,"tolerance":1}`
+  budget = json.object().put("max_step", max_step).finish()
+  _ = @api.request("/projects/{@id}/targets/energy", web.Request {
+    method: "PUT",
+    body: :json(target),
+  })
+
+  _ = @api.request("/projects/{@id}/budget", web.Request { method: "PUT", body: :json(budget) })
+}
+
+pub data RunPlan is Json { action: Text, until_step: Int? }
+pub data Plan is Json { runs: List<RunPlan> }
+
+pub fn Project.plan(self) -> Plan { @api.get_json<Plan>("/projects/{@id}/plan") }
+
 pub fn ensure(holds: Bool, what: Literal) {
   if not holds { fail error.other("expected that {what}") }
 }

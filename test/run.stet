@@ -1,4 +1,4 @@
-// Fills the longest series that the built server takes, and reports on it after a kill.
+// Fills the longest series that the built server takes, and reports and plans after a kill.
 import exec
 import ./driver { Project, batch_size, ensure, series_size }
 
@@ -14,9 +14,11 @@ fn main() {
   ensure(project.post_batch("r1", 1, 1_998) == 200, "a scattered batch is taken")
   ensure(project.post_batch("r1", 3, 2) == 409, "a full series takes no more")
   ensure(project.post_batch("r1", 0, 2) == 200, "a full series still takes a repeat")
+  project.ask_too_much(max_step: 20_000_000)
 
   _ = exec.stop(server, :kill, 0s)
   server = driver.start()
   ensure(project.report().value_count() == series_size, "every value outlasts a kill")
+  ensure(project.plan().runs[0].until_step == 20_000_000, "the run continues up to the budget")
   ensure(exec.stop(server, :term, 10s) is :exited(0), "the server stops cleanly")
 }
