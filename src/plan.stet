@@ -30,13 +30,55 @@ table Reason  | action: Action {
   spare       | :wait
 }
 
+// Under a budget, a run that continues is always told where to end, and never past it.
+spec fn RunPlan.keeps_to(self, max_step: Step?) -> Bool {
+  limit = max_step else return true
+  if @until_step is some(step) { step <= limit } else { @action is not :go_on }
+}
+
+spec fn Plan.keeps_to_budget(self) -> Bool {
+  every entry in @runs { entry.keeps_to(@max_step) }
+}
+
 pub fn Plan.for_project(state: State, viewer: Viewer) -> Plan {
+  claim if succeeds {
+    result.max_step == viewer.sees(state.budgets.row(viewer.project())) and result.keeps_to_budget()
+  }
+
+  claim if succeeds {
+    every run: Text {
+      (state.runs.row((viewer.project(), run)) is not none)
+        == any entry in result.runs { entry.run == run }
+    }
+  }
+
+  claim if succeeds {
+    every entry in result.runs {
+      is_excluded = viewer.sees(state.exclusions.row((viewer.project(), entry.run))) is not none
+      (entry.action is :stop) == (result.settled or is_excluded)
+    }
+  }
+
+  claim if succeeds {
+    any report: Report {
+      report.covers_targets(state, viewer) and result.settled == report.settled
+    }
+  }
+
   names = state.runs.all().under(viewer.project()).keys().map(key => key.1)
   Plan.of(Report.on_targets(state, viewer), names, viewer.budget(state))
 }
 
 // `names` are all of the project's runs, in order.
 fn Plan.of(report: Report, names: [Text], max_step: Step?) -> Plan {
+  claim result.settled == report.settled
+    and result.max_step == max_step
+    and result.keeps_to_budget()
+  claim result.runs.map(entry => entry.run) == names
+  claim every entry in result.runs {
+    (entry.action is :stop) == (report.settled or report.excluded_runs.has(entry.run))
+  }
+
   by_run = standings_in(report).group_by(it => it.run)
   var runs = List<RunPlan>(), copied = List<Task>(), over_budget = List<Task>()
   for run in names {

@@ -113,6 +113,14 @@ spec fn Report.is_faithful(self, state: State, viewer: Viewer) -> Bool {
     }
 }
 
+// It's faithful, and has just the quantities that have a target.
+pub spec fn Report.covers_targets(self, state: State, viewer: Viewer) -> Bool {
+  @is_faithful(state, viewer) and every name: Text {
+    (state.targets.row((viewer.project(), name)) is not none)
+      == any part in @quantities { part.quantity == name }
+  }
+}
+
 // ## Making one
 
 // Reports on every quantity that has been posted or has a target.
@@ -140,8 +148,9 @@ pub fn Report.on_project(state: State, viewer: Viewer) -> Report {
 
 // Leaves out the quantities that have no target, which have no say in whether it's settled.
 pub fn Report.on_targets(state: State, viewer: Viewer) -> Report {
-  names = state.targets.all().under(viewer.project()).keys().map(key => key.1)
-  Report.on(state, viewer, names, lists_levels: false)
+  claim if succeeds { result.covers_targets(state, viewer) }
+
+  Report.on(state, viewer, targeted_quantities(state, viewer), lists_levels: false)
 }
 
 pub fn Report.on_quantity(state: State, viewer: Viewer, quantity: Text) -> Report {
@@ -176,6 +185,22 @@ fn known_quantities(state: State, viewer: Viewer) -> List<Text> {
   names = series.map(key => key.1) + targets.map(key => key.1)
   prove every name: Text { names.has(name) == is_known(state, viewer, name) }
   Set.of(names).keys().sorted()
+}
+
+fn targeted_quantities(state: State, viewer: Viewer) -> List<Text> {
+  claim every name: Text {
+    result.has(name) == (state.targets.row((viewer.project(), name)) is not none)
+  }
+
+  targets = state.targets.all().under(viewer.project()).keys()
+  prove every key in targets { state.targets.row((viewer.project(), key.1)) is not none }
+  prove every name: Text {
+    if state.targets.row((viewer.project(), name)) is not none {
+      targets.has((viewer.project(), name))
+    }
+  }
+
+  targets.map(key => key.1)
 }
 
 fn Report.on(state: State, viewer: Viewer, names: [Text], lists_levels: Bool) -> Report {
