@@ -11,6 +11,11 @@ pub Need is Json { skip next_step }
 
 // Returns what each of the report's runs needs, in their order.
 pub fn needs_in(part: QuantityReport, target: Target) -> List<Need?> {
+  claim result.size == part.runs.size
+  claim if part.is_imprecise() or any run in part.runs { run.is_short(target) } {
+    any need in result { need is not none }
+  }
+
   shortfalls = part.runs.map(run => own_shortfall(run, part, target))
   is_shared = shortfalls.all(it => it is none) and lacks_only_precision(part)
   List.filled_by(part.runs.size, i => {
@@ -23,6 +28,8 @@ pub fn needs_in(part: QuantityReport, target: Target) -> List<Need?> {
 // Returns how many more values the run's own figures call for, if any do. That's a float, since a
 // strict target can call for more than an Int holds.
 fn own_shortfall(run: RunReport, part: QuantityReport, target: Target) -> F64? {
+  claim if run.is_short(target) { result is not none }
+
   var shortfalls = List<F64>()
   if not run.warmed_up or run.standard_error is none {
     shortfalls.push(F64(run.trimmed + run.averaged))

@@ -3,6 +3,7 @@ import json { Json }
 import ./access { Viewer }
 import ./needs { Need, needs_in }
 import ./project_report { Report }
+import ./report { QuantityReport }
 import ./state { State }
 import ./timeline { Step }
 
@@ -22,6 +23,8 @@ pub data Plan is Json { settled: Bool, max_step: Step?, runs: List<RunPlan>, tas
 // What a quantity with a target says about one of the runs that count for it.
 data Standing { run: Text, is_copy: Bool, need: Need? }
 
+spec fn Standing.is_pressing(self) -> Bool { @is_copy or @need is not none }
+
 table Reason  | action: Action {
   finished    | :stop
   copied      | :wait
@@ -38,6 +41,23 @@ spec fn RunPlan.keeps_to(self, max_step: Step?) -> Bool {
 
 spec fn Plan.keeps_to_budget(self) -> Bool {
   every entry in @runs { entry.keeps_to(@max_step) }
+}
+
+spec fn Plan.has_work(self) -> Bool {
+  not @tasks.is_empty() or any entry in @runs { entry.action is :go_on }
+}
+
+// The report is settled if its targets are met, and otherwise shows why. Each of its runs is one of
+// these, and isn't excluded.
+spec fn can_be_planned(report: Report, names: [Text]) -> Bool {
+  (report.settled
+      or (every part in report.quantities { part.target is none })
+      or any part in report.quantities { part.target is not none and not part.settled })
+    and every part in report.quantities {
+      part.shows_cause() and every listed in part.runs {
+        names.has(listed.run) and not report.excluded_runs.has(listed.run)
+      }
+    }
 }
 
 pub fn Plan.for_project(state: State, viewer: Viewer) -> Plan {
@@ -65,6 +85,9 @@ pub fn Plan.for_project(state: State, viewer: Viewer) -> Plan {
     }
   }
 
+  // The project is never left with nobody to act.
+  claim if succeeds { result.settled or result.has_work() }
+
   names = state.runs.all().under(viewer.project()).keys().map(key => key.1)
   Plan.of(Report.on_targets(state, viewer), names, viewer.budget(state))
 }
@@ -79,9 +102,20 @@ fn Plan.of(report: Report, names: [Text], max_step: Step?) -> Plan {
     (entry.action is :stop) == (report.settled or report.excluded_runs.has(entry.run))
   }
 
-  by_run = standings_in(report).group_by(it => it.run)
+  claim if can_be_planned(report, names) { result.settled or result.has_work() }
+
+  all_standings = report.quantities.flat_map(part => standings_in(part))
+  by_run = all_standings.group_by(it => it.run)
   var runs = List<RunPlan>(), copied = List<Task>(), over_budget = List<Task>()
-  for run in names {
+  for done, run in names {
+    invariant report.settled
+      or not copied.is_empty()
+      or not over_budget.is_empty()
+      or (any entry in runs { entry.action is :go_on })
+      or every it in all_standings {
+        not it.is_pressing() or report.excluded_runs.has(it.run) or not names[..done].has(it.run)
+      }
+
     standings = by_run.get(run) else []
     is_finished = report.settled or report.excluded_runs.has(run)
     reason = reason_for(is_finished, standings, max_step)
@@ -93,16 +127,27 @@ fn Plan.of(report: Report, names: [Text], max_step: Step?) -> Plan {
   Plan { settled: report.settled, max_step, runs, tasks: tasks_in(report) + copied + over_budget }
 }
 
-fn standings_in(report: Report) -> List<Standing> {
-  report.quantities.flat_map(part => {
-    needs = needs_in(part, part.target else return [])
-    List.filled_by(part.runs.size, i => {
-      Standing { run: part.runs[i].run, is_copy: part.runs[i].copy_of is not none, need: needs[i] }
-    })
+fn standings_in(part: QuantityReport) -> List<Standing> {
+  claim if part.target is not none
+      and part.shows_cause()
+      and not part.settled
+      and not part.obstacles.has(:too_few_runs) {
+    any it in result { it.is_pressing() }
+  }
+
+  claim every it in result {
+    any listed in part.runs { listed.run == it.run }
+  }
+
+  needs = needs_in(part, part.target else return [])
+  List.filled_by(part.runs.size, i => {
+    Standing { run: part.runs[i].run, is_copy: part.runs[i].copy_of is not none, need: needs[i] }
   })
 }
 
 fn reason_for(is_finished: Bool, standings: [Standing], max_step: Step?) -> Reason {
+  claim if any it in standings { it.is_pressing() } { result is not :spare }
+
   if is_finished { return :finished }
   if standings.any(it => it.is_copy) { return :copied }
 

@@ -96,6 +96,7 @@ proof fn independent_without_copies(findings: [Finding]) {
 spec fn is_faithful(part: QuantityReport, state: State, viewer: Viewer) -> Bool {
   identical(part.target, viewer.sees(state.targets.row((viewer.project(), part.quantity))))
     and (not part.settled or (part.target is some(wanted) and part.meets(wanted)))
+    and part.shows_cause()
     and any findings: List<Finding> {
       are_all_findings(findings, state, viewer, part.quantity)
         and part.shows(findings)

@@ -81,6 +81,7 @@ spec fn RunReport.shows(self, finding: Finding) -> Bool {
     and @warmed_up == estimate.warm_up.has_ended
     and identical(@mean, estimate.mean)
     and identical(@standard_error, estimate.plateau?.standard_error)
+    and @block_size == estimate.plateau?.block_size
     and @blocks == (estimate.plateau?.blocks else 0)
 }
 
@@ -143,6 +144,29 @@ pub spec fn QuantityReport.meets(self, wanted: Target) -> Bool {
     and error <= wanted.max_error
 }
 
+// It hasn't warmed up, or has no error bar, or has too few blocks.
+pub spec fn RunReport.is_short(self, wanted: Target) -> Bool {
+  not @warmed_up
+    or @standard_error is none
+    or (@block_size is not none and @blocks < wanted.min_blocks)
+}
+
+// It has runs, and nothing is in its way but its error or their spread.
+pub spec fn QuantityReport.is_imprecise(self) -> Bool {
+  @runs.size > 0
+    and @obstacles.size > 0
+    and every obstacle in @obstacles { obstacle is :error_too_large | :runs_disagree }
+}
+
+// If it misses its target, the report shows a cause that a lead or a run can do something about.
+pub spec fn QuantityReport.shows_cause(self) -> Bool {
+  wanted = @target else return true
+  @settled
+    or @obstacles.has(:too_few_runs)
+    or (any run in @runs { run.copy_of is not none or run.is_short(wanted) })
+    or @is_imprecise()
+}
+
 // `originals` has, for each finding, the name of the run that it's a copy of.
 pub fn QuantityReport.of(
   quantity: Str,
@@ -158,6 +182,7 @@ pub fn QuantityReport.of(
 
   // Nobody is told "settled" beside numbers that say otherwise.
   claim if result.settled { target is some(wanted) and result.meets(wanted) }
+  claim result.shows_cause()
 
   runs = List.filled_by(findings.size, i => findings[i].report(originals[i], lists_levels))
   has_copy = runs.any(run => run.copy_of is not none)

@@ -87,6 +87,19 @@ pub fn judge(runs: [Estimate], has_copy: Bool, target: Target?) -> Verdict {
     runs.size > 0 and every run in runs { has_blocks(run, 8) }
   }
 
+  // Apart from these, only too large an error or too wide a spread is ever named.
+  claim if target is some(wanted) {
+    if runs.size < wanted.min_runs {
+      result.obstacles.has(:too_few_runs)
+    } else {
+      has_copy
+        or (any run in runs {
+          not run.warm_up.has_ended or not has_blocks(run, wanted.min_blocks)
+        })
+        or every obstacle in result.obstacles { obstacle is :error_too_large | :runs_disagree }
+    }
+  }
+
   // The mean gives each run that has one the same weight.
   spec run_means = runs.filter_map(run => run.mean)
   claim (result.mean is none) == every run in runs { run.mean is none }
