@@ -108,6 +108,7 @@ fn Plan.of(report: Report, names: [Text], max_step: Step?) -> Plan {
   by_run = all_standings.group_by(it => it.run)
   var runs = List<RunPlan>(), copied = List<Task>(), over_budget = List<Task>()
   for done, run in names {
+    // Each run so far that's a copy or has a need has been told to continue, or given to a lead.
     invariant report.settled
       or not copied.is_empty()
       or not over_budget.is_empty()

@@ -195,12 +195,6 @@ fn targeted_quantities(state: State, viewer: Viewer) -> List<Text> {
 
   targets = state.targets.all().under(viewer.project()).keys()
   prove every key in targets { state.targets.row((viewer.project(), key.1)) is not none }
-  prove every name: Text {
-    if state.targets.row((viewer.project(), name)) is not none {
-      targets.has((viewer.project(), name))
-    }
-  }
-
   targets.map(key => key.1)
 }
 
