@@ -32,7 +32,7 @@
 - An excluded run still takes measurements, and they count again if the exclusion is lifted.
 - "Settled" isn't final. New values, a restart, an exclusion or a new target can undo it.
 - Nor is `stop`. A run that was told to stop may be told to continue once the project is no longer settled, or its exclusion is lifted.
-- A run whose values of a quantity were all abandoned has a need for it, with no `step`.
+- A run that counts for a quantity with a target has a need with no `step` if all of those values were abandoned.
 - A need's ratio is worked out in 64-bit floats, so a need that's a whole number in decimal may be rounded up to one value more.
 - Setting the budget gets 200 with its `max_step`, which may be 0. Lifting it gets 204, or 404 if there's none.
 - A difference or an error that equals its target meets it. The comparison is of 64-bit floats, so a tie in decimal may fall either way.

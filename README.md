@@ -1,6 +1,6 @@
 # Simulation Convergence Monitor
 
-An HTTP service that collects values from long molecular simulations, and decides whether their averages have settled. It follows each run's surviving history through restarts, trims the warm-up, estimates the error by block averaging, and compares independent runs against the targets that a project's leads set.
+An HTTP service that collects values from long molecular simulations, and decides whether their averages have settled. It follows each run's surviving history through restarts, trims the warm-up, estimates the error by block averaging, and compares independent runs against the targets that a project's leads set. From that, it tells each job whether to go on, and how far.
 
 ## Running it
 
@@ -38,11 +38,13 @@ A project is one simulated system, and its runs are independent copies of it. `P
 | `PUT`, `DELETE P/people/NAME` | `role`: `lead` or `scientist` | A lead |
 | `PUT`, `DELETE P/targets/QUANTITY` | `max_error`, `tolerance`, `min_blocks` (20, at least 8), `min_runs` (2) | A lead |
 | `PUT`, `DELETE P/runs/RUN/exclusion` | `reason` | A lead |
+| `PUT`, `DELETE P/budget` | `max_step` | A lead |
 | `POST P/runs`, `GET P/runs`, `GET P/runs/RUN` * | `name` | The project's people |
 | `POST P/runs/RUN/measurements` * | `attempt`, `frames` | The run's owner, or a lead who has logged in |
 | `POST P/runs/RUN/restarts` * | `attempt`, `checkpoint` | The run's owner, or a lead who has logged in |
 | `GET P/runs/RUN/measurements/QUANTITY` * | `?attempt=&step=` from the last reply's `next`, and `limit` | The project's people |
 | `GET P/report`, `GET P/report/QUANTITY` * | | The project's people |
+| `GET P/plan`, `GET P/runs/RUN/plan` * | | The project's people |
 | `GET /healthz` | | Anyone |
 
 A session lasts 30 days, so give a job a key. It's sent as a bearer token, acts as its owner, and works only on the routes marked *. It adds measurements and restarts only to runs that its owner created, even if they're a lead. On another run of the project it gets 403 `not_owner`, even for a repeat.
@@ -97,8 +99,55 @@ That misses a copy which:
 - has changed fewer than 20 times
 - is posted under another quantity's name, or in another project.
 
+## Following a plan
+`GET P/plan` has `settled` as in the project's report, the budget's `max_step` if there is one, `runs` in order of name, and `tasks`. `GET P/runs/RUN/plan` gives one run's entry:
+
+    {"run": "b", "action": "continue", "needs": [{"quantity": "e", "step": 3290}], "until_step": 3290}
+
+**A `step` is a forecast, so a job that reaches it asks again.** This job does that. It also asks after each `stretch` of steps, since `until_step` may be missing or very far off, and the project may settle sooner. `advance` is yours: it simulates from one step to another, saves a checkpoint and posts the values.
+
+    import json, time, urllib.request
+
+    def follow_plan(run_url, key, step, advance, stretch=1_000_000, pause=3600):
+        ask = urllib.request.Request(f"{run_url}/plan", headers={"Authorization": f"Bearer {key}"})
+        while True:
+            plan = json.load(urllib.request.urlopen(ask))
+            if plan["action"] == "stop":
+                return
+            end = min(step + stretch, plan.get("until_step", step + stretch))
+            if plan["action"] == "continue" and end > step:
+                advance(step, end)
+                step = end
+            else:
+                time.sleep(pause)  # Keep the checkpoint, since the run may be needed later.
+
+A run's `action` is the first of these that applies:
+
+| Action | If | Task for a lead |
+|-|-|-|
+| `stop` | The project is settled, or the run is excluded | |
+| `wait` | It's a copy in a quantity with a target | `exclude_copy` |
+| `wait` | It has needs, and each has a gap that would take `last_step` past `max_step` | `raise_budget` |
+| `continue` | It has a need, or hasn't posted any quantity with a target | |
+| `wait` | Otherwise | |
+
+Only `continue` has `until_step`. It's the lesser of the needs' highest `step` and `max_step`, or whichever exists. Those two tasks name their `run`. Before them come `set_target` if the project has none, and `add_runs` for each `quantity` with `too_few_runs`.
+
+**Needs** follow from the report, for each quantity with a target. A run that counts needs the largest number of further values that applies:
+
+| If | It needs |
+|-|-|
+| It hasn't warmed up, or has no error bar | `trimmed` + `averaged` |
+| It has an error bar but too few blocks | `min_blocks` × `block_size` − `averaged` |
+| The quantity has `error_too_large` or `error_unknown`, and the run's error is r > 1 times its share. A share is `max_error` × √n, where n is the number of runs that count, or `min_runs` if that's larger | `averaged` × (r² − 1) |
+| No run has a need by those, and the quantity's only obstacles are `error_too_large` or `runs_disagree`. Here r is the larger of the combined error over `max_error`, and `spread` over `tolerance` | `averaged` × (r² − 1) |
+
+A need is at least a tenth of `averaged`, and is rounded up. The gap is (`last_step` − `first_step`) / (`averaged` − 1), rounded up, and the need's `step` is `last_step` + need × gap, up to the largest step. With under two averaged values, there's no gap and no `step`.
+
+**The budget** keeps runs that never agree from going on for ever. It's one step for all runs, and only advises: later steps are still accepted and averaged.
+
 ## Limits
-A batch has up to 5,000 values and 1 MB. A run has up to 10,000 restarts, and 5 million values of each quantity. A project has up to 1,000 people, 1,000 targets, 500 runs, 10,000 pairs of a run and a quantity, and 200 million values, and a member can found 1,000 projects. On a four-core machine, a report takes about 0.15 s for each million values that it covers, and up to twice that if runs begin with the same values.
+A batch has up to 5,000 values and 1 MB. A run has up to 10,000 restarts, and 5 million values of each quantity. A project has up to 1,000 people, 1,000 targets, 500 runs, 10,000 pairs of a run and a quantity, and 200 million values, and a member can found 1,000 projects. On a four-core machine, a report takes about 0.15 s for each million values that it covers, and up to twice that if runs begin with the same values. A plan, even for one run, takes as long as a report on the quantities that have a target, so a large project's jobs shouldn't ask often.
 
 ## What's proved and what's tested
 The proofs take the store's library and its sign-in on trust. They're about requests that succeed, so unless it says otherwise below, that a valid request is accepted is only tested.
@@ -110,16 +159,18 @@ The proofs take the store's library and its sign-in on trust. They're about requ
 - **Settled.** A quantity is reported as settled exactly when it has a target, enough runs, no run with a `copy_of`, every run warmed up with enough blocks, every two runs' means within the tolerance, and a small enough error. A report as a whole is settled exactly when it has a quantity with a target, and all such quantities are. Which obstacles are named is only tested.
 - **Copies.** A quantity is never reported as settled while one of the runs that count is a copy of another. That only a copy gets a `copy_of`, and which run that names, are only tested. Runs are compared by 64-bit hashes, so values that were crafted to collide could be taken for a copy.
 - **The numbers.** A run's mean and error bar come from the same trimmed values, and the blocks that are counted fit in them. The combined `mean`, `standard_error` and `spread` are as described above, in 64-bit floats. The two formulas underneath, for the mean and the standard error of a list, are only tested. So are where the warm-up ends, whether a run still drifts, and which size of block is chosen.
-- **Who may change what,** on every route. Only a lead changes a project's targets, exclusions or people, once its founder has started it. Only a run's owner or a lead adds measurements or restarts to it, and only while they belong to the project. On the two routes that do so, a key only adds to its owner's runs. The access checks also let in everyone who has that right. Telling a key from a session is only tested, and so is the extra check that a key meets before its change, which refuses a repeat under the same `Idempotency-Key`. That a lead's change is saved as it was sent, and reaches the person that it names, is only tested.
-- **Who may see what.** A project's title, runs, measurements, targets and exclusions are only read for its people. An outsider's read of a project gets the same 404 whatever is stored. A project's list of people, and the names and counts of its runs and quantities, aren't sealed like its rows. That they don't leak through a write, `GET /projects` or a read of another project is only tested.
+- **Plans.** A plan has every run of the project and no other, and is `settled` exactly when a report on all of the project's targets is. A run is told to stop exactly when the project is settled or the run is excluded. Until the project is settled, the plan has a run to continue or a task. That doesn't promise progress, since a run's `until_step` may be one that it has already reached (NOTES.md). Under a budget, every run that's told to continue has an `until_step`, and none is past the stored `max_step`. Which runs have needs and how large, which of them continue and which wait, which tasks are listed, the order of each list, and picking out one run's entry are only tested.
+- **Who may change what,** on every route. Only a lead changes a project's targets, budget, exclusions or people, once its founder has started it. Only a run's owner or a lead adds measurements or restarts to it, and only while they belong to the project. On the two routes that do so, a key only adds to its owner's runs. The access checks also let in everyone who has that right. Telling a key from a session is only tested, and so is the extra check that a key meets before its change, which refuses a repeat under the same `Idempotency-Key`. That a lead's change is saved as it was sent, and reaches the person that it names, is only tested.
+- **Who may see what.** A project's title, runs, measurements, targets, budget and exclusions are only read for its people. An outsider's read of a project gets the same 404 whatever is stored. A project's list of people, and the names and counts of its runs and quantities, aren't sealed like its rows. That they don't leak through a write, `GET /projects` or a read of another project is only tested.
 
-The proofs about reports end at the record that a route returns. They leave out a run's `first_step`, `last_step`, `block_size` and `levels`. Those, the lines in src/reports.stet that return the record, and its JSON are only tested.
+The proofs about reports and plans end at the record that a route returns. They leave out a run's `first_step`, `last_step` and `levels`. Those, the lines in src/reports.stet that return the record, and its JSON are only tested.
 
 **Checked on every change,** which is refused if it breaks one of these: no stored measurement or restart is lost or altered, each count equals the number of values that it counts, no attempt's step is stored in two pages, and a project keeps a lead.
 
 **Only tested**
 - The statistics, against exact arithmetic and on made-up series whose true mean and error are known. That includes how often steady and troubled runs settle (src/report.tests).
 - Repeated, late and simultaneous batches, the list of stored values, reports on several runs, and which runs are copies, against a plain model or an exact answer.
+- Plans, against a plain model of the rules above, and with jobs that follow them at the same time.
 - Crashes and disk faults.
 - That whoever can sign up can be added to a project and removed from it by that name.
 - What else keys may do, that a lead's key is refused by every route that writes under someone else's run, and that outsiders get the same replies from every route whether or not a project has changed.
