@@ -1,7 +1,7 @@
 # Notes
 
 ## Open questions
-- Should a lead get a task when a run is told to continue to a step that it has already reached? A plan goes by each quantity's gap, and not by how far the job has got. So a run at the budget has `continue` and no `raise_budget` if one of its needs has no gap, or if its next value is really further off than the gap says. A run that has stopped posting a quantity which it needs is stuck in the same way, with or without a budget. For now, plans follow the rules as they were given.
+- Should someone who belongs to a project, but not to its reference, see the differences? The ticket gives every report a `difference`. But with a project's own figures, that gives away the reference's mean, error and verdict, which rule 7 forbids. For now rule 7 wins: they get `reference` and no `difference`, until the reference's lead adds them. To show them more, the reference's leads would need a way to agree to it.
 
 ## What must always hold
 1. A step that a restart abandoned never enters an average, even if it arrives after the restart.
@@ -9,7 +9,7 @@
 3. A measurement that was accepted is never lost or changed, even once it's abandoned.
 4. A quantity is never called settled while two runs disagree by more than the tolerance.
 5. A quantity is never called settled while a run has too few blocks.
-6. Only a project's leads set its targets and its budget, exclude its runs and choose its people.
+6. Only a project's leads set its targets, its budget and its reference, exclude its runs and choose its people.
 7. Nobody outside a project sees or changes anything in it.
 8. Only a run's owner, or a lead who has logged in, adds measurements or restarts to it. A key never adds them to someone else's run.
 9. A run that has posted a quantity is part of its verdict, unless a lead has excluded it.
@@ -17,6 +17,8 @@
 11. A run that isn't excluded is told to stop only when the project is settled.
 12. Until a project is settled, its plan has a run to continue or a task for a lead.
 13. No run is told to go past the budget.
+14. A difference is never called settled unless its quantity is settled in both projects.
+15. A reference changes no average, verdict or plan, in either project.
 
 ## Other rules
 - A restart keeps its checkpoint's own step, so one from step 0 keeps the first value that was posted for step 0.
@@ -35,7 +37,9 @@
 - A run that counts for a quantity with a target has a need with no `step` if all of those values were abandoned.
 - A need's ratio is worked out in 64-bit floats, so a need that's a whole number in decimal may be rounded up to one value more.
 - Setting the budget gets 200 with its `max_step`, which may be 0. Lifting it gets 204, or 404 if there's none.
-- A difference or an error that equals its target meets it. The comparison is of 64-bit floats, so a tie in decimal may fall either way.
+- A lead can only name a reference that they belong to, in either role. Any other project gets the same 404 as an ID that doesn't exist.
+- A reference stays when the lead who named it leaves either project. Who sees its differences is decided for each reader, at each report.
+- A spread or an error that equals its target meets it. The comparison is of 64-bit floats, so a tie in decimal may fall either way.
 - A step is a whole number from 0 to 2^53 - 1, a value is within ±1e100, and a target's `max_error` and `tolerance` are from 1e-100 to 1e100.
 - A run's or a quantity's name is case-sensitive, has up to 64 ASCII letters, digits or `_.-`, and begins with a letter or a digit.
 - Abandoned values count toward the limits. A write past a limit gets 409 `over_quota`, or 413 for a batch that's too large.
