@@ -151,3 +151,6 @@ pub fn Viewer.exclusion(self, state: State, run: Str) -> Text? {
 }
 
 pub fn Viewer.budget(self, state: State) -> Step? { @open(try state.budgets.get(@project())) }
+
+// Returns the id of the project's reference.
+pub fn Viewer.reference(self, state: State) -> Text? { @open(try state.references.get(@project())) }

@@ -376,6 +376,43 @@ test "a budget has to be a step" {
   })
 }
 
+fn id_of(project: Str) -> Str { project.trim_prefix("/projects/") }
+
+// `reference` is a project's path, or an id.
+fn set_reference(client: TestClient, project: Str, reference: Str) -> Reply {
+  client.put("{project}/reference", json.object().put("project", id_of(reference)).finish())
+}
+
+test "a lead names a reference, and removes it" {
+  with_server(() => {
+    ann = sign_up("ann")
+    (protein, water) = (start_project(ann), start_project(ann))
+    named = set_reference(ann, protein, water)
+    expect named.status() == 200
+    expect named.body == json.object().put("project", id_of(water)).finish()
+    expect ann.delete("{water}/reference").status() == 404
+    expect ann.delete("{protein}/reference").status() == 204
+    expect ann.delete("{protein}/reference").status() == 404
+  })
+}
+
+test "a lead can't name a project that they don't belong to, or tell that it exists" {
+  with_server(() => {
+    (ann, bo) = (sign_up("ann"), sign_up("bo"))
+    (protein, water) = (start_project(ann), start_project(bo))
+    refusal = set_reference(ann, protein, water)
+    expect refusal.status() == 404
+    for id in ["nothing", "", "é".repeat(30_000)] {
+      unknown = set_reference(ann, protein, id)
+      expect unknown.status() == 404 and unknown.body == refusal.body
+    }
+
+    expect ann.delete("{protein}/reference").status() == 404
+    _ = bo.put("{water}/people/ann", `{"role":"scientist"}`)
+    expect set_reference(ann, protein, water).status() == 200
+  })
+}
+
 test "a job's key outlasts a session, and can't do what only a lead may" {
   with_server(() => {
     ann = sign_up("ann")
@@ -1404,6 +1441,7 @@ fn set_up_customer(name: Str) -> Customer {
   _ = lead.put("{project}/targets/energy", `{"max_error":0.1,"tolerance":0.5}`)
   _ = lead.put("{project}/targets/{name}-contacts", `{"max_error":1,"tolerance":2}`)
   _ = set_budget(lead, project, 5_000)
+  _ = set_reference(lead, project, start_project(lead, "{name}'s water"))
   _ = lead.get("{project}/report/energy")
   _ = create_key(lead)
   broken = start_run(lead, project, "{name}-broken")
@@ -1421,6 +1459,7 @@ fn set_up_customer(name: Str) -> Customer {
       (scientist, "PUT DELETE /projects/:project/targets/*"),
       (scientist, "PUT DELETE /projects/:project/runs/:run/exclusion"),
       (scientist, "PUT DELETE /projects/:project/budget"),
+      (scientist, "PUT DELETE /projects/:project/reference"),
     ],
     leavers: [
       (spare, spare.new_request("POST", "/logout", "")),

@@ -82,6 +82,9 @@ pub type State {
 
   // The step that no run is told to go past, by project.
   pub budgets: store.Table<Text, Private<Step>> = store.Table(),
+
+  // The id of the project that a project's reports give their differences from, by project.
+  pub references: store.Table<Text, Private<Text>> = store.Table(),
 }
 
 pub State is store.Tables
@@ -161,7 +164,17 @@ pub State is saved_state.Stored {
 
   fn rules(before: State, after: State, edit tx: Tx) {
     // A new table won't compile until it's listed here.
-    State { projects, people, runs, series_sizes, pages, targets, exclusions, budgets } = after
+    State {
+      projects,
+      people,
+      runs,
+      series_sizes,
+      pages,
+      targets,
+      exclusions,
+      budgets,
+      references,
+    } = after
 
     projects_stay = projects.all_changes(before.projects, (id, _, _) => projects.has(id))
     kept_projects_stay = tx.keeps_rule("a project is never removed", projects_stay)
@@ -196,6 +209,11 @@ pub State is saved_state.Stored {
       budgets.all_changes(before.budgets, (id, _, _) => before.has_lead(id, tx.user_id))
     kept_leads_budget = tx.keeps_rule("only a lead changes the budget", leads_budget)
     proved require kept_leads_budget
+
+    leads_refer =
+      references.all_changes(before.references, (id, _, _) => before.has_lead(id, tx.user_id))
+    kept_leads_refer = tx.keeps_rule("only a lead changes the reference", leads_refer)
+    proved require kept_leads_refer
 
     only_people = runs.all_changes(before.runs, (key, _, _) => before.has_person(key.0, tx.user_id))
       and series_sizes.all_changes(

@@ -68,6 +68,12 @@ test "only a lead changes the budget" {
   expect broken_rule(user, state => state.budgets.put("p", Private<Step>("p", 100))) == expected
 }
 
+test "only a lead changes the reference" {
+  user = each("ann", "bo", "cy")
+  expected: Text? = if user == "ann" { none } else { "only a lead changes the reference" }
+  expect broken_rule(user, state => state.references.put("p", Private<Text>("p", "q"))) == expected
+}
+
 test "only a project's people change its runs" {
   rule = "only a project's people change its runs"
   expect broken_rule("bo", state => put_run(edit state, [500, 100])) is none

@@ -1,5 +1,5 @@
-// The routes by which leads say what a quantity has to meet, which runs are compared, and how far
-// they may go.
+// The routes by which leads say what a quantity has to meet, which runs are compared, how far they
+// may go, and which project is the reference.
 import error
 import json { Json }
 import server/http { Request, Response, SignedIn }
@@ -21,6 +21,8 @@ pub fn add_routes(edit router: http.Router<Text>) {
   router.write("DELETE /projects/:project/runs/:run/exclusion", include)
   router.write("PUT /projects/:project/budget", set_budget)
   router.write("DELETE /projects/:project/budget", lift_budget)
+  router.write("PUT /projects/:project/reference", set_reference)
+  router.write("DELETE /projects/:project/reference", remove_reference)
 }
 
 data TargetList is Json { targets: Map<Text, Target> }
@@ -94,6 +96,35 @@ fn lift_budget(caller: SignedIn<Text>, request: Request, project: Str) -> Respon
   database.write(request, caller, (state, tx) => {
     _ = error.found(access.lead_for(state, tx, project).budget(state))
     state.budgets.remove(project)
+    http.empty(204)
+  })
+}
+
+data Reference is Json { project: Text }
+
+fn set_reference(
+  caller: SignedIn<Text>,
+  request: Request,
+  project: Str,
+  new: Reference,
+) -> Response {
+  database.write(request, caller, (state, tx) => {
+    _ = access.lead_for(state, tx, project)
+    if new.project == project {
+      fail error.bad_request("a project can't be its own reference")
+    }
+
+    // To a lead who doesn't belong to it, the other project doesn't exist.
+    _ = access.writer_for(state, tx, new.project)
+    state.references.put(project, Private(project, new.project))
+    http.json_of(200, new)
+  })
+}
+
+fn remove_reference(caller: SignedIn<Text>, request: Request, project: Str) -> Response {
+  database.write(request, caller, (state, tx) => {
+    _ = error.found(access.lead_for(state, tx, project).reference(state))
+    state.references.remove(project)
     http.empty(204)
   })
 }
