@@ -154,3 +154,11 @@ pub fn Viewer.budget(self, state: State) -> Step? { @open(try state.budgets.get(
 
 // Returns the id of the project's reference.
 pub fn Viewer.reference(self, state: State) -> Text? { @open(try state.references.get(@project())) }
+
+// Returns a Viewer for the project's reference, if the caller belongs to that too. Whoever named it
+// lends nobody their access.
+pub fn Viewer.for_reference(self, state: State, caller: http.SignedIn<Text>) -> Viewer? {
+  reference = try @reference(state)
+  if state.role_of(reference, caller.id) is none { return none }
+  viewer_for(state, caller, reference)
+}

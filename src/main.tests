@@ -1427,6 +1427,212 @@ test "jobs that never agree end at the budget, and a lead is told" {
   })
 }
 
+// Starts a project whose runs a and b have posted series A and B as e, each value changed like
+// this.
+fn system_of(lead: TestClient, change: fn(Int) -> Int) -> Text {
+  project = start_project(lead)
+  post_series(lead, start_run(lead, project, "a"), 0, 2_000, i => change(series_a(i)))
+  post_series(lead, start_run(lead, project, "b"), 0, 2_000, i => change(series_b(i)))
+  set_target(lead, project, "e", 2.0)
+  project
+}
+
+// Returns the paths of Protein and of its reference, Water.
+fn protein_and_water(lead: TestClient) -> (Text, Text) {
+  (protein, water) = (system_of(lead, it => 2 * it), system_of(lead, it => it))
+  expect set_reference(lead, protein, water).status() == 200
+  (protein, water)
+}
+
+data DifferenceSeen is json.Json { mean: F64, standard_error: F64?, settled: Bool }
+
+data Compared is json.Json {
+  quantity: Text,
+  settled: Bool,
+  mean: F64?,
+  standard_error: F64?,
+  difference: DifferenceSeen?,
+}
+
+data Comparison is json.Json { reference: Text?, quantities: List<Compared> }
+
+fn comparison(client: TestClient, path: Str) -> Comparison {
+  json.decode<Comparison>(client.get(path).body)
+}
+
+fn rounded(mean: F64?, error: F64?) -> Text {
+  [mean, error].filter_map(it => it?.to_fixed(4)).join(" ± ")
+}
+
+// Returns a line for each quantity, as in "e: 50.0148 ± 1.0408, settled". Its own report has to
+// agree with the project's.
+fn differences(client: TestClient, project: Str) -> List<Text> {
+  whole = comparison(client, "{project}/report")
+  whole.quantities.map(part => {
+    expect comparison(client, "{project}/report/{part.quantity}")
+      == Comparison { reference: whole.reference, quantities: [part] }
+    it = part.difference else return "{part.quantity}: none"
+    verdict = if it.settled { "settled" } else { "unsettled" }
+    "{part.quantity}: {rounded(it.mean, it.standard_error)}, {verdict}"
+  })
+}
+
+const protein_less_water = "e: 50.0148 ± 1.0408, settled"
+
+// Returns the project's reports and its plan, as they were sent.
+fn reports_and_plan(client: TestClient, project: Str) -> List<Text> {
+  ["report", "report/e", "plan"].map(route => client.get("{project}/{route}").body)
+}
+
+test "a reference adds a difference to a project's reports, and changes nothing else" {
+  with_server(() => {
+    ann = sign_up("ann")
+    (protein, water) = (system_of(ann, it => 2 * it), system_of(ann, it => it))
+    parts = [protein, water].map(project => comparison(ann, "{project}/report").quantities[0])
+    expect parts.map(it => rounded(it.mean, it.standard_error))
+      == ["100.0296 ± 0.9310", "50.0148 ± 0.4655"]
+    before = [protein, water].map(project => reports_and_plan(ann, project))
+    expect not before.any(bodies => bodies.any(body => body.contains("ference")))
+
+    _ = set_reference(ann, protein, water)
+    expect differences(ann, protein) == [protein_less_water]
+    for i, route in ["report", "report/e"] {
+      report = ann.get("{protein}/{route}")
+      expect report.text_at("reference") == id_of(water)
+      rest = report.body
+        .replace(`"reference":` + report.json_at("reference") + ",", "")
+        .replace(`"difference":` + report.json_at("quantities.0.difference") + ",", "")
+      expect rest == before[0][i]
+    }
+
+    expect ann.get("{protein}/plan").body == before[0][2]
+    expect reports_and_plan(ann, water) == before[1]
+  })
+}
+
+test "a difference is only settled while each project meets its own target" {
+  with_server(() => {
+    ann = sign_up("ann")
+    (protein, water) = protein_and_water(ann)
+    set_target(ann, water, "e", 0.4)
+    expect differences(ann, protein) == ["e: 50.0148 ± 1.0408, unsettled"]
+    report = ann.get("{protein}/report")
+    expect report.json_at("settled") == "true" and report.json_at("quantities.0.settled") == "true"
+    expect advice(ann, protein) == ["a: stop", "b: stop"]
+
+    set_target(ann, water, "e", 2.0)
+    expect ann.delete("{protein}/targets/e").status() == 204
+    expect differences(ann, protein) == ["e: 50.0148 ± 1.0408, unsettled"]
+  })
+}
+
+test "a difference follows the reference's restarts and exclusions" {
+  with_server(() => {
+    ann = sign_up("ann")
+    (protein, water) = protein_and_water(ann)
+    _ = restart(ann, "{water}/runs/b", 1, 2_990)
+    expect differences(ann, protein) == ["e: 49.9170 ± 1.2160, unsettled"]
+    _ = ann.put("{water}/runs/b/exclusion", `{"reason":"short"}`)
+    set_target(ann, water, "e", 2.0, min_runs: 1)
+    expect differences(ann, protein) == ["e: 50.0051 ± 1.1665, settled"]
+    _ = ann.put("{water}/runs/a/exclusion", `{"reason":"wrong salt"}`)
+    expect differences(ann, protein) == ["e: none"]
+    expect ann.get("{protein}/report").text_at("reference") == id_of(water)
+  })
+}
+
+test "a difference needs a mean on both sides, and its error needs both errors" {
+  with_server(() => {
+    ann = sign_up("ann")
+    (protein, water) = protein_and_water(ann)
+    post_series(ann, "{protein}/runs/a", 0, 2_000, i => 2 * series_a(i), ["f"])
+    post_series(ann, "{protein}/runs/b", 0, 2_000, i => 2 * series_b(i), ["f"])
+    post_series(ann, "{water}/runs/a", 0, 2_000, series_a, ["g"])
+    post_series(ann, "{water}/runs/b", 0, 2_000, series_b, ["g"])
+    set_target(ann, water, "f", 2.0)
+    expect differences(ann, protein) == [protein_less_water, "f: none"]
+    expect ann.get("{protein}/report/g").status() == 404
+
+    post_series(ann, start_run(ann, water, "c"), 0, 1, _ => 40, ["f"])
+    expect differences(ann, protein) == [protein_less_water, "f: 60.0296, unsettled"]
+  })
+}
+
+test "the reference's own reference plays no part, even if they name each other" {
+  with_server(() => {
+    ann = sign_up("ann")
+    (protein, water) = protein_and_water(ann)
+    _ = set_reference(ann, water, protein)
+    expect differences(ann, water) == ["e: -50.0148 ± 1.0408, settled"]
+    expect differences(ann, protein) == [protein_less_water]
+    _ = set_reference(ann, water, system_of(ann, it => it + 7))
+    expect differences(ann, water) == ["e: -7.0000 ± 0.6583, settled"]
+    expect differences(ann, protein) == [protein_less_water]
+  })
+}
+
+test "a new reference replaces the old, and outlasts a crash until it's removed" {
+  with_server(() => {
+    ann = sign_up("ann")
+    (protein, _) = protein_and_water(ann)
+    _ = set_reference(ann, protein, system_of(ann, it => it + 7))
+    kill()
+    start([])
+    expect differences(ann, protein) == ["e: 43.0148 ± 1.0408, settled"]
+    expect ann.delete("{protein}/reference").status() == 204
+    expect comparison(ann, "{protein}/report").reference is none
+    expect differences(ann, protein) == ["e: none"]
+    expect ann.delete("{protein}/reference").status() == 404
+  })
+}
+
+test "both projects' people see a difference, and only a lead who has logged in changes it" {
+  with_server(() => {
+    ann = sign_up("ann")
+    (protein, water) = protein_and_water(ann)
+    salt = system_of(ann, it => it + 7)
+    bo = add_scientist(ann, protein, "bo")
+    _ = ann.put("{water}/people/bo", `{"role":"scientist"}`)
+    for client in [bo, job_with(create_key(bo), "bo's job")] {
+      expect differences(client, protein) == [protein_less_water]
+    }
+
+    for (client, status) in [
+      (bo, 403),
+      (job_with(create_key(ann), "job"), 401),
+      (sign_up("cy"), 404),
+    ] {
+      for reference in [salt, water, protein] {
+        expect set_reference(client, protein, reference).status() == status
+      }
+
+      expect client.delete("{protein}/reference").status() == status
+    }
+
+    expect set_reference(ann, protein, protein).status() == 400
+    expect ann.put("{protein}/reference", `{}`).status() == 400
+    expect set_reference(ann, protein, "nothing").status() == 404
+    expect ann.get("{protein}/report").text_at("reference") == id_of(water)
+  })
+}
+
+test "someone only sees a difference while they belong to the reference, even if they named it" {
+  with_server(() => {
+    ann = sign_up("ann")
+    (protein, water) = protein_and_water(ann)
+    bo = add_scientist(ann, protein, "bo")
+    clients = [bo, job_with(create_key(bo), "job")]
+    expect clients.all(client => differences(client, protein) == ["e: none"])
+    expect bo.get("{protein}/report").text_at("reference") == id_of(water)
+
+    _ = ann.put("{water}/people/bo", `{"role":"lead"}`)
+    expect bo.delete("{water}/people/ann").status() == 204
+    expect clients.all(client => differences(client, protein) == [protein_less_water])
+    expect differences(ann, protein) == ["e: none"]
+    expect ann.delete("{protein}/reference").status() == 204
+  })
+}
+
 // The next tests find each route by themselves, starting from what this sends.
 fn set_up_customer(name: Str) -> Customer {
   (lead, spare) = (sign_up(name), log_in(name))

@@ -1,9 +1,10 @@
 // Gathers a project's stored runs and targets into a report.
 import error
 import json { Json }
+import server/http { SignedIn }
 import ./access { Viewer }
 import ./copies { Beginnings }
-import ./report { Finding, QuantityReport }
+import ./report { Difference, Finding, QuantityReport }
 import ./series { Series }
 import ./state { State }
 import ./timeline { Measurement }
@@ -11,6 +12,7 @@ import ./timeline { Measurement }
 // `excluded_runs` gives each one's reason.
 pub data Report is Json {
   settled: Bool,
+  reference: Text? = none,
   quantities: List<QuantityReport>,
   excluded_runs: Map<Text, Text>,
 }
@@ -162,6 +164,25 @@ pub fn Report.on_quantity(state: State, viewer: Viewer, quantity: Text) -> Repor
   is_measured = state.series_sizes.count_under((viewer.project(), quantity)) > 0
   if not is_measured and viewer.target(state, quantity) is none { fail error.not_found() }
   Report.on(state, viewer, [quantity], lists_levels: true)
+}
+
+// Adds the project's reference, if it has one. The differences give away the reference's figures,
+// so they're only added for a caller who belongs to it.
+pub fn Report.with_reference(
+  take self,
+  state: State,
+  viewer: Viewer,
+  caller: SignedIn<Text>,
+) -> Report {
+  var report = Report { ..self, reference: viewer.reference(state) }
+  other = viewer.for_reference(state, caller) else return report
+  for edit part in report.quantities {
+    if part.mean is none { continue }
+    theirs = part_on(state, other, part.quantity, lists_levels: false)
+    part.difference = Difference.between(part, theirs)
+  }
+
+  report
 }
 
 fn known_quantities(state: State, viewer: Viewer) -> List<Text> {

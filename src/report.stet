@@ -106,6 +106,9 @@ fn Finding.report(self, copy_of: Text?, lists_levels: Bool) -> RunReport {
   }
 }
 
+// A quantity's figures in one project, less those in its reference.
+pub data Difference is Json { mean: F64, standard_error: F64?, settled: Bool }
+
 pub data QuantityReport is Json {
   quantity: Text,
   settled: Bool,
@@ -113,6 +116,7 @@ pub data QuantityReport is Json {
   mean: F64?,
   standard_error: F64?,
   spread: F64?,
+  difference: Difference? = none,
   target: Target?,
   runs: List<RunReport>,
 }
@@ -196,5 +200,18 @@ pub fn QuantityReport.of(
     spread: judged.spread,
     target,
     runs,
+  }
+}
+
+// Returns none unless both have a mean.
+pub fn Difference.between(own: QuantityReport, reference: QuantityReport) -> Difference? {
+  Difference {
+    mean: (try own.mean) - (try reference.mean),
+    standard_error: if own.standard_error is some(a) and reference.standard_error is some(b) {
+      (a * a + b * b).sqrt()
+    } else {
+      none
+    },
+    settled: own.settled and reference.settled,
   }
 }

@@ -17,12 +17,14 @@ pub fn add_routes(edit router: http.Router<Text>) {
 }
 
 fn show_project(caller: SignedIn<Text>, request: Request, project: Str) -> Report {
-  access.read_project(request, caller, project, (state, viewer) => Report.on_project(state, viewer))
+  access.read_project(request, caller, project, (state, viewer) => {
+    Report.on_project(state, viewer).with_reference(state, viewer, caller)
+  })
 }
 
 fn show_quantity(caller: SignedIn<Text>, request: Request, project: Str, quantity: Name) -> Report {
   access.read_project(request, caller, project, (state, viewer) => {
-    Report.on_quantity(state, viewer, quantity)
+    Report.on_quantity(state, viewer, quantity).with_reference(state, viewer, caller)
   })
 }
 
