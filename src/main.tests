@@ -1633,6 +1633,100 @@ test "someone only sees a difference while they belong to the reference, even if
   })
 }
 
+// What a project's two runs have posted of one quantity, and its target.
+data DrawnQuantity { outputs: [Output; 2], target: (Strictness, Stride)? }
+
+fn project_drawn_as(lead: TestClient, quantities: [DrawnQuantity], seed: Int) -> Text {
+  project = start_project(lead)
+  runs = run_names[..2].map(name => start_run(lead, project, name))
+  for j, quantity in quantities {
+    for i, output in quantity.outputs {
+      if output is :nothing { continue }
+      values = output.values(u64(seed + 2 * i + j))
+      post_series(lead, runs[i], 0, values.size, at => values[at], ["q{j}"])
+    }
+
+    if quantity.target is some((it, min_runs)) {
+      set_target(lead, project, "q{j}", it.max_error, min_runs)
+    }
+  }
+
+  project
+}
+
+// The model does by hand what a scientist would, with the two reports side by side.
+fn plain_difference(own: Compared, reference: Comparison) -> DifferenceSeen? {
+  other = try reference.quantities.first_where(it => it.quantity == own.quantity)
+  errors = [own.standard_error, other.standard_error].filter_map(it => it)
+  DifferenceSeen {
+    mean: (try own.mean) - (try other.mean),
+    standard_error: if errors.size < 2 { none } else { errors.sum(it => it * it).sqrt() },
+    settled: [own, other].all(it => it.settled),
+  }
+}
+
+type DrawnPair = [[DrawnQuantity; 2]; 2]
+
+test "projects that name each other get the differences of a plain model" (drawn: DrawnPair) {
+  set_time_limit(5m)
+  with_server(() => {
+    ann = sign_up("ann")
+    projects = List.filled_by(2, i => project_drawn_as(ann, drawn[i], seed: 1 + 4 * i))
+    alone = projects.map(project => comparison(ann, "{project}/report"))
+    plans = projects.map(project => plan_of(ann, project))
+    for i, project in projects { _ = set_reference(ann, project, projects[1 - i]) }
+
+    for i, project in projects {
+      expect comparison(ann, "{project}/report") == Comparison {
+        reference: id_of(projects[1 - i]),
+        quantities: alone[i].quantities.map(part => {
+          Compared { ..part, difference: plain_difference(part, alone[1 - i]) }
+        }),
+      }
+
+      expect plan_of(ann, project) == plans[i]
+    }
+  })
+}
+
+test "a report that's read as the reference is replaced has the difference from the one it names" {
+  set_time_limit(5m)
+  with_server(() => {
+    ann = sign_up("ann")
+    (protein, water) = protein_and_water(ann)
+    salt = system_of(ann, it => it + 7)
+    replies = simulate(only: [], () => tasks.map_index(3, i => match i {
+      0 => ann.get("{protein}/report")
+      1 => set_reference(ann, protein, salt)
+      else => ann.delete("{protein}/reference")
+    }))
+
+    expect replies.map(reply => reply.status()) == [200, 200, 204]
+    seen = json.decode<Comparison>(replies[0].body)
+    mean = seen.quantities[0].difference?.mean.to_fixed(4)
+    expect (seen.reference is none and mean is none)
+      or (seen.reference == id_of(water) and mean == "50.0148")
+      or (seen.reference == id_of(salt) and mean == "43.0148")
+  })
+}
+
+test "the largest and smallest values still have a difference" {
+  with_server(() => {
+    ann = sign_up("ann")
+    (high, low) = (start_project(ann), start_project(ann))
+    for (project, value) in [(high, 1e100), (low, -1e100)] {
+      for name, energy in Map.of_pairs([("a", value), ("b", 0.0)]) {
+        _ = post(ann, start_run(ann, project, name), 0, List.filled_by(256, step => (step, energy)))
+      }
+    }
+
+    _ = set_reference(ann, high, low)
+    seen = comparison(ann, "{high}/report").quantities[0].difference else panic("both have means")
+    expect (seen.mean / 1e100).to_fixed(4) == "1.0000"
+    expect seen.standard_error.map(it => (it / 1e100).to_fixed(4)) == "0.7071"
+  })
+}
+
 // The next tests find each route by themselves, starting from what this sends.
 fn set_up_customer(name: Str) -> Customer {
   (lead, spare) = (sign_up(name), log_in(name))
@@ -1692,7 +1786,7 @@ test "an outsider can't tell what happens to a project's runs and targets" {
   expect_hidden(:results)
 }
 
-test "an outsider can't tell what happens to a project's people and budget" {
+test "an outsider can't tell what happens to a project's people, budget and reference" {
   set_time_limit(10m)
   expect_hidden(:management)
 }
@@ -1722,9 +1816,28 @@ fn expect_hidden(secrets: Secrets) {
       :management => {
         expect ann.put("{project}/people/cy", `{"role":"scientist"}`).status() == 200
         expect set_budget(ann, project, 5_000).status() == 200
-        ann.post("/projects", `{"title":"Ligand 8"}`)
+        created = ann.post("/projects", `{"title":"Ligand 8"}`)
+        expect set_reference(ann, project, created.text_at("id")).status() == 200
+        created
       }
     })
+  })
+}
+
+test "an outsider can't tell what happens to a project by having it as their reference" {
+  set_time_limit(10m)
+  two_worlds.run(with_server, worlds => {
+    (ann, bo) = (sign_up("ann"), sign_up("bo"))
+    (protein, water) = (start_project(bo), start_project(ann))
+    _ = post(bo, start_run(bo, protein, "r1"), 0, [(10, 1.0)])
+    run = start_run(ann, water, "r1")
+
+    // Bo named Water while he belonged to it.
+    _ = ann.put("{water}/people/bo", `{"role":"lead"}`)
+    expect set_reference(bo, protein, water).status() == 200
+    _ = ann.delete("{water}/people/bo")
+
+    _ = worlds.secretly(owner: ann, outsiders: [bo], () => post(ann, run, 0, [(10, 2.0)]))
   })
 }
 
