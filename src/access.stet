@@ -158,6 +158,13 @@ pub fn Viewer.reference(self, state: State) -> Text? { @open(try state.reference
 // Returns a Viewer for the project's reference, if the caller belongs to that too. Whoever named it
 // lends nobody their access.
 pub fn Viewer.for_reference(self, state: State, caller: http.SignedIn<Text>) -> Viewer? {
+  claim if @sees(state.references.row(@project())) is some(id)
+      and state.people.row((id, caller.id)) is not none {
+    succeeds and result is some(other) and other.project() == id
+  } else {
+    succeeds and result is none
+  }
+
   reference = try @reference(state)
   if state.role_of(reference, caller.id) is none { return none }
   viewer_for(state, caller, reference)

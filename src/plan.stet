@@ -88,6 +88,9 @@ pub fn Plan.for_project(state: State, viewer: Viewer) -> Plan {
   // The project is never left with nobody to act.
   claim if succeeds { result.settled or result.has_work() }
 
+  // A reference has no say in a plan, and costs it no time.
+  claim Viewer.reference never called
+
   names = state.runs.all().under(viewer.project()).keys().map(key => key.1)
   Plan.of(Report.on_targets(state, viewer), names, viewer.budget(state))
 }

@@ -97,6 +97,7 @@ proof fn independent_without_copies(findings: [Finding]) {
 
 spec fn is_faithful(part: QuantityReport, state: State, viewer: Viewer) -> Bool {
   identical(part.target, viewer.sees(state.targets.row((viewer.project(), part.quantity))))
+    and part.difference is none
     and (not part.settled or (part.target is some(wanted) and part.meets(wanted)))
     and part.shows_cause()
     and any findings: List<Finding> {
@@ -121,6 +122,34 @@ pub spec fn Report.covers_targets(self, state: State, viewer: Viewer) -> Bool {
   @is_faithful(state, viewer) and every name: Text {
     (state.targets.row((viewer.project(), name)) is not none)
       == any part in @quantities { part.quantity == name }
+  }
+}
+
+// Apart from their differences, these are exactly the quantities in `alone`.
+spec fn are_same_figures(parts: [QuantityReport], alone: [QuantityReport]) -> Bool {
+  parts.size == alone.size and every i, part in parts {
+    identical(part, QuantityReport { ..alone[i], difference: part.difference })
+  }
+}
+
+// The difference is from a faithful report on the same quantity in `other`'s project.
+spec fn has_its_difference(part: QuantityReport, state: State, other: Viewer) -> Bool {
+  if part.mean is none { return part.difference is none }
+  any theirs: QuantityReport {
+    theirs.quantity == part.quantity
+      and is_faithful(theirs, state, other)
+      and part.is_compared_with(theirs)
+  }
+}
+
+// With every run that counts, the quantity's numbers are within the target that's stored for it.
+spec fn meets_target(state: State, viewer: Viewer, quantity: Text) -> Bool {
+  wanted = viewer.sees(state.targets.row((viewer.project(), quantity))) else return false
+  any part: QuantityReport {
+    part.quantity == quantity
+      and is_faithful(part, state, viewer)
+      and part.settled
+      and part.meets(wanted)
   }
 }
 
@@ -174,9 +203,42 @@ pub fn Report.with_reference(
   viewer: Viewer,
   caller: SignedIn<Text>,
 ) -> Report {
+  proved require every part in @quantities { part.difference is none }
+
+  claim if succeeds {
+    result.reference == viewer.sees(state.references.row(viewer.project()))
+      and result.settled == (old self).settled
+      and identical(result.excluded_runs, (old self).excluded_runs)
+      and are_same_figures(result.quantities, (old self).quantities)
+  }
+
+  claim if succeeds {
+    if result.reference is some(id) and state.people.row((id, caller.id)) is not none {
+      any other: Viewer {
+        other.project() == id
+          and every part in result.quantities { has_its_difference(part, state, other) }
+      }
+    } else {
+      every part in result.quantities { part.difference is none }
+    }
+  }
+
+  // Nobody publishes a difference as settled while either project misses its own target.
+  claim if succeeds {
+    every part in result.quantities {
+      if part.difference is some(it) and it.settled {
+        part.settled and any other: Viewer {
+          result.reference == other.project() and meets_target(state, other, part.quantity)
+        }
+      }
+    }
+  }
+
   var report = Report { ..self, reference: viewer.reference(state) }
   other = viewer.for_reference(state, caller) else return report
-  for edit part in report.quantities {
+  for done, edit part in report.quantities {
+    invariant every it in report.quantities[..done] { has_its_difference(it, state, other) }
+
     if part.mean is none { continue }
     theirs = part_on(state, other, part.quantity, lists_levels: false)
     part.difference = Difference.between(part, theirs)

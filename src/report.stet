@@ -183,6 +183,7 @@ pub fn QuantityReport.of(
 
   claim result.quantity == quantity and identical(result.target, target) and result.shows(findings)
   claim every i, run in result.runs { run.copy_of == originals[i] }
+  claim result.difference is none
 
   // Nobody is told "settled" beside numbers that say otherwise.
   claim if result.settled { target is some(wanted) and result.meets(wanted) }
@@ -203,8 +204,24 @@ pub fn QuantityReport.of(
   }
 }
 
+// Its difference is from these figures of the reference's.
+pub spec fn QuantityReport.is_compared_with(self, reference: QuantityReport) -> Bool {
+  it = @difference else return @mean is none or reference.mean is none
+  @mean is some(x)
+    and reference.mean is some(y)
+    and identical(it.mean, x - y)
+    and it.settled == (@settled and reference.settled)
+    and if @standard_error is some(a) and reference.standard_error is some(b) {
+      identical(it.standard_error, some((a * a + b * b).sqrt()))
+    } else {
+      it.standard_error is none
+    }
+}
+
 // Returns none unless both have a mean.
 pub fn Difference.between(own: QuantityReport, reference: QuantityReport) -> Difference? {
+  claim QuantityReport { ..own, difference: result }.is_compared_with(reference)
+
   Difference {
     mean: (try own.mean) - (try reference.mean),
     standard_error: if own.standard_error is some(a) and reference.standard_error is some(b) {
