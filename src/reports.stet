@@ -9,8 +9,12 @@ import ./state { database, Name }
 
 pub fn add_routes(edit router: http.Router<Text>) {
   router.with(http.Options { cpu: 60s, time_limit: 120s, memory: 512 << 20 }, group => {
-    group.read("GET /projects/:project/report", show_project)
-    group.read("GET /projects/:project/report/:quantity", show_quantity)
+    // A report may cover two projects, its own and the reference.
+    group.with(http.Options { time_limit: 240s }, reports => {
+      reports.read("GET /projects/:project/report", show_project)
+      reports.read("GET /projects/:project/report/:quantity", show_quantity)
+    })
+
     group.read("GET /projects/:project/plan", show_plan)
     group.read("GET /projects/:project/runs/:run/plan", show_run_plan)
   })

@@ -26,10 +26,21 @@ pub data Project { api: web.Client, id: Text }
 
 pub fn Project.create() -> Project {
   url = settings.url("URL") else panic("URL isn't set")
-  var api = web.Client { site: web.site(url), timeout: 120s }
+  var api = web.Client { site: web.site(url), timeout: 240s }
   token = api.post_json<Joined>("/join", `{"name":"ann","password":"a long password"}`).token
   api.auth = web.bearer_from_secret(copy token, url)
   Project { id: api.post_json<Created>("/projects", `{"title":"Ligand 7"}`).id, api }
+}
+
+// Starts another project under the same lead, and names it as this one's reference.
+pub fn Project.add_reference(self) -> Project {
+  id = @api.post_json<Created>("/projects", `{"title":"Water"}`).id
+  _ = @api.request("/projects/{@id}/reference", web.Request {
+    method: "PUT",
+    body: :json(json.object().put("project", id).finish()),
+  })
+
+  Project { api: @api, id }
 }
 
 pub fn Project.add_run(self, name: Str) {
@@ -58,7 +69,8 @@ pub fn Project.post_batch(self, run: Str, from: Int, stride: Int) -> Int {
 }
 
 data RunReport is Json { copy_of: Text?, trimmed: Int, averaged: Int }
-data QuantityReport is Json { runs: List<RunReport> }
+data Difference is Json { mean: F64 }
+data QuantityReport is Json { difference: Difference?, runs: List<RunReport> }
 pub data Report is Json { quantities: List<QuantityReport> }
 
 pub fn Project.report(self) -> Report { @api.get_json<Report>("/projects/{@id}/report") }
@@ -67,6 +79,8 @@ pub fn Project.report(self) -> Report { @api.get_json<Report>("/projects/{@id}/r
 pub fn Report.value_count(self) -> Int {
   @quantities.sum(quantity => quantity.runs.sum(run => run.trimmed + run.averaged))
 }
+
+pub fn Report.difference(self) -> F64? { @quantities[0].difference?.mean }
 
 pub fn Report.copies_of(self, original: Str) -> Int {
   @quantities.sum(quantity => quantity.runs.count(run => run.copy_of == original))
