@@ -39,6 +39,7 @@ A project is one simulated system, and its runs are independent copies of it. `P
 | `PUT`, `DELETE P/targets/QUANTITY` | `max_error`, `tolerance`, `min_blocks` (20, at least 8), `min_runs` (2) | A lead |
 | `PUT`, `DELETE P/runs/RUN/exclusion` | `reason` | A lead |
 | `PUT`, `DELETE P/budget` | `max_step` | A lead |
+| `PUT`, `DELETE P/reference` | `project`, another project's ID | A lead, who has to belong to the project that they name |
 | `POST P/runs`, `GET P/runs`, `GET P/runs/RUN` * | `name` | The project's people |
 | `POST P/runs/RUN/measurements` * | `attempt`, `frames` | The run's owner, or a lead who has logged in |
 | `POST P/runs/RUN/restarts` * | `attempt`, `checkpoint` | The run's owner, or a lead who has logged in |
@@ -99,6 +100,23 @@ That misses a copy which:
 - has changed fewer than 20 times
 - is posted under another quantity's name, or in another project.
 
+## Differences from a reference
+A lead can name another project as the reference, such as the same ligand in water. A new choice replaces the old one. The project's own ID gets 400, and one that isn't found gets 404, as does removing a reference when there's none.
+
+Reports then have `reference`, its ID, and each quantity has a `difference` from the same quantity in the reference's report at that moment:
+
+    "difference": {"mean": 50.0148, "standard_error": 1.0408, "settled": true}
+
+| Field | Is |
+|-|-|
+| `mean` | This project's mean less the reference's |
+| `standard_error` | The square root of the sum of their squared errors. It's left out if either has none |
+| `settled` | True if the quantity is settled in both, each by its own target |
+
+There's no `difference` if either side has no mean. **Nor is there for someone who doesn't belong to the reference,** or for their keys, since it would show them that project's figures. Add them to it as a scientist.
+
+A quantity that only the reference has isn't listed. The reference's own reference plays no part, so two projects may name each other. The report's own `settled` and the plan are about this project alone, so its runs may be told to stop while a difference is still unsettled.
+
 ## Following a plan
 `GET P/plan` has `settled` as in the project's report, the budget's `max_step` if there is one, `runs` in order of name, and `tasks`. `GET P/runs/RUN/plan` gives one run's entry:
 
@@ -106,7 +124,7 @@ That misses a copy which:
 
 **A `step` is a forecast, so a job that reaches it asks again.** This job does that. It also asks after each `stretch` of steps, since `until_step` may be missing or very far off, and the project may settle sooner. `advance` is yours: it simulates from one step to another, saves a checkpoint and posts the values.
 
-    import json, time, urllib.request
+    import json, sys, time, urllib.request
 
     def follow_plan(run_url, key, step, advance, stretch=1_000_000, pause=3600):
         ask = urllib.request.Request(f"{run_url}/plan", headers={"Authorization": f"Bearer {key}"})
@@ -118,8 +136,10 @@ That misses a copy which:
             if plan["action"] == "continue" and end > step:
                 advance(step, end)
                 step = end
-            else:
-                time.sleep(pause)  # Keep the checkpoint, since the run may be needed later.
+                continue
+            if plan["action"] == "continue":
+                print(f"warning: told to continue until step {end}, but already at {step}. Tell a lead.", file=sys.stderr)
+            time.sleep(pause)  # Keep the checkpoint, since the run may be needed later.
 
 A run's `action` is the first of these that applies:
 
@@ -147,7 +167,9 @@ A need is at least a tenth of `averaged`, and is rounded up. The gap is (`last_s
 **The budget** keeps runs that never agree from going on for ever. It's one step for all runs, and only advises: later steps are still accepted and averaged.
 
 ## Limits
-A batch has up to 5,000 values and 1 MB. A run has up to 10,000 restarts, and 5 million values of each quantity. A project has up to 1,000 people, 1,000 targets, 500 runs, 10,000 pairs of a run and a quantity, and 200 million values, and a member can found 1,000 projects. On a four-core machine, a report takes about 0.15 s for each million values that it covers, and up to twice that if runs begin with the same values. A plan, even for one run, takes as long as a report on the quantities that have a target, so a large project's jobs shouldn't ask often.
+A batch has up to 5,000 values and 1 MB. A run has up to 10,000 restarts, and 5 million values of each quantity. A project has up to 1,000 people, 1,000 targets, 500 runs, 10,000 pairs of a run and a quantity, and 200 million values, and a member can found 1,000 projects. On a four-core machine, a report takes about 0.15 s for each million values that it covers, and up to twice that if runs begin with the same values. A plan, even for one run, takes as long as a report on the quantities that have a target, so a large project's jobs shouldn't ask often. A report with differences covers the same quantities in the reference too, and a plan never does.
+
+**A run may be told to continue to a step that it has already reached,** since only the job knows how far it has got. That happens at the budget if one of its needs has no gap, or if its next value is further off than the gap says. It also happens, with or without a budget, if it has stopped posting a quantity that it needs. The plan has no task for this, so the job above prints a warning. A lead can then raise the budget, change the target or exclude the run.
 
 ## What's proved and what's tested
 The proofs take the store's library and its sign-in on trust. They're about requests that succeed, so unless it says otherwise below, that a valid request is accepted is only tested.
@@ -159,9 +181,10 @@ The proofs take the store's library and its sign-in on trust. They're about requ
 - **Settled.** A quantity is reported as settled exactly when it has a target, enough runs, no run with a `copy_of`, every run warmed up with enough blocks, every two runs' means within the tolerance, and a small enough error. A report as a whole is settled exactly when it has a quantity with a target, and all such quantities are. Which obstacles are named is only tested.
 - **Copies.** A quantity is never reported as settled while one of the runs that count is a copy of another. That only a copy gets a `copy_of`, and which run that names, are only tested. Runs are compared by 64-bit hashes, so values that were crafted to collide could be taken for a copy.
 - **The numbers.** A run's mean and error bar come from the same trimmed values, and the blocks that are counted fit in them. The combined `mean`, `standard_error` and `spread` are as described above, in 64-bit floats. The two formulas underneath, for the mean and the standard error of a list, are only tested. So are where the warm-up ends, whether a run still drifts, and which size of block is chosen.
-- **Plans.** A plan has every run of the project and no other, and is `settled` exactly when a report on all of the project's targets is. A run is told to stop exactly when the project is settled or the run is excluded. Until the project is settled, the plan has a run to continue or a task. That doesn't promise progress, since a run's `until_step` may be one that it has already reached (NOTES.md). Under a budget, every run that's told to continue has an `until_step`, and none is past the stored `max_step`. Which runs have needs and how large, which of them continue and which wait, which tasks are listed, the order of each list, and picking out one run's entry are only tested.
-- **Who may change what,** on every route. Only a lead changes a project's targets, budget, exclusions or people, once its founder has started it. Only a run's owner or a lead adds measurements or restarts to it, and only while they belong to the project. On the two routes that do so, a key only adds to its owner's runs. The access checks also let in everyone who has that right. Telling a key from a session is only tested, and so is the extra check that a key meets before its change, which refuses a repeat under the same `Idempotency-Key`. That a lead's change is saved as it was sent, and reaches the person that it names, is only tested.
-- **Who may see what.** A project's title, runs, measurements, targets, budget and exclusions are only read for its people. An outsider's read of a project gets the same 404 whatever is stored. A project's list of people, and the names and counts of its runs and quantities, aren't sealed like its rows. That they don't leak through a write, `GET /projects` or a read of another project is only tested.
+- **Plans.** A plan has every run of the project and no other, and is `settled` exactly when a report on all of the project's targets is. A run is told to stop exactly when the project is settled or the run is excluded. Until the project is settled, the plan has a run to continue or a task. That doesn't promise progress, since a run's `until_step` may be one that it has already reached (see Limits). Under a budget, every run that's told to continue has an `until_step`, and none is past the stored `max_step`. Which runs have needs and how large, which of them continue and which wait, which tasks are listed, the order of each list, and picking out one run's entry are only tested.
+- **Differences.** A difference is settled exactly when its quantity is settled in both projects, and so never while the reference misses its own stored target. A report names the stored reference. For a caller who belongs to that project, each quantity with a mean in both has a difference as described above, in 64-bit floats, and what's proved above holds for the reference's side too. For any other caller, none has. Adding the reference and the differences changes nothing else in a report, and a plan never calls the function that looks up the reference. That whole reports and plans are the same with and without a reference, in both projects, is only tested.
+- **Who may change what,** on every route. Only a lead changes a project's targets, budget, reference, exclusions or people, once its founder has started it. Only a run's owner or a lead adds measurements or restarts to it, and only while they belong to the project. On the two routes that do so, a key only adds to its owner's runs. The access checks also let in everyone who has that right. Telling a key from a session is only tested, and so is the extra check that a key meets before its change, which refuses a repeat under the same `Idempotency-Key`. That a lead's change is saved as it was sent, and reaches the person that it names, is only tested.
+- **Who may see what.** A project's title, runs, measurements, targets, budget, reference and exclusions are only read for its people. An outsider's read of a project gets the same 404 whatever is stored. A project's list of people, and the names and counts of its runs and quantities, aren't sealed like its rows. That they don't leak through a write, `GET /projects` or a read of another project is only tested.
 
 The proofs about reports and plans end at the record that a route returns. They leave out a run's `first_step`, `last_step` and `levels`. Those, the lines in src/reports.stet that return the record, and its JSON are only tested.
 
@@ -171,8 +194,9 @@ The proofs about reports and plans end at the record that a route returns. They 
 - The statistics, against exact arithmetic and on made-up series whose true mean and error are known. That includes how often steady and troubled runs settle (src/report.tests).
 - Repeated, late and simultaneous batches, the list of stored values, reports on several runs, and which runs are copies, against a plain model or an exact answer.
 - Plans, against a plain model of the rules above, and with jobs that follow them at the same time.
+- Differences, against a plain model, and which IDs a lead may name as the reference.
 - Crashes and disk faults.
 - That whoever can sign up can be added to a project and removed from it by that name.
-- What else keys may do, that a lead's key is refused by every route that writes under someone else's run, and that outsiders get the same replies from every route whether or not a project has changed.
+- What else keys may do, that a lead's key is refused by every route that writes under someone else's run, and that outsiders get the same replies from every route whether or not a project has changed, even if it's their own project's reference.
 - That each rule on stored data refuses a bad change (src/state.tests).
-- The largest series (test/run.stet) and project (slow/full_project.stet).
+- The largest series (test/run.stet) and project (slow/full_project.stet), each with a reference as large.
