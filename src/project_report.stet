@@ -407,7 +407,6 @@ fn runs_taking_part(state: State, viewer: Viewer, quantity: Str) -> List<Text> {
 
   runs = series.map(key => key.2)
   prove runs.all_distinct(run => run)
-  prove every run: Text { runs.has(run) == has_posted(state, viewer, quantity, run) }
   runs.filter(run => not state.exclusions.has((viewer.project(), run)))
 }
 

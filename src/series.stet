@@ -114,6 +114,8 @@ pub fn Series.add(
   var done = 0, added = 0
   while done < posted.size {
     invariant every it in posted[..done] { @has_filed(state, viewer, timeline, it) }
+
+    // Nothing is lost.
     invariant every it: Measurement {
       if @holds(old state, viewer, it) { @holds(state, viewer, it) }
     }
