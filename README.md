@@ -175,18 +175,22 @@ A batch has up to 5,000 values and 1 MB. A run has up to 10,000 restarts, and 5 
 The proofs take the store's library and its sign-in on trust. They're about requests that succeed, so unless it says otherwise below, that a valid request is accepted is only tested.
 
 **Proved**
-- **Filing.** Once a batch is acknowledged, each of its values is stored under its own run, quantity and step, and the attempt that computed it. The exception is a second value at a later restart's checkpoint, where the first stands. A batch removes no value and adds no other, even when pages split. An acknowledged restart is saved with the checkpoint that was announced. The numbers in a batch's receipt are only tested.
+- **Filing.** Once a batch is acknowledged, each of its values is stored under its own run, quantity and step, and the attempt that computed it. The exception is a second value at a later restart's checkpoint, where the first stands. A batch removes no value and adds no other. An acknowledged restart is saved with the checkpoint that was announced. The numbers in a batch's receipt are only tested.
 - **History.** A run's estimate is made from all of its stored values that survive its own restarts and no others, in order of step and with no step twice. This rests on the values being loaded in order, which is checked on every report. No restart brings a stored value back once it's abandoned. The service takes a job's word for its checkpoint, and for which attempt a batch is from.
-- **Which runs count.** A quantity's report has each run that has posted it and isn't excluded, once, and the quantity's stored target. Reports find the runs by their counts of values, and no route can remove a count or store a value without one. A project's report has every quantity that's been posted or has a target, and every report names every exclusion.
+- **Which runs count.** A quantity's report has each run that has posted it and isn't excluded, once, and is judged by the stored target. A project's report has every quantity that's been posted or has a target. Every report names all of its own project's excluded runs.
 - **Settled.** A quantity is reported as settled exactly when it has a target, enough runs, no run with a `copy_of`, every run warmed up with enough blocks, every two runs' means within the tolerance, and a small enough error. A report as a whole is settled exactly when it has a quantity with a target, and all such quantities are. Which obstacles are named is only tested.
-- **Copies.** A quantity is never reported as settled while one of the runs that count is a copy of another. That only a copy gets a `copy_of`, and which run that names, are only tested. Runs are compared by 64-bit hashes, so values that were crafted to collide could be taken for a copy.
-- **The numbers.** A run's mean and error bar come from the same trimmed values, and the blocks that are counted fit in them. The combined `mean`, `standard_error` and `spread` are as described above, in 64-bit floats. The two formulas underneath, for the mean and the standard error of a list, are only tested. So are where the warm-up ends, whether a run still drifts, and which size of block is chosen.
-- **Plans.** A plan has every run of the project and no other, and is `settled` exactly when a report on all of the project's targets is. A run is told to stop exactly when the project is settled or the run is excluded. Until the project is settled, the plan has a run to continue or a task. That doesn't promise progress, since a run's `until_step` may be one that it has already reached (see Limits). Under a budget, every run that's told to continue has an `until_step`, and none is past the stored `max_step`. Which runs have needs and how large, which of them continue and which wait, which tasks are listed, the order of each list, and picking out one run's entry are only tested.
-- **Differences.** A difference is settled exactly when its quantity is settled in both projects, and so never while the reference misses its own stored target. A report names the stored reference. For a caller who belongs to that project, each quantity with a mean in both has a difference as described above, in 64-bit floats, and what's proved above holds for the reference's side too. For any other caller, none has. Adding the reference and the differences changes nothing else in a report, and a plan never calls the function that looks up the reference. That whole reports and plans are the same with and without a reference, in both projects, is only tested.
-- **Who may change what,** on every route. Only a lead changes a project's targets, budget, reference, exclusions or people, once its founder has started it. Only a run's owner or a lead adds measurements or restarts to it, and only while they belong to the project. On the two routes that do so, a key only adds to its owner's runs. The access checks also let in everyone who has that right. Telling a key from a session is only tested, and so is the extra check that a key meets before its change, which refuses a repeat under the same `Idempotency-Key`. That a lead's change is saved as it was sent, and reaches the person that it names, is only tested.
-- **Who may see what.** A project's title, runs, measurements, targets, budget, reference and exclusions are only read for its people. An outsider's read of a project gets the same 404 whatever is stored. A project's list of people, and the names and counts of its runs and quantities, aren't sealed like its rows. That they don't leak through a write, `GET /projects` or a read of another project is only tested.
+- **Copies.** A quantity is never reported as settled while one of the runs that count is an exact copy of another, as "Reading a report" defines that. That only a copy gets a `copy_of`, and which run that names, are only tested. Runs are compared by 64-bit hashes, so values that were crafted to collide could be taken for a copy.
+- **The numbers.** A run's mean, error bar and blocks all come from the values that are left after its warm-up. The combined `mean`, `standard_error` and `spread` are as described above. The two formulas underneath, for the mean and the standard error of a list, are only tested. So are where the warm-up ends, whether a run still drifts, and which size of block is chosen.
+- **Plans.** A plan has every run of the project and no other. It's only `settled` if the project has a target and meets all of them. A run is told to stop exactly when the plan is settled or the run is excluded. A plan that isn't settled has a run to continue or a task, though that doesn't promise progress (see Limits). Under a budget, every run that's told to continue has an `until_step`, and none is past `max_step`. The rest is only tested: the needs, which runs continue and which wait, which tasks are listed, and the order of each list.
+- **Differences.** A report names the stored reference. If the caller belongs to that project, each quantity with a mean in both has a difference as described above, and the rules above hold for the reference's figures too. Any other caller gets no difference. A difference is only settled if its quantity is settled in both projects, each by its own target. Adding the differences changes nothing else in a report. That a reference changes no plan, and nothing in the other project, is only tested.
+- **Who may change what,** on every route. Only a lead changes a project's targets, budget, reference, exclusions or people, once its founder has started it. Only a run's owner or a lead adds measurements or restarts to it, and only while they belong to the project. The access checks also let in everyone who has that right. That a lead's change is saved as it was sent, and reaches the person that it names, is only tested.
+- **Keys.** On the routes for measurements and restarts, a caller who's found to have sent a key only adds to their own runs. Telling a key from a session is only tested. So is refusing a key that repeats a session's request under the same `Idempotency-Key`.
+- **Who may see what.** A project's title, runs, measurements, targets, budget, reference and exclusions are only read for its people. An outsider's read of a project gets the same 404 whatever is stored. Less is proved of its list of people, and of the names and counts of its runs and quantities. That those don't leak through a write, `GET /projects` or a read of another project is only tested.
 
-The proofs about reports and plans end at the record that a route returns. They leave out a run's `first_step`, `last_step` and `levels`. Those, the lines in src/reports.stet that return the record, and its JSON are only tested.
+Reports, plans and differences share these gaps:
+- A plan or a difference is proved never to be settled wrongly. That it's settled whenever the projects' own reports say it should be is only tested.
+- The proofs end once a report or a plan has been worked out. That each route sends the right one, or the right run's entry, and writes it correctly as JSON, is only tested. So are a run's `first_step`, `last_step` and `levels`.
+- The figures are 64-bit floats, with their rounding.
 
 **Checked on every change,** which is refused if it breaks one of these: no stored measurement or restart is lost or altered, each count equals the number of values that it counts, no attempt's step is stored in two pages, and a project keeps a lead.
 
