@@ -1,5 +1,33 @@
 # Reviews
 
+## 2027-01-07, at 01a1026
+**No bug found.** This review looked where the earlier one did not. The risks were all seen on the built server, and are in addition to the earlier ones. Series A and B are TICKET.md's, with its target, unless another is given.
+
+### What was tried
+- Stored data: an upgrade from 31bcfbc after a kill, going back to that build, a folder reached through a link or replaced while in use, and each data file removed, cut in half or with a bit flipped. The report was unchanged, or else the server refused to start, read or write. `/healthz` still gave 200 while a damaged table failed every report on it.
+- Load: 500 jobs posting at once, 5,000 quantities posted a step at a time, batches scattered over 5,000 pages, 200 reports whose callers hung up, and SIGTERM amid restarts, posts and reports. The reports counted exactly the values that were acknowledged.
+- Input and lists: 50,000 random floats read back bit for bit after a restart, repeated and misspelled fields, names such as `plan`, `007` and `null`, and paging through 1,000 projects.
+- README.md's sample calls, its job, and its advice on an abandoned checkpoint, which all work as written.
+- Statistics: periodic, skewed, tiny and wandering series, late shifts, and up to 500 runs. Stopping as soon as the plan says so did no harm on correlated normal values: of 300 pairs, 12 ended over two error bars from the truth, and none over four.
+
+### For the owner to decide, worst first
+1. **A run that breaks and repeats one value is taken for the settled part.** Runs a and b post 800 values of A and of B, and then 1,200 zeros each. All the real values are trimmed, the quantity is settled at 0 ± 0, and both get `stop`. If only b breaks, and repeats 48 beside a's 2,000 sound values, it settles at 49.01, with b as a run that has 1,040 values and no error. This is another way into the earlier review's risk 1, and the same decision would cover both.
+2. **A quantity with rare, large values settles too low, with too small an error bar.** An exponential average, as for a free energy, is of this kind. Trimming takes a large value for warm-up, and the plan stops runs that haven't met one yet. README.md's rates are all for normal values. Should it warn of this, or should a lead be able to turn trimming off? These are independent values of exp(sx − s²/2) for a standard normal x, so there's no warm-up and the true mean is 1:
+
+   | s | Runs | Outcome | Average reported | Untrimmed |
+   |-|-|-|-|-|
+   | 2 | Two follow the plan, to `max_error` 0.1 and `tolerance` 0.5 | All 300 settled, 75 over two error bars out, and 9 over four | 0.91 | 0.97 |
+   | 3 | The same | All 100 settled, 62 over four error bars too low | 0.62 | 0.78 |
+   | 2 | Ten of 20,000 values, with `max_error` 0.2 and `tolerance` 1 | 61 of 100 had `warming_up` | 0.98 | 1.00 |
+   | 1 | Ten of 5,000 values, with the same target | 97 of 100 settled | 1.00 | 1.00 |
+
+3. **A project can settle on two runs that its own report calls copies.** Runs a and b both post A as f, which has no target. As e, both post 2,000 values that are 1 when i mod 250 is 100, and otherwise 0. Then f has `runs_identical`, but e changes under 20 times, so it settles with an error bar 29% too small. Both get `stop`, and there's no `exclude_copy`. Should a copy in one quantity count in the others?
+4. **Runs that branch from one long trajectory count as independent** (a gap that README.md names, and wider than the earlier review's risk 3). Ten runs that share A's first 1,990 values, and then have ten of their own, settle with an error of 0.22, where the one real run gives 0.70. Copies of a correlated series that start a value later, lack one value, or keep every second one also settled, each with an error 29% too small.
+5. **A batch that's late or refused leaves no sign.** Run b posts 2,000 values of B, with 100 added to numbers 1,600 to 1,899, but the batch with those is late. The project settles and both runs get `stop`, at which README.md's job ends. When the batch arrives, the runs disagree and b is told to continue. Likewise, a run that blows up gets 400 for its NaN, and stays settled. Should a report give a run's widest gap?
+6. **One job's bad names can close a project to new runs for good.** A job that puts the step in the name, as `e_17`, uses up the 10,000 pairs in two batches, and excluding its run frees none. A new run is then told to continue, and the lead to `add_runs`, but its first value gets 409 `over_quota`. The plan also sent a run with 5 million values on to step 8,337,096, though its next value was refused.
+7. **A target for a quantity that hasn't been posted yet pauses every run.** With a and b settled on e, and a target for an f that they'll only write later, both get `wait`, and the only task is `add_runs`. That follows the plan's rules, but the runs that would supply f never get there.
+8. **Changing one field of a target resets the others.** With two runs and `min_runs` 5, a lead tightens `max_error` from 2 to 1 and sends only that and `tolerance`. `min_runs` goes back to 2, as the reply shows, so the project settles and both runs get `stop`.
+
 ## 2027-01-07, at 2bfc83f
 **No bug found.** The risks below were all seen on the built server.
 
