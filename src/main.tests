@@ -1209,6 +1209,79 @@ test "steps past the budget are still accepted and averaged" {
   })
 }
 
+fn obstacles_to_e(client: TestClient, project: Str) -> Text {
+  client.get("{project}/report/e").json_at("quantities.0.obstacles")
+}
+
+// Returns this field of each run in the report on e.
+fn of_each_run(client: TestClient, project: Str, field: Str) -> List<Text> {
+  report = client.get("{project}/report/e")
+  List.filled_by(
+    report.int_at("quantities.0.runs.size"),
+    i => report.json_at("quantities.0.runs.{i}.{field}"),
+  )
+}
+
+// Starts a project with a target, in which runs a and b have each posted 2,000 values as e.
+fn project_of_series(lead: TestClient, of_a: fn(Int) -> Int, of_b: fn(Int) -> Int) -> Text {
+  project = start_project(lead)
+  post_series(lead, start_run(lead, project, "a"), 0, 2_000, of_a)
+  post_series(lead, start_run(lead, project, "b"), 0, 2_000, of_b)
+  set_target(lead, project, "e", 2.0)
+  project
+}
+
+test "a contact that's only made early isn't settled at zero" {
+  with_server(() => {
+    ann = sign_up("ann")
+    project = project_of_series(
+      ann,
+      i => if i is 100..=199 | 500..=699 { 1 } else { 0 },
+      i => if i is 300..=449 | 600..=749 { 1 } else { 0 },
+    )
+
+    expect ann.put("{project}/targets/e", `{"max_error":0.01,"tolerance":0.05}`).status() == 200
+    part = comparison(ann, "{project}/report").quantities[0]
+    expect part.mean == 0.0 and part.standard_error == 0.0
+    expect of_each_run(ann, project, "trimmed") == ["865", "906"]
+    expect of_each_run(ann, project, "warmed_up") == ["false", "false"]
+    expect obstacles_to_e(ann, project) == `["warming_up"]`
+    expect advice(ann, project) == ["a", "b"].map(run => "{run}: continue until 39990, e at 39990")
+  })
+}
+
+test "a run that freezes holds its quantity up, until it restarts from before that" {
+  with_server(() => {
+    ann = sign_up("ann")
+    project = project_of_series(ann, series_a, i => if i < 800 { series_b(i) } else { 48 })
+    expect comparison(ann, "{project}/report").quantities[0].mean?.to_fixed(5) == "49.01225"
+    expect obstacles_to_e(ann, project) == `["warming_up"]`
+    expect of_each_run(ann, project, "warmed_up") == ["true", "false"]
+    expect advice(ann, project) == ["a: wait", "b: continue until 39990, e at 39990"]
+
+    expect restart(ann, "{project}/runs/b", 1, 7_990).status() == 201
+    post_series(ann, "{project}/runs/b", 800, 2_000, series_b)
+    part = comparison(ann, "{project}/report").quantities[0]
+    expect part.settled and rounded(part.mean, part.standard_error) == "50.0148 ± 0.4655"
+  })
+}
+
+test "constant runs settle, unless a value that survives was different" {
+  with_server(() => {
+    ann = sign_up("ann")
+    constant = project_of_series(ann, _ => 7, _ => 7)
+    expect plan_of(ann, constant).settled
+    post_series(ann, "{constant}/runs/b", 2_000, 2_001, _ => 8)
+    expect restart(ann, "{constant}/runs/b", 1, 19_990).status() == 201
+    expect plan_of(ann, constant).settled
+
+    varied = project_of_series(ann, _ => 7, i => if i == 0 { 8 } else { 7 })
+    expect of_each_run(ann, varied, "trimmed") == ["0", "22"]
+    expect of_each_run(ann, varied, "warmed_up") == ["true", "false"]
+    expect obstacles_to_e(ann, varied) == `["warming_up"]`
+  })
+}
+
 data RunFigures is json.Json {
   run: Text,
   copy_of: Text?,
@@ -1429,12 +1502,8 @@ test "jobs that never agree end at the budget, and a lead is told" {
 
 // Starts a project whose runs a and b have posted series A and B as e, each value changed like
 // this.
-fn system_of(lead: TestClient, change: fn(Int) -> Int) -> Text {
-  project = start_project(lead)
-  post_series(lead, start_run(lead, project, "a"), 0, 2_000, i => change(series_a(i)))
-  post_series(lead, start_run(lead, project, "b"), 0, 2_000, i => change(series_b(i)))
-  set_target(lead, project, "e", 2.0)
-  project
+fn system_of(lead: TestClient, change: readonly fn(Int) -> Int) -> Text {
+  project_of_series(lead, i => change(series_a(i)), i => change(series_b(i)))
 }
 
 // Returns the paths of Protein and of its reference, Water.
