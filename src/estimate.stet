@@ -1,6 +1,6 @@
 // What one run says about one quantity.
 import ./blocking { Level }
-import ./warm_up { WarmUp, find_warm_up }
+import ./warm_up { WarmUp, find_warm_up, is_frozen }
 
 // All but `warm_up` describe the values that are left after it. Only an empty series has no mean.
 pub data Estimate { warm_up: WarmUp, mean: F64?, levels: List<Level>, plateau: Level? }
@@ -19,6 +19,8 @@ pub fn Estimate.of(values: [F64], run_count: Size) -> Estimate {
   claim if result.mean is some(mean) {
     identical(mean, blocking.mean_of(values[result.warm_up.size..]))
   }
+
+  claim if result.warm_up.has_ended { not is_frozen(values, result.warm_up.size) }
 
   // The blocks that it counts really fit in what's left.
   claim if result.plateau is some(plateau) {

@@ -103,7 +103,7 @@ spec fn is_faithful(part: QuantityReport, state: State, viewer: Viewer) -> Bool 
     and any findings: List<Finding> {
       are_all_findings(findings, state, viewer, part.quantity)
         and part.shows(findings)
-        and (not part.settled or are_independent(findings))
+        and (not part.settled or (are_independent(findings) and part.has_no_frozen_run(findings)))
     }
 }
 

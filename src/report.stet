@@ -5,6 +5,7 @@ import ./copies { Fingerprint }
 import ./estimate { Estimate }
 import ./timeline { Measurement, Timeline }
 import ./verdict { Obstacle, Target }
+import ./warm_up { is_frozen }
 
 // One run's part. `abandoned`, `trimmed` and `averaged` count values, and add up to all that are
 // stored. The average is over the surviving steps from `first_step` to `last_step`.
@@ -42,6 +43,7 @@ pub type Finding {
   claim @surviving == @history.size
   claim identical(@fingerprint.values, @history.map(it => F64(it.value)))
   claim if @estimate.plateau is not none { @estimate.mean is not none }
+  claim if @estimate.warm_up.has_ended { not is_frozen(@values(), @estimate.warm_up.size) }
 
 pub spec fn Finding.values(self) -> [F64] { @history.map(it => F64(it.value)) }
 
@@ -148,6 +150,12 @@ pub spec fn QuantityReport.meets(self, wanted: Target) -> Bool {
     and error <= wanted.max_error
 }
 
+// Each run that has ever varied still does in the values that the report averages.
+pub spec fn QuantityReport.has_no_frozen_run(self, findings: [Finding]) -> Bool {
+  @runs.size == findings.size
+    and every i, run in @runs { not is_frozen(findings[i].values(), run.trimmed) }
+}
+
 // It hasn't warmed up, or has no error bar, or has too few blocks.
 pub spec fn RunReport.is_short(self, wanted: Target) -> Bool {
   not @warmed_up
@@ -187,6 +195,7 @@ pub fn QuantityReport.of(
 
   // Nobody is told "settled" beside numbers that say otherwise.
   claim if result.settled { target is some(wanted) and result.meets(wanted) }
+  claim if result.settled { result.has_no_frozen_run(findings) }
   claim result.shows_cause()
 
   runs = List.filled_by(findings.size, i => findings[i].report(originals[i], lists_levels))

@@ -14,10 +14,22 @@ const significant_slope = 3.0
 // rest still drift.
 pub data WarmUp { size: Size, has_ended: Bool }
 
+spec fn varies(values: [F64]) -> Bool {
+  any a in values {
+    any b in values { a != b }
+  }
+}
+
+// The series has varied, but is constant once this many values are trimmed.
+pub spec fn is_frozen(values: [F64], trimmed: Int) -> Bool {
+  varies(values) and not varies(values[trimmed..])
+}
+
 // A drift has to be `allowance` more standard errors than usual. That doesn't change the trim.
 pub fn find_warm_up(values: [F64], allowance: F64 = 0.0) -> WarmUp {
   claim values.is_empty() or result.size < values.size
   claim if result.has_ended { 2 * result.size <= values.size }
+  claim if result.has_ended { not is_frozen(values, result.size) }
 
   means = batch_means(values, min(batch_count, values.size))
   cut = if means.is_empty() { 0 } else { steadiest_cut(means) * values.size / means.size }

@@ -41,3 +41,20 @@ test "a slope is a drift from three standard errors on, whichever way it goes" {
   expect not has_trend(plus(values, time => sign * 0.122 * time))
   expect has_trend(plus(values, time => sign * 0.123 * time))
 }
+
+test "a series that ends up constant has only warmed up if it always was" (
+  offsets: List<u8>,
+  last: i8,
+) {
+  // The offsets can't cancel out, and the rest is long enough for all of them to be trimmed.
+  sign = each(1.0, -1.0)
+  start = offsets.map(offset => F64(last) + sign * F64(offset))
+  values = start + List.filled(200 + 10 * start.size, F64(last))
+  expect find_warm_up(values).has_ended == offsets.all(offset => offset == 0)
+}
+
+test "0 and -0 are the same value" {
+  zeros = List.filled_by(2_000, i => if i % 3 == 0 { -0.0 } else { 0.0 })
+  expect find_warm_up(zeros) == WarmUp { size: 0, has_ended: true }
+  expect find_warm_up([1.0] + zeros) == WarmUp { size: 22, has_ended: false }
+}
