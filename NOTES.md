@@ -19,6 +19,7 @@
 13. No run is told to go past the budget.
 14. A difference is never called settled unless its quantity is settled in both projects.
 15. A reference changes no average, verdict or plan, in either project.
+16. A quantity is never called settled while a run that counts has varied, but is constant after its trim.
 
 ## Other rules
 - A restart keeps its checkpoint's own step, so one from step 0 keeps the first value that was posted for step 0.
@@ -29,6 +30,7 @@
 - A batch is saved whole or not at all. One for an attempt that hasn't been announced gets 409 `wrong_attempt`, and one with a frame that has no values gets 400.
 - A restart that's announced again gets 200 in place of 201. One that skips a number, or gives an old number a new checkpoint, gets 409 `wrong_attempt`.
 - A run takes part in a quantity's verdict once it has posted that quantity, even if all of those values are later abandoned.
+- Only surviving values say whether a run has varied, so a restart from before it froze clears that.
 - In finding copies, 0 and -0 are the same value.
 - A copy, or a run whose values were all abandoned, still counts toward `min_runs`, and toward the number of runs that sets the allowance for chance.
 - An excluded run still takes measurements, and they count again if the exclusion is lifted.

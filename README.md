@@ -67,13 +67,17 @@ The combined `mean` weights the runs equally. Its `standard_error` is the larger
 | `no_target` | No lead has set one |
 | `too_few_runs` | Fewer than `min_runs` have posted it |
 | `runs_identical` | A run is a copy of another. This one needs no target |
-| `warming_up` | More than half of a run was trimmed, or the rest still drifts |
+| `warming_up` | More than half of a run was trimmed, the rest still drifts, or the run has frozen |
 | `too_few_blocks` | A run has fewer than `min_blocks` independent blocks |
 | `runs_disagree` | Two runs' means differ by more than `tolerance` |
 | `error_unknown` | There's no run, or one is too short to have an error bar |
 | `error_too_large` | The combined standard error is over `max_error` |
 
 The report as a whole is `settled` when it has a quantity with a target, and all such quantities are. No statistic can see a state that no run has visited, or a drift that's small beside the noise. A slow motion under fast noise can also leave an error bar several times too small.
+
+**Frozen runs.** A run hasn't warmed up if its averaged values are all equal and any of its trimmed values differs from them, counting 0 and -0 as equal. It may have broken, or left a state that it seldom visits, and the values can't tell that from a real warm-up. A run that's been constant from its first value can still settle. The rule has two limits:
+- A quantity that varies and then truly ends up constant won't settle. Its runs are told to continue until they reach the budget, or a lead removes its target.
+- A run that freezes late can be missed. If any of its varying values are left after the trim, the repeated ones are averaged with them.
 
 **Chance.** Any one run can hold up its quantity, so the evidence that's needed against a run grows with the number n of runs that count for that quantity. With one or two, a drift is a slope of over 3 standard errors, and "clearly exceeds" means by over 2.5. With more, both rise by 1.2 √ln(n/2), which is 1.5 for 10 runs. So adding or excluding a run can change the others' `warmed_up`, `blocks` and `standard_error`, but not their trims or means.
 
@@ -180,6 +184,7 @@ The proofs take the store's library and its sign-in on trust. They're about requ
 - **Which runs count.** A quantity's report has each run that has posted it and isn't excluded, once, and is judged by the stored target. A project's report has every quantity that's been posted or has a target. Every report names all of its own project's excluded runs.
 - **Settled.** A quantity is reported as settled exactly when it has a target, enough runs, no run with a `copy_of`, every run warmed up with enough blocks, every two runs' means within the tolerance, and a small enough error. A report as a whole is settled exactly when it has a quantity with a target, and all such quantities are. Which obstacles are named is only tested.
 - **Copies.** A quantity is never reported as settled while one of the runs that count is an exact copy of another, as "Reading a report" defines that. That only a copy gets a `copy_of`, and which run that names, are only tested. Runs are compared by 64-bit hashes, so values that were crafted to collide could be taken for a copy.
+- **Frozen runs.** A quantity is never reported as settled while a run that counts has varied, but is constant after its trim. That a run which has always been constant can settle is only tested.
 - **The numbers.** A run's mean, error bar and blocks all come from the values that are left after its warm-up. The combined `mean`, `standard_error` and `spread` are as described above. The two formulas underneath, for the mean and the standard error of a list, are only tested. So are where the warm-up ends, whether a run still drifts, and which size of block is chosen.
 - **Plans.** A plan has every run of the project and no other. It's only `settled` if the project has a target and meets all of them. A run is told to stop exactly when the plan is settled or the run is excluded. A plan that isn't settled has a run to continue or a task, though that doesn't promise progress (see Limits). Under a budget, every run that's told to continue has an `until_step`, and none is past `max_step`. The rest is only tested: the needs, which runs continue and which wait, which tasks are listed, and the order of each list.
 - **Differences.** A report names the stored reference. If the caller belongs to that project, each quantity with a mean in both has a difference as described above, and the rules above hold for the reference's figures too. Any other caller gets no difference. A difference is only settled if its quantity is settled in both projects, each by its own target. Adding the differences changes nothing else in a report. That a reference changes no plan, and nothing in the other project, is only tested.

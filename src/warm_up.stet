@@ -10,8 +10,8 @@ const batch_count = 128
 const trend_batch_count = 20
 const significant_slope = 3.0
 
-// `size` counts the values to trim. It hasn't ended if that's more than half of them, or if the
-// rest still drift.
+// `size` counts the values to trim. It hasn't ended if that's more than half of them, if the rest
+// still drift, or if the series has varied and the rest don't.
 pub data WarmUp { size: Size, has_ended: Bool }
 
 spec fn varies(values: [F64]) -> Bool {
@@ -36,8 +36,17 @@ pub fn find_warm_up(values: [F64], allowance: F64 = 0.0) -> WarmUp {
 
   // The cut comes where the bias sinks into the batches' noise, and the last of it lies beyond.
   size = cut + min(cut / 2, (values.size - cut) / 8)
-  WarmUp { size, has_ended: 2 * size <= values.size and not has_trend(values[size..], allowance) }
+  kept = values[size..]
+
+  // A run that broke, or left a state that it seldom visits, looks like one with a perfect warm-up.
+  has_frozen = is_constant(kept) and not is_constant(values)
+  WarmUp {
+    size,
+    has_ended: 2 * size <= values.size and not has_frozen and not has_trend(kept, allowance),
+  }
 }
+
+fn is_constant(values: [F64]) -> Bool { values.all(value => value == values[0]) }
 
 fn batch_means(values: [F64], count: Size) -> List<F64> {
   require count <= values.size
