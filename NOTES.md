@@ -38,6 +38,7 @@
 - Nor is `stop`. A run that was told to stop may be told to continue once the project is no longer settled, or its exclusion is lifted.
 - A run that counts for a quantity with a target has a need with no `step` if all of those values were abandoned.
 - A need's ratio is worked out in 64-bit floats, so a need that's a whole number in decimal may be rounded up to one value more.
+- README.md's job takes a successful reply that isn't JSON for one that was cut short, and an unknown host for a failed connection. A malformed address or key ends it.
 - Setting the budget gets 200 with its `max_step`, which may be 0. Lifting it gets 204, or 404 if there's none.
 - A lead can only name a reference that they belong to, in either role. Any other project gets the same 404 as an ID that doesn't exist.
 - A reference stays when the lead who named it leaves either project. Who sees its differences is decided for each reader, at each report.

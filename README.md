@@ -128,12 +128,11 @@ A quantity that only the reference has isn't listed. The reference's own referen
 
 **A `step` is a forecast, so a job that reaches it asks again.** This job does that. It also asks after each `stretch` of steps, since `until_step` may be missing or very far off, and the project may settle sooner. `advance` is yours: it simulates from one step to another, saves a checkpoint and posts the values.
 
-    import json, sys, time, urllib.request
+    import http.client, json, sys, time, urllib.error, urllib.request
 
     def follow_plan(run_url, key, step, advance, stretch=1_000_000, pause=3600):
-        ask = urllib.request.Request(f"{run_url}/plan", headers={"Authorization": f"Bearer {key}"})
         while True:
-            plan = json.load(urllib.request.urlopen(ask))
+            plan = ask_for_plan(run_url, key)
             if plan["action"] == "stop":
                 return
             end = min(step + stretch, plan.get("until_step", step + stretch))
@@ -144,6 +143,27 @@ A quantity that only the reference has isn't listed. The reference's own referen
             if plan["action"] == "continue":
                 print(f"warning: told to continue until step {end}, but already at {step}. Tell a lead.", file=sys.stderr)
             time.sleep(pause)  # Keep the checkpoint, since the run may be needed later.
+
+    def ask_for_plan(run_url, key):
+        ask = urllib.request.Request(f"{run_url}/plan", headers={"Authorization": f"Bearer {key}"})
+        while True:
+            try:
+                with urllib.request.urlopen(ask, timeout=600) as reply:
+                    return json.load(reply)
+            except (OSError, http.client.HTTPException, json.JSONDecodeError) as error:
+                if not is_temporary(error):
+                    raise
+                print(f"warning: got no plan ({error}). Asking again in a minute.", file=sys.stderr)
+            time.sleep(60)
+
+    def is_temporary(error):
+        if isinstance(error, urllib.error.HTTPError):
+            return error.code == 429 or error.code >= 500
+        if isinstance(error, urllib.error.URLError):
+            return isinstance(error.reason, OSError)  # The connection failed.
+        return not isinstance(error, http.client.InvalidURL)  # The reply was cut short, or never came.
+
+If asking gets 429, any 5xx, a failed connection, a reply cut short or ten minutes of silence, the job warns, waits a minute and asks again, for as long as it takes. It simulates nothing meanwhile. Any other refusal, such as a revoked key, ends it with an error. So does a failure in `advance`, so have that retry its posts in the same way, which is safe.
 
 A run's `action` is the first of these that applies:
 
@@ -203,6 +223,7 @@ Reports, plans and differences share these gaps:
 - The statistics, against exact arithmetic and on made-up series whose true mean and error are known. That includes how often steady and troubled runs settle (src/report.tests).
 - Repeated, late and simultaneous batches, the list of stored values, reports on several runs, and which runs are copies, against a plain model or an exact answer.
 - Plans, against a plain model of the rules above, and with jobs that follow them at the same time.
+- The job above, against a stand-in for a service that's busy, down or cut off (test/job.py, which needs Python 3.10).
 - Differences, against a plain model, and which IDs a lead may name as the reference.
 - Crashes and disk faults.
 - That whoever can sign up can be added to a project and removed from it by that name.
