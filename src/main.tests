@@ -1282,6 +1282,31 @@ test "constant runs settle, unless a value that survives was different" {
   })
 }
 
+test "tightening a target keeps the fields that weren't sent, until it's removed" {
+  with_server(() => {
+    ann = sign_up("ann")
+    project = project_of_series(ann, series_a, series_b)
+    path = "{project}/targets/e"
+    _ = ann.put(path, `{"max_error":2,"tolerance":5,"min_blocks":30,"min_runs":5}`)
+    tightened = `{"max_error":1,"tolerance":5,"min_blocks":30,"min_runs":5}`
+    expect ann.put(path, `{"max_error":1,"tolerance":5}`).body == tightened
+
+    kill()
+    start([])
+    expect ann.get("{project}/targets").json_at("targets.e") == tightened
+    expect obstacles_to_e(ann, project) == `["too_few_runs"]`
+    expect advice(ann, project) == ["a: wait", "b: wait", "add_runs e"]
+
+    expect ann.put(path, `{"max_error":1,"tolerance":5,"min_runs":2}`).int_at("min_blocks") == 30
+    expect plan_of(ann, project).settled
+    expect ann.put(path, `{"min_runs":3}`).status() == 400
+
+    expect ann.delete(path).status() == 204
+    expect ann.put(path, `{"max_error":2,"tolerance":5}`).body
+      == `{"max_error":2,"tolerance":5,"min_blocks":20,"min_runs":2}`
+  })
+}
+
 data RunFigures is json.Json {
   run: Text,
   copy_of: Text?,
