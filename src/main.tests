@@ -324,19 +324,93 @@ test "only a lead sets a target or excludes a run" {
   })
 }
 
-test "a target that would mean nothing is refused" {
+test "a target that would mean nothing is refused, whether or not there's one already" {
+  has_target = each(false, true)
   with_server(() => {
     ann = sign_up("ann")
     project = start_project(ann)
+    if has_target { set_target(ann, project, "energy", 2.0, min_runs: 5) }
+    before = ann.get("{project}/targets").body
     for body in [
       `{"max_error":0.1}`,
+      `{"tolerance":0.5}`,
       `{"max_error":0,"tolerance":0.5}`,
       `{"max_error":0.1,"tolerance":-1}`,
       `{"max_error":0.1,"tolerance":0.5,"min_blocks":7}`,
       `{"max_error":0.1,"tolerance":0.5,"min_runs":0}`,
+      `{"max_error":0.1,"tolerance":0.5,"min_blocks":null}`,
+      `{"max_error":0.1,"tolerance":0.5,"min_runs":null}`,
+      `{"max_error":0.1,"tolerance":0.5,"min_run":3}`,
     ] {
       expect ann.put("{project}/targets/energy", body).status() == 400
     }
+
+    expect ann.get("{project}/targets").body == before
+  })
+}
+
+// Each range has its field's default in it.
+type FewBlocks = Int where 19 <= it <= 21
+type FewRuns = Int where 1 <= it <= 3
+
+data TargetSent is json.Json {
+  max_error: Stride,
+  tolerance: Stride,
+  min_blocks: FewBlocks?,
+  min_runs: FewRuns?,
+}
+
+type TargetMove = put(Pair, TargetSent) | remove(Pair)
+type TargetMoves = List<TargetMove> where it.size <= 12
+
+// The model knows a target only as named numbers, and writes those that were sent over the rest.
+test "changing a target changes only the fields that were sent" (moves: TargetMoves) {
+  set_time_limit(5m)
+  with_server(() => {
+    ann = sign_up("ann")
+    project = start_project(ann)
+    var targets = Map<Text, Map<Text, Int>>()
+    for move in moves {
+      match move {
+        :put(quantity, sent) => {
+          body = json.encode(sent)
+          edit target = targets.get_or_insert(quantity.name, Map.of_pairs([
+            ("min_blocks", 20),
+            ("min_runs", 2),
+          ]))
+          for field, number in json.decode<Map<Text, Int>>(body) { target[field] = number }
+          reply = ann.put("{project}/targets/{quantity.name}", body)
+          expect json.decode<Map<Text, Int>>(reply.body) == target
+        }
+        :remove(quantity) => {
+          _ = ann.delete("{project}/targets/{quantity.name}")
+          _ = targets.swap_remove(quantity.name)
+        }
+      }
+
+      listed = ann.get("{project}/targets").json_at("targets")
+      expect json.decode<Map<Text, Map<Text, Int>>>(listed) == targets
+    }
+  })
+}
+
+test "leads who change different fields of a target at once keep each other's" {
+  with_server(() => {
+    leads = [sign_up("ann"), sign_up("bo")]
+    project = start_project(leads[0])
+    expect leads[0].put("{project}/people/bo", `{"role":"lead"}`).status() == 200
+    bodies = [
+      `{"max_error":1,"tolerance":5,"min_blocks":30}`,
+      `{"max_error":1,"tolerance":5,"min_runs":5}`,
+    ]
+
+    statuses = simulate(only: [], () => tasks.map_index(2, i => {
+      leads[i].put("{project}/targets/e", bodies[i]).status()
+    }))
+
+    expect statuses == [200, 200]
+    expect leads[0].get("{project}/targets").json_at("targets.e")
+      == `{"max_error":1,"tolerance":5,"min_blocks":30,"min_runs":5}`
   })
 }
 
