@@ -20,6 +20,7 @@
 14. A difference is never called settled unless its quantity is settled in both projects.
 15. A reference changes no average, verdict or plan, in either project.
 16. A quantity is never called settled while a run that counts has varied, but is constant after its trim.
+17. Changing a target changes only the fields that were sent.
 
 ## Other rules
 - A restart keeps its checkpoint's own step, so one from step 0 keeps the first value that was posted for step 0.
@@ -44,6 +45,7 @@
 - A reference stays when the lead who named it leaves either project. Who sees its differences is decided for each reader, at each report.
 - A spread or an error that equals its target meets it. The comparison is of 64-bit floats, so a tie in decimal may fall either way.
 - A step is a whole number from 0 to 2^53 - 1, a value is within ±1e100, and a target's `max_error` and `tolerance` are from 1e-100 to 1e100.
+- A null for a target's `min_blocks` or `min_runs` gets 400, and doesn't count as leaving it out.
 - A run's or a quantity's name is case-sensitive, has up to 64 ASCII letters, digits or `_.-`, and begins with a letter or a digit.
 - Abandoned values count toward the limits. A write past a limit gets 409 `over_quota`, or 413 for a batch that's too large.
 - An account's name can't be an email address, so one with an `@` after its first character gets 400 `bad_name`. An older account with such a name still works, and a lead can change its role or remove it, but can't add it to a project.

@@ -50,6 +50,8 @@ A project is one simulated system, and its runs are independent copies of it. `P
 
 A session lasts 30 days, so give a job a key. It's sent as a bearer token, acts as its owner, and works only on the routes marked *. It adds measurements and restarts only to runs that its owner created, even if they're a lead. On another run of the project it gets 403 `not_owner`, even for a repeat.
 
+**Targets.** `max_error` and `tolerance` are always required. A `min_blocks` or `min_runs` that's left out keeps its stored value, and only gets the default above if the quantity has no target, as when it's been removed. The reply gives the whole target as stored.
+
 **Restarts.** A run begins as attempt 0. A job that restarts reads the run's `attempt`, announces the next one with its checkpoint's step, and posts under that number from then on. Steps after the checkpoint are abandoned. A batch or an announcement can safely be sent again, and batches may arrive in any order.
 
 If a job goes back to a checkpoint that an earlier restart abandoned, it has to announce the last step that its history shares with the surviving one, and then send its whole output again. Announcing the checkpoint's own step would mix the two histories.
@@ -208,7 +210,8 @@ The proofs take the store's library and its sign-in on trust. They're about requ
 - **The numbers.** A run's mean, error bar and blocks all come from the values that are left after its warm-up. The combined `mean`, `standard_error` and `spread` are as described above. The two formulas underneath, for the mean and the standard error of a list, are only tested. So are where the warm-up ends, whether a run still drifts, and which size of block is chosen.
 - **Plans.** A plan has every run of the project and no other. It's only `settled` if the project has a target and meets all of them. A run is told to stop exactly when the plan is settled or the run is excluded. A plan that isn't settled has a run to continue or a task, though that doesn't promise progress (see Limits). Under a budget, every run that's told to continue has an `until_step`, and none is past `max_step`. The rest is only tested: the needs, which runs continue and which wait, which tasks are listed, and the order of each list.
 - **Differences.** A report names the stored reference. If the caller belongs to that project, each quantity with a mean in both has a difference as described above, and the rules above hold for the reference's figures too. Any other caller gets no difference. A difference is only settled if its quantity is settled in both projects, each by its own target. Adding the differences changes nothing else in a report. That a reference changes no plan, and nothing in the other project, is only tested.
-- **Who may change what,** on every route. Only a lead changes a project's targets, budget, reference, exclusions or people, once its founder has started it. Only a run's owner or a lead adds measurements or restarts to it, and only while they belong to the project. The access checks also let in everyone who has that right. That a lead's change is saved as it was sent, and reaches the person that it names, is only tested.
+- **Targets.** Once a change to a target is acknowledged, each of its fields is stored as it was sent. One that was left out is as it was, or has its default if there was no target. The reply, and that other targets are left alone, are only tested.
+- **Who may change what,** on every route. Only a lead changes a project's targets, budget, reference, exclusions or people, once its founder has started it. Only a run's owner or a lead adds measurements or restarts to it, and only while they belong to the project. The access checks also let in everyone who has that right. That a lead's other changes are saved as they were sent, and reach the person that they name, is only tested.
 - **Keys.** On the routes for measurements and restarts, a caller who's found to have sent a key only adds to their own runs. Telling a key from a session is only tested. So is refusing a key that repeats a session's request under the same `Idempotency-Key`.
 - **Who may see what.** A project's title, runs, measurements, targets, budget, reference and exclusions are only read for its people. An outsider's read of a project gets the same 404 whatever is stored. Less is proved of its list of people, and of the names and counts of its runs and quantities. That those don't leak through a write, `GET /projects` or a read of another project is only tested.
 
