@@ -1381,6 +1381,40 @@ test "tightening a target keeps the fields that weren't sent, until it's removed
   })
 }
 
+test "runs continue until they've posted a quantity that's short of runs" {
+  with_server(() => {
+    ann = sign_up("ann")
+    project = project_of_series(ann, series_a, series_b)
+    set_target(ann, project, "f", 2.0)
+    expect advice(ann, project) == ["a: continue", "b: continue", "add_runs f"]
+    _ = set_budget(ann, project, 50_000)
+    expect advice(ann, project)
+      == ["a: continue until 50000", "b: continue until 50000", "add_runs f"]
+
+    post_series(ann, "{project}/runs/a", 2_000, 4_000, i => series_a(i - 2_000), ["f"])
+    expect advice(ann, project) == ["a: wait", "b: continue until 50000", "add_runs f"]
+    post_series(ann, "{project}/runs/b", 2_000, 4_000, i => series_b(i - 2_000), ["f"])
+    expect plan_of(ann, project).settled and advice(ann, project) == ["a: stop", "b: stop"]
+  })
+}
+
+test "a quantity that's short of runs doesn't wake a copy, and one that has enough wakes nobody" {
+  with_server(() => {
+    ann = sign_up("ann")
+    project = project_of_series(ann, series_a, series_b)
+    set_target(ann, project, "f", 2.0)
+    post_series(ann, start_run(ann, project, "c"), 0, 300, series_a)
+    expect advice(ann, project)
+      == ["a: continue", "b: continue", "c: wait, e at 3290", "add_runs f", "exclude_copy c"]
+    _ = ann.put("{project}/runs/c/exclusion", `{"reason":"reused seed"}`)
+    expect advice(ann, project) == ["a: continue", "b: continue", "c: stop", "add_runs f"]
+
+    set_target(ann, project, "f", 2.0, min_runs: 1)
+    post_series(ann, "{project}/runs/a", 2_000, 2_100, i => series_a(i - 2_000), ["f"])
+    expect advice(ann, project) == ["a: continue until 21650, f at 21650", "b: wait", "c: stop"]
+  })
+}
+
 data RunFigures is json.Json {
   run: Text,
   copy_of: Text?,
