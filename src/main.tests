@@ -1493,6 +1493,8 @@ fn plain_plan(report: ReportSeen, names: [Text], max_step: Int?) -> PlanSeen {
   for run in names {
     mine = targeted.flat_map(part => part.runs.filter(it => it.run == run))
     found = targeted.filter_map(part => plain_need(run, part))
+    unposted = targeted.filter(part => part.runs.all(it => it.run != run))
+    is_awaited = unposted.any(part => part.obstacles.has("too_few_runs"))
     is_held = found.all(it => it.1 is some(next) and max_step is some(limit) and next > limit)
     var entry = EntrySeen { run, action: "wait", needs: found.map(it => it.0), until_step: none }
     if report.settled or report.excluded_runs.has(run) {
@@ -1501,7 +1503,7 @@ fn plain_plan(report: ReportSeen, names: [Text], max_step: Int?) -> PlanSeen {
       tasks.push(TaskSeen { task: "exclude_copy", run })
     } else if found.size > 0 and is_held {
       tasks.push(TaskSeen { task: "raise_budget", run })
-    } else if found.size > 0 or mine.is_empty() {
+    } else if found.size > 0 or mine.is_empty() or is_awaited {
       entry.action = "continue"
       highest = entry.needs.filter_map(need => need.step).max()
       entry.until_step = [highest, max_step].filter_map(it => it).min()
@@ -1557,6 +1559,27 @@ data DrawnProject { runs: [PlannedRun; 3], targets: [(Strictness, Stride)?; 2], 
 
 test "a plan agrees with a plain model of its report" (drawn: DrawnProject) {
   set_time_limit(5m)
+  expect_plain_plan(drawn)
+}
+
+// Drawn projects seldom have a run with no needs. Here a and b have none for q0, and c has one.
+test "a plan agrees with the model, whichever runs have posted a second quantity" {
+  set_time_limit(5m)
+  late_of_a = each(Output.nothing, :steady, :short)
+  late_of_b = each(Output.nothing, :steady)
+  (min_runs, is_excluded) = (each(1, 2, 3), each(false, true))
+  expect_plain_plan(DrawnProject {
+    runs: [
+      PlannedRun { outputs: [:steady, late_of_a], restarts_at: none, is_excluded: false },
+      PlannedRun { outputs: [:steady, late_of_b], restarts_at: none, is_excluded },
+      PlannedRun { outputs: [:rising, :nothing], restarts_at: none, is_excluded: false },
+    ],
+    targets: [(:lax, 1), (:lax, min_runs)],
+    budget: each(none, some(Limit.at_short)),
+  })
+}
+
+fn expect_plain_plan(drawn: DrawnProject) {
   with_server(() => {
     ann = sign_up("ann")
     project = start_project(ann)

@@ -47,6 +47,21 @@ spec fn Plan.has_work(self) -> Bool {
   not @tasks.is_empty() or any entry in @runs { entry.action is :go_on }
 }
 
+spec fn Plan.has_task_about(self, run: Text) -> Bool {
+  @tasks.has(:exclude_copy(ForRun { run })) or @tasks.has(:raise_budget(ForRun { run }))
+}
+
+// While a quantity is short of runs, a run only waits if it has posted that, or a lead is told why.
+spec fn Plan.starves_no_quantity(self, report: Report) -> Bool {
+  every part in report.quantities {
+    every entry in @runs {
+      if part.obstacles.has(:too_few_runs) and entry.action is :wait {
+        @has_task_about(entry.run) or any listed in part.runs { listed.run == entry.run }
+      }
+    }
+  }
+}
+
 // The report is settled if its targets are met, and otherwise shows why. Each of its runs is one of
 // these, and isn't excluded.
 spec fn can_be_planned(report: Report, names: [Text]) -> Bool {
@@ -81,7 +96,9 @@ pub fn Plan.for_project(state: State, viewer: Viewer) -> Plan {
 
   claim if succeeds {
     any report: Report {
-      report.covers_targets(state, viewer) and result.settled == report.settled
+      report.covers_targets(state, viewer)
+        and result.settled == report.settled
+        and result.starves_no_quantity(report)
     }
   }
 
@@ -106,6 +123,7 @@ fn Plan.of(report: Report, names: [Text], max_step: Step?) -> Plan {
   }
 
   claim if can_be_planned(report, names) { result.settled or result.has_work() }
+  claim result.starves_no_quantity(report)
 
   all_standings = report.quantities.flat_map(part => standings_in(part))
   by_run = all_standings.group_by(it => it.run)
