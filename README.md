@@ -175,9 +175,12 @@ A run's `action` is the first of these that applies:
 | `wait` | It's a copy in a quantity with a target | `exclude_copy` |
 | `wait` | It has needs, and each has a gap that would take `last_step` past `max_step` | `raise_budget` |
 | `continue` | It has a need, or hasn't posted any quantity with a target | |
+| `continue` | It hasn't posted a quantity that has `too_few_runs` | |
 | `wait` | Otherwise | |
 
 Only `continue` has `until_step`. It's the lesser of the needs' highest `step` and `max_step`, or whichever exists. Those two tasks name their `run`. Before them come `set_target` if the project has none, and `add_runs` for each `quantity` with `too_few_runs`.
+
+**A misspelled target keeps runs going,** since it looks like a quantity that they'll write later. They're told to continue up to the budget, or for ever if there's none, until a lead removes it. The sign is an `add_runs` task with that name.
 
 **Needs** follow from the report, for each quantity with a target. A run that counts needs the largest number of further values that applies:
 
@@ -195,7 +198,7 @@ A need is at least a tenth of `averaged`, and is rounded up. The gap is (`last_s
 ## Limits
 A batch has up to 5,000 values and 1 MB. A run has up to 10,000 restarts, and 5 million values of each quantity. A project has up to 1,000 people, 1,000 targets, 500 runs, 10,000 pairs of a run and a quantity, and 200 million values, and a member can found 1,000 projects. On a four-core machine, a report takes about 0.15 s for each million values that it covers, and up to twice that if runs begin with the same values. A plan, even for one run, takes as long as a report on the quantities that have a target, so a large project's jobs shouldn't ask often. A report with differences covers the same quantities in the reference too, and a plan never does.
 
-**A run may be told to continue to a step that it has already reached,** since only the job knows how far it has got. That happens at the budget if one of its needs has no gap, or if its next value is further off than the gap says. It also happens, with or without a budget, if it has stopped posting a quantity that it needs. The plan has no task for this, so the job above prints a warning. A lead can then raise the budget, change the target or exclude the run.
+**A run may be told to continue to a step that it has already reached,** since only the job knows how far it has got. That happens at the budget if it has no needs, if one of its needs has no gap, or if its next value is further off than the gap says. It also happens, with or without a budget, if it has stopped posting a quantity that it needs. The plan has no task for this, so the job above prints a warning. A lead can then raise the budget, change the target or exclude the run.
 
 ## What's proved and what's tested
 The proofs take the store's library and its sign-in on trust. They're about requests that succeed, so unless it says otherwise below, that a valid request is accepted is only tested.
@@ -208,7 +211,7 @@ The proofs take the store's library and its sign-in on trust. They're about requ
 - **Copies.** A quantity is never reported as settled while one of the runs that count is an exact copy of another, as "Reading a report" defines that. That only a copy gets a `copy_of`, and which run that names, are only tested. Runs are compared by 64-bit hashes, so values that were crafted to collide could be taken for a copy.
 - **Frozen runs.** A quantity is never reported as settled while a run that counts has varied, but is constant after its trim. That a run which has always been constant can settle is only tested.
 - **The numbers.** A run's mean, error bar and blocks all come from the values that are left after its warm-up. The combined `mean`, `standard_error` and `spread` are as described above. The two formulas underneath, for the mean and the standard error of a list, are only tested. So are where the warm-up ends, whether a run still drifts, and which size of block is chosen.
-- **Plans.** A plan has every run of the project and no other. It's only `settled` if the project has a target and meets all of them. A run is told to stop exactly when the plan is settled or the run is excluded. A plan that isn't settled has a run to continue or a task, though that doesn't promise progress (see Limits). Under a budget, every run that's told to continue has an `until_step`, and none is past `max_step`. The rest is only tested: the needs, which runs continue and which wait, which tasks are listed, and the order of each list.
+- **Plans.** A plan has every run of the project and no other. It's only `settled` if the project has a target and meets all of them. A run is told to stop exactly when the plan is settled or the run is excluded. A plan that isn't settled has a run to continue or a task, though that doesn't promise progress (see Limits). Under a budget, every run that's told to continue has an `until_step`, and none is past `max_step`. While a quantity has `too_few_runs`, a run that hasn't posted it is only told to wait if a lead has a task about that run. The rest is only tested: the needs, which other runs continue and which wait, which tasks are listed, and the order of each list.
 - **Differences.** A report names the stored reference. If the caller belongs to that project, each quantity with a mean in both has a difference as described above, and the rules above hold for the reference's figures too. Any other caller gets no difference. A difference is only settled if its quantity is settled in both projects, each by its own target. Adding the differences changes nothing else in a report. That a reference changes no plan, and nothing in the other project, is only tested.
 - **Targets.** Once a change to a target is acknowledged, each of its fields is stored as it was sent. One that was left out is as it was, or has its default if there was no target. The reply, and that other targets are left alone, are only tested.
 - **Who may change what,** on every route. Only a lead changes a project's targets, budget, reference, exclusions or people, once its founder has started it. Only a run's owner or a lead adds measurements or restarts to it, and only while they belong to the project. The access checks also let in everyone who has that right. That a lead's other changes are saved as they were sent, and reach the person that they name, is only tested.

@@ -109,7 +109,13 @@ pub fn Plan.for_project(state: State, viewer: Viewer) -> Plan {
   claim Viewer.reference never called
 
   names = state.runs.all().under(viewer.project()).keys().map(key => key.1)
-  Plan.of(Report.on_targets(state, viewer), names, viewer.budget(state))
+  report = Report.on_targets(state, viewer)
+  prove every run: Text {
+    (state.runs.row((viewer.project(), run)) is not none) == names.has(run)
+  }
+
+  proof project_report.lists_only_runs_that_count(report, state, viewer)
+  Plan.of(report, names, viewer.budget(state))
 }
 
 // `names` are all of the project's runs, in order.
@@ -138,9 +144,17 @@ fn Plan.of(report: Report, names: [Text], max_step: Step?) -> Plan {
         not it.is_pressing() or report.excluded_runs.has(it.run) or not names[..done].has(it.run)
       }
 
+    // An awaited run only waits with a task about it.
+    invariant every entry in runs {
+      if entry.action is :wait and is_awaited(report, entry.run) {
+        copied.has(:exclude_copy(ForRun { run: entry.run }))
+          or over_budget.has(:raise_budget(ForRun { run: entry.run }))
+      }
+    }
+
     standings = by_run.get(run) else []
     is_finished = report.settled or report.excluded_runs.has(run)
-    reason = reason_for(is_finished, standings, max_step)
+    reason = reason_for(is_finished, is_awaited(report, run), standings, max_step)
     if reason is :copied { copied.push(:exclude_copy(ForRun { run })) }
     if reason is :over_budget { over_budget.push(:raise_budget(ForRun { run })) }
     runs.push(RunPlan.of(run, reason.action, standings.filter_map(it => it.need), max_step))
@@ -167,7 +181,19 @@ fn standings_in(part: QuantityReport) -> List<Standing> {
   })
 }
 
-fn reason_for(is_finished: Bool, standings: [Standing], max_step: Step?) -> Reason {
+// Returns whether a quantity that the run hasn't posted has too few runs.
+fn is_awaited(report: Report, run: Str) -> Bool {
+  report.quantities.any(
+    part => part.obstacles.has(:too_few_runs) and not part.runs.any(it => it.run == run)
+  )
+}
+
+fn reason_for(
+  is_finished: Bool,
+  is_awaited: Bool,
+  standings: [Standing],
+  max_step: Step?,
+) -> Reason {
   claim if any it in standings { it.is_pressing() } { result is not :spare }
 
   if is_finished { return :finished }
@@ -175,7 +201,10 @@ fn reason_for(is_finished: Bool, standings: [Standing], max_step: Step?) -> Reas
 
   // It hasn't posted any quantity with a target.
   if standings.is_empty() { return :needed }
-  if standings.all(it => it.need is none) { return :spare }
+  if standings.all(it => it.need is none) {
+    return if is_awaited { :needed } else { :spare }
+  }
+
   has_room = standings.any(it => it.need is some(need) and not is_past(need.next_step, max_step))
   if has_room { :needed } else { :over_budget }
 }

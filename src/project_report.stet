@@ -125,6 +125,21 @@ pub spec fn Report.covers_targets(self, state: State, viewer: Viewer) -> Bool {
   }
 }
 
+pub proof fn lists_only_runs_that_count(report: Report, state: State, viewer: Viewer) {
+  require report.is_faithful(state, viewer)
+
+  claim every part in report.quantities {
+    every listed in part.runs {
+      state.runs.row((viewer.project(), listed.run)) is not none
+        and not report.excluded_runs.has(listed.run)
+    }
+  }
+
+  prove every part in report.quantities {
+    every listed in part.runs { takes_part(state, viewer, part.quantity, listed.run) }
+  }
+}
+
 // Apart from their differences, these are exactly the quantities in `alone`.
 spec fn are_same_figures(parts: [QuantityReport], alone: [QuantityReport]) -> Bool {
   parts.size == alone.size and every i, part in parts {
