@@ -97,6 +97,16 @@ These rates were measured on runs of 20,000 independent normal values with a sta
 | 10, each with a slow motion added (standard deviation 0.2, correlation 0.999) | The quantity settles | 21% | 5,000 |
 | The same | It settles with its mean over four error bars from the truth | 0.1% | 5,000 |
 
+**A quantity with rare, large values settles too low, with too small an error bar, and no obstacle warns of it.** An exponential average, as for a free energy, is of this kind. No rule can see values that haven't come up, so the plan stops runs that have yet to meet them. Trimming makes it worse, since it takes an early large value for warm-up.
+
+These figures are for two runs of independent values of exp(sx − s²/2), for a standard normal x, so there's no warm-up and the true mean is 1. The runs followed their plans to a `max_error` of 0.1 and a `tolerance` of 0.5, asking again after 2,000 values at most (slow/rare_values.stet):
+
+| s | Draws | Settled | Average `mean` | The same, untrimmed | Over four error bars from 1 |
+|-|-|-|-|-|-|
+| 1 | 500 | All | 1.00 | 1.00 | None |
+| 2 | 500 | All | 0.94 | 0.98 | 3% |
+| 3 | 500 | All | 0.70 | 0.86 | 43% |
+
 **Copies.** For each quantity, a run is a copy of another if its surviving values, in order of step and before trimming, equal the other's first values or all of them, and change from one to the next at least 20 times. The step numbers needn't match, and excluded runs take no part. Of two runs that are equal throughout, only the later in the report is a copy. A copy's `copy_of` names the longest run that it copies, or the first on a tie. It stays in the averages until a lead excludes it.
 
 That misses a copy which:

@@ -24,23 +24,30 @@ data Created is Json { id: Text }
 // A signed-in lead's view of a new project.
 pub data Project { api: web.Client, id: Text }
 
-pub fn Project.create() -> Project {
+pub fn Project.create(lead: Str = "ann") -> Project {
   url = settings.url("URL") else panic("URL isn't set")
   var api = web.Client { site: web.site(url), timeout: 240s }
-  token = api.post_json<Joined>("/join", `{"name":"ann","password":"a long password"}`).token
+  account = json.object().put("name", lead).put("password", "a long password").finish()
+  token = api.post_json<Joined>("/join", account).token
   api.auth = web.bearer_from_secret(copy token, url)
   Project { id: api.post_json<Created>("/projects", `{"title":"Ligand 7"}`).id, api }
 }
 
-// Starts another project under the same lead, and names it as this one's reference.
+// Starts another project under the same lead.
+pub fn Project.start_another(self, title: Str) -> Project {
+  id = @api.post_json<Created>("/projects", json.object().put("title", title).finish()).id
+  Project { api: @api, id }
+}
+
+// Starts another project, and names it as this one's reference.
 pub fn Project.add_reference(self) -> Project {
-  id = @api.post_json<Created>("/projects", `{"title":"Water"}`).id
+  water = @start_another("Water")
   _ = @api.request("/projects/{@id}/reference", web.Request {
     method: "PUT",
-    body: :json(json.object().put("project", id).finish()),
+    body: :json(json.object().put("project", water.id).finish()),
   })
 
-  Project { api: @api, id }
+  water
 }
 
 pub fn Project.add_run(self, name: Str) {
@@ -53,9 +60,18 @@ data Batch is Json { attempt: Int, frames: List<Frame> }
 
 // Posts the largest batch, and returns the status. Each value depends only on its step.
 pub fn Project.post_batch(self, run: Str, from: Int, stride: Int) -> Int {
-  frames = List.filled_by(batch_size, i => {
-    step = from + i * stride
-    Frame { step, values: Energy { energy: F64(step * step % 1_009) } }
+  @post_values(
+    run,
+    from,
+    stride,
+    List.filled_by(batch_size, i => F64((from + i * stride).pow(2) % 1_009)),
+  )
+}
+
+// Posts these as one batch, and returns the status.
+pub fn Project.post_values(self, run: Str, from: Int, stride: Int, values: [F64]) -> Int {
+  frames = List.filled_by(values.size, i => {
+    Frame { step: from + i * stride, values: Energy { energy: values[i] } }
   })
 
   body = json.encode(Batch { attempt: 0, frames })
@@ -70,7 +86,15 @@ pub fn Project.post_batch(self, run: Str, from: Int, stride: Int) -> Int {
 
 data RunReport is Json { copy_of: Text?, trimmed: Int, averaged: Int }
 data Difference is Json { mean: F64 }
-data QuantityReport is Json { difference: Difference?, runs: List<RunReport> }
+
+pub data QuantityReport is Json {
+  settled: Bool,
+  mean: F64?,
+  standard_error: F64?,
+  difference: Difference?,
+  runs: List<RunReport>,
+}
+
 pub data Report is Json { quantities: List<QuantityReport> }
 
 pub fn Project.report(self) -> Report { @api.get_json<Report>("/projects/{@id}/report") }
@@ -86,15 +110,17 @@ pub fn Report.copies_of(self, original: Str) -> Int {
   @quantities.sum(quantity => quantity.runs.count(run => run.copy_of == original))
 }
 
-// Sets a target that no run can meet, and a budget.
-pub fn Project.ask_too_much(self, max_step: Int) {
-  target = `{"max_error":1e-100,"tolerance":1}`
-  budget = json.object().put("max_step", max_step).finish()
+pub fn Project.set_target(self, target: Str) {
   _ = @api.request("/projects/{@id}/targets/energy", web.Request {
     method: "PUT",
     body: :json(target),
   })
+}
 
+// Sets a target that no run can meet, and a budget.
+pub fn Project.ask_too_much(self, max_step: Int) {
+  @set_target(`{"max_error":1e-100,"tolerance":1}`)
+  budget = json.object().put("max_step", max_step).finish()
   _ = @api.request("/projects/{@id}/budget", web.Request { method: "PUT", body: :json(budget) })
 }
 
@@ -102,6 +128,10 @@ pub data RunPlan is Json { action: Text, until_step: Int? }
 pub data Plan is Json { runs: List<RunPlan> }
 
 pub fn Project.plan(self) -> Plan { @api.get_json<Plan>("/projects/{@id}/plan") }
+
+pub fn Project.plan_for(self, run: Str) -> RunPlan {
+  @api.get_json<RunPlan>("/projects/{@id}/runs/{run}/plan")
+}
 
 pub fn ensure(holds: Bool, what: Literal) {
   if not holds { fail error.other("expected that {what}") }
