@@ -1,7 +1,7 @@
 # Notes
 
 ## Open questions
-- Should someone who belongs to a project, but not to its reference, see the differences? The ticket gives every report a `difference`. But with a project's own figures, that gives away the reference's mean, error and verdict, which rule 7 forbids. For now rule 7 wins: they get `reference` and no `difference`, until the reference's lead adds them. To show them more, the reference's leads would need a way to agree to it.
+None.
 
 ## What must always hold
 1. A step that a restart abandoned never enters an average, even if it arrives after the restart.
