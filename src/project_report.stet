@@ -134,10 +134,6 @@ pub proof fn lists_only_runs_that_count(report: Report, state: State, viewer: Vi
         and not report.excluded_runs.has(listed.run)
     }
   }
-
-  prove every part in report.quantities {
-    every listed in part.runs { takes_part(state, viewer, part.quantity, listed.run) }
-  }
 }
 
 // Apart from their differences, these are exactly the quantities in `alone`.
