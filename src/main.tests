@@ -6,76 +6,18 @@ import server/request_search
 import server/rules
 import server/scenarios { Reply, TestClient, anonymous, as_user, day, kill, start, wait }
 import server/two_worlds
+import ./scenes/helpers/requests {
+  Point, add_scientist, create_key, exclude, id_of, job_with, log_in, post, restart, set_budget,
+  set_reference, set_role, set_target, sign_up, start_project, start_run, with_server,
+}
 import ./signals
 
 with scenarios
 
-fn with_server(scenario: fn()) { scenarios.run(main, scenario) }
-
-fn sign_up(name: Str) -> TestClient {
-  as_user(name).with_login(anonymous().post("/join", "name={name}&password={name}+password", :form))
-}
-
-fn log_in(name: Str) -> TestClient {
-  as_user(name)
-    .with_login(anonymous().post("/login", "name={name}&password={name}+password", :form))
-}
-
-fn create_key(owner: TestClient) -> Reply {
-  owner.post(
-    "/keys",
-    json.object()
-      .put("label", "{owner.name}'s job")
-      .put("password", "{owner.name} password")
-      .finish(),
-  )
-}
-
-fn job_with(key: Reply, name: Str) -> TestClient {
-  as_user(name).with_header("authorization", "Bearer {key.text_at("key")}")
-}
-
-// Returns the path of a new project.
-fn start_project(lead: TestClient, title: Str = "Ligand 7") -> Text {
-  id = lead.post("/projects", json.object().put("title", title).finish()).text_at("id")
-  "/projects/{id}"
-}
-
-fn add_scientist(lead: TestClient, project: Str, name: Str) -> TestClient {
-  scientist = sign_up(name)
-  expect lead.put("{project}/people/{name}", `{"role":"scientist"}`).status() == 200
-  scientist
-}
-
-// Returns the path of a new run.
-fn start_run(owner: TestClient, project: Str, name: Str) -> Text {
-  expect owner.post("{project}/runs", json.object().put("name", name).finish()).status() == 201
-  "{project}/runs/{name}"
-}
-
-fn restart(job: TestClient, run: Str, attempt: Int, checkpoint: Int) -> Reply {
-  job.post(
-    "{run}/restarts",
-    json.object().put("attempt", attempt).put("checkpoint", checkpoint).finish(),
-  )
-}
-
-// Posts pairs of a step and its energy.
-fn post(job: TestClient, run: Str, attempt: Int, energies: [(Int, F64)]) -> Reply {
-  frames =
-    energies.map(((step, energy)) => `{"step":` + "{step}" + `,"values":{"energy":` + "{energy}}}")
-  job.post(
-    "{run}/measurements",
-    `{"attempt":` + "{attempt}" + `,"frames":[` + frames.join(",") + "]}",
-  )
-}
-
 data Stored is json.Json { attempt: Int, step: Int, value: F64, abandoned: Bool }
 
-fn stored_energies(client: TestClient, run: Str) -> List<Stored> {
-  json.decode<List<Stored>>(
-    client.get("{run}/measurements/energy?limit=10000").json_at("measurements")
-  )
+fn stored_values(client: TestClient, run: Str) -> List<Stored> {
+  json.decode<List<Stored>>(client.get("{run}/measurements/e?limit=10000").json_at("measurements"))
 }
 
 test "a project is made once for each idempotency key, even across a crash" {
@@ -98,8 +40,8 @@ test "a lead chooses who sees a project" {
     expect bo.get("/projects").text_at("projects.0.title") == "Ligand 7"
     expect bo.get("{project}/people").json_at("people")
       == `[{"name":"ann","role":"lead"},{"name":"bo","role":"scientist"}]`
-    expect bo.put("{project}/people/bo", `{"role":"lead"}`).status() == 403
-    expect ann.put("{project}/people/nobody", `{"role":"lead"}`).status() == 404
+    expect set_role(bo, project, "bo", "lead").status() == 403
+    expect set_role(ann, project, "nobody", "lead").status() == 404
 
     expect ann.delete("{project}/people/bo").status() == 204
     expect bo.get("{project}/people").status() == 404
@@ -166,7 +108,7 @@ test "a founder whose name is an email address can be demoted and removed, but n
   scenarios.run(main_with_old_account, () => {
     (fay, ann) = (log_in("fay@example.com"), sign_up("ann"))
     project = start_project(fay)
-    expect fay.put("{project}/people/ann", `{"role":"lead"}`).status() == 200
+    expect set_role(fay, project, "ann", "lead").status() == 200
 
     path = "{project}/people/fay@example.com"
     expect ann.put(path, `{"role":"scientist"}`).status() == 200
@@ -183,9 +125,9 @@ test "when both leads step down at once, one stays" {
   with_server(() => {
     leads = [sign_up("ann"), sign_up("bo")]
     project = start_project(leads[0])
-    expect leads[0].put("{project}/people/bo", `{"role":"lead"}`).status() == 200
+    expect set_role(leads[0], project, "bo", "lead").status() == 200
     statuses = simulate(only: [], () => tasks.map_index(2, i => {
-      leads[i].put("{project}/people/{leads[i].name}", `{"role":"scientist"}`).status()
+      set_role(leads[i], project, leads[i].name, "scientist").status()
     }))
 
     expect statuses.sorted() == [200, 409]
@@ -241,10 +183,10 @@ test "abandoned steps stay stored, even those that arrive after the restart" {
     expect restart(ann, run, 1, 20).status() == 201
     expect post(ann, run, 1, [(30, 7.0)]).status() == 200
     expect post(ann, run, 0, [(20, 2.0), (40, 4.0)]).status() == 200
-    expect stored_energies(ann, run).map(it => (it.step, it.value, it.abandoned))
+    expect stored_values(ann, run).map(it => (it.step, it.value, it.abandoned))
       == [(10, 1.0, false), (20, 2.0, false), (30, 3.0, true), (40, 4.0, true), (30, 7.0, false)]
 
-    page = ann.get("{run}/measurements/energy?attempt=0&step=21&limit=2")
+    page = ann.get("{run}/measurements/e?attempt=0&step=21&limit=2")
     expect page.int_at("measurements.0.step") == 30
     expect page.json_at("next") == `{"attempt":1,"step":30}`
   })
@@ -260,7 +202,7 @@ test "a step keeps its first value, and a batch that contradicts it is refused w
     // A restarted job sends its whole file, with the checkpoint's step measured again.
     expect restart(ann, run, 1, 20).status() == 201
     expect post(ann, run, 1, [(10, 1.0), (20, 2.001), (30, 3.0)]).body == `{"added":1,"repeated":2}`
-    expect stored_energies(ann, run).map(it => it.value) == [1.0, 2.0, 3.0]
+    expect stored_values(ann, run).map(it => it.value) == [1.0, 2.0, 3.0]
   })
 }
 
@@ -283,13 +225,13 @@ test "a malformed batch is refused" {
     ann = sign_up("ann")
     run = start_run(ann, start_project(ann), "r1")
     for frame in [
-      `{"step":-1,"values":{"energy":1}}`,
-      `{"step":1.5,"values":{"energy":1}}`,
+      `{"step":-1,"values":{"e":1}}`,
+      `{"step":1.5,"values":{"e":1}}`,
       `{"step":1,"values":{}}`,
       `{"step":1,"values":{"a/b":1}}`,
-      `{"step":1,"values":{"energy":null}}`,
-      `{"step":1,"values":{"energy":1e101}}`,
-      `{"step":1,"values":{"energy":1,"energy":2}}`,
+      `{"step":1,"values":{"e":null}}`,
+      `{"step":1,"values":{"e":1e101}}`,
+      `{"step":1,"values":{"e":1,"e":2}}`,
     ] {
       expect ann.post("{run}/measurements", `{"attempt":0,"frames":[` + frame + "]}").status()
         == 400
@@ -297,7 +239,7 @@ test "a malformed batch is refused" {
 
     expect post(ann, run, 0, energies_at(0, 5_001)).status() == 413
     expect ann.post("{run}/measurements", `{"frames":[]}`).status() == 400
-    expect ann.get("{run}/measurements/energy").status() == 404
+    expect ann.get("{run}/measurements/e").status() == 404
   })
 }
 
@@ -308,7 +250,7 @@ test "only a lead sets a target or excludes a run" {
     bo = add_scientist(ann, project, "bo")
     run = start_run(bo, project, "r1")
     for (path, body) in [
-      ("{project}/targets/energy", `{"max_error":0.1,"tolerance":0.5}`),
+      ("{project}/targets/e", `{"max_error":0.1,"tolerance":0.5}`),
       ("{run}/exclusion", `{"reason":"wrong force field"}`),
     ] {
       expect bo.put(path, body).status() == 403
@@ -316,10 +258,10 @@ test "only a lead sets a target or excludes a run" {
       expect bo.delete(path).status() == 403
     }
 
-    expect bo.get("{project}/targets").json_at("targets.energy")
+    expect bo.get("{project}/targets").json_at("targets.e")
       == `{"max_error":0.1,"tolerance":0.5,"min_blocks":20,"min_runs":2}`
     expect bo.get("{project}/runs").text_at("runs.0.excluded") == "wrong force field"
-    expect ann.delete("{project}/targets/energy").status() == 204
+    expect ann.delete("{project}/targets/e").status() == 204
     expect bo.get("{project}/targets").json_at("targets") == `{}`
   })
 }
@@ -342,7 +284,7 @@ test "a target that would mean nothing is refused, whether or not there's one al
       `{"max_error":0.1,"tolerance":0.5,"min_runs":null}`,
       `{"max_error":0.1,"tolerance":0.5,"min_run":3}`,
     ] {
-      expect ann.put("{project}/targets/energy", body).status() == 400
+      expect ann.put("{project}/targets/e", body).status() == 400
     }
 
     expect ann.get("{project}/targets").body == before
@@ -398,7 +340,7 @@ test "leads who change different fields of a target at once keep each other's" {
   with_server(() => {
     leads = [sign_up("ann"), sign_up("bo")]
     project = start_project(leads[0])
-    expect leads[0].put("{project}/people/bo", `{"role":"lead"}`).status() == 200
+    expect set_role(leads[0], project, "bo", "lead").status() == 200
     bodies = [
       `{"max_error":1,"tolerance":5,"min_blocks":30}`,
       `{"max_error":1,"tolerance":5,"min_runs":5}`,
@@ -412,10 +354,6 @@ test "leads who change different fields of a target at once keep each other's" {
     expect leads[0].get("{project}/targets").json_at("targets.e")
       == `{"max_error":1,"tolerance":5,"min_blocks":30,"min_runs":5}`
   })
-}
-
-fn set_budget(client: TestClient, project: Str, max_step: Int) -> Reply {
-  client.put("{project}/budget", json.object().put("max_step", max_step).finish())
 }
 
 test "only a lead who has logged in sets or lifts the budget" {
@@ -450,13 +388,6 @@ test "a budget has to be a step" {
   })
 }
 
-fn id_of(project: Str) -> Str { project.trim_prefix("/projects/") }
-
-// `reference` is a project's path, or an id.
-fn set_reference(client: TestClient, project: Str, reference: Str) -> Reply {
-  client.put("{project}/reference", json.object().put("project", id_of(reference)).finish())
-}
-
 test "a lead names a reference, and removes it" {
   with_server(() => {
     ann = sign_up("ann")
@@ -482,7 +413,7 @@ test "a lead can't name a project that they don't belong to, or tell that it exi
     }
 
     expect ann.delete("{protein}/reference").status() == 404
-    _ = bo.put("{water}/people/ann", `{"role":"scientist"}`)
+    _ = set_role(bo, water, "ann", "scientist")
     expect set_reference(ann, protein, water).status() == 200
   })
 }
@@ -494,9 +425,9 @@ test "a job's key outlasts a session, and can't do what only a lead may" {
     key = create_key(ann)
     job = job_with(key, "job")
     run = start_run(job, project, "r1")
-    expect job.put("{project}/targets/energy", `{"max_error":9,"tolerance":9}`).status() == 401
-    expect job.put("{run}/exclusion", `{"reason":"slow"}`).status() == 401
-    expect job.put("{project}/people/ann", `{"role":"lead"}`).status() == 401
+    expect job.put("{project}/targets/e", `{"max_error":9,"tolerance":9}`).status() == 401
+    expect exclude(job, run, "slow").status() == 401
+    expect set_role(job, project, "ann", "lead").status() == 401
 
     wait(day * 40)
     expect restart(job, run, 1, 0).status() == 201
@@ -519,7 +450,7 @@ test "a job can't post to someone else's run, or once its owner has left the pro
     expect post(job, run, 0, [(10, 1.0)]).status() == 200
     _ = ann.delete("{project}/people/bo")
     expect post(job, run, 0, [(20, 1.0)]).status() == 404
-    expect stored_energies(ann, run).size == 1
+    expect stored_values(ann, run).size == 1
   })
 }
 
@@ -535,11 +466,11 @@ test "a lead's key reads a colleague's run, but only adds to the lead's own" {
     (anns_job, bos_job) = (job_with(create_key(ann), "job"), job_with(create_key(bo), "bo's job"))
     r1 = start_run(bo, project, "r1")
     _ = post(bo, r1, 0, energies_at(0, 3))
-    before = stored_energies(ann, r1)
+    before = stored_values(ann, r1)
 
     expect is_not_owner(restart(anns_job, r1, 1, 0))
     expect is_not_owner(post(anns_job, r1, 0, [(10, 1.0)]))
-    expect anns_job.get(r1).int_at("attempt") == 0 and stored_energies(anns_job, r1) == before
+    expect anns_job.get(r1).int_at("attempt") == 0 and stored_values(anns_job, r1) == before
 
     r2 = start_run(anns_job, project, "r2")
     expect post(anns_job, r2, 0, [(10, 1.0)]).status() == 200
@@ -571,20 +502,20 @@ test "whatever its owner's role, a key adds to their runs and no others, even in
       for owner in [ann, bo] {
         // Bo begins as a lead, so that he can make the first request while he's logged in.
         project = start_project(ann)
-        _ = ann.put("{project}/people/bo", `{"role":"lead"}`)
+        _ = set_role(ann, project, "bo", "lead")
         run = start_run(owner, project, "r1")
         _ = post(owner, run, 0, [(10, 1.0)])
         if earlier is not :nothing {
           expect addition.send(bo.with_header("idempotency-key", "{project}-1"), run).status() < 300
         }
 
-        _ = ann.put("{project}/people/bo", json.object().put("role", role).finish())
-        before = (ann.get(run).body, stored_energies(ann, run))
+        _ = set_role(ann, project, "bo", role)
+        before = (ann.get(run).body, stored_values(ann, run))
         number = if earlier is :same_request_and_key { 1 } else { 2 }
         reply = addition.send(job.with_header("idempotency-key", "{project}-{number}"), run)
         is_own = owner.name == "bo"
         expect if is_own { reply.status() < 300 } else { is_not_owner(reply) }
-        is_changed = (ann.get(run).body, stored_energies(ann, run)) != before
+        is_changed = (ann.get(run).body, stored_values(ann, run)) != before
         expect is_changed == (is_own and earlier is :nothing)
       }
     }
@@ -606,7 +537,7 @@ test "a key can't add to a run that a colleague starts at the same moment" {
   })
 }
 
-fn energies_at(from: Int, count: Int, stride: Int = 1) -> List<(Int, F64)> {
+fn energies_at(from: Int, count: Int, stride: Int = 1) -> List<Point> {
   List.filled_by(count, i => (from + i * stride, F64(from + i * stride)))
 }
 
@@ -617,7 +548,7 @@ test "jobs that post overlapping batches at once store each step once" {
     replies =
       simulate(only: [], () => tasks.map_index(3, i => post(ann, run, 0, energies_at(i * 50, 100))))
     expect replies.sum(reply => reply.int_at("added")) == 200
-    expect stored_energies(ann, run).map(it => (it.step, it.value)) == energies_at(0, 200)
+    expect stored_values(ann, run).map(it => (it.step, it.value)) == energies_at(0, 200)
   })
 }
 
@@ -638,7 +569,7 @@ test "whatever fails, what was acknowledged is kept, and a retry stores nothing 
 
     again = restart(ann, run, 1, 99).status()
     expect again == 200 or (again == 201 and replies[2].end is not :status(201))
-    expect stored_energies(ann, run).map(it => (it.step, it.abandoned))
+    expect stored_values(ann, run).map(it => (it.step, it.abandoned))
       == List.filled_by(140, step => (step, step > 99))
   })
 }
@@ -695,18 +626,18 @@ test "the stored history agrees with a plain model" (actions: Actions) {
       Stored { attempt, step, value: F64(attempt), abandoned: final_output[step] != attempt }
     })
 
-    expect stored_energies(ann, run) == expected
+    expect stored_values(ann, run) == expected
   })
 }
 
 // Returns 2,000 correlated values around a level, at every tenth step.
-fn energies_near(level: F64, seed: u64) -> List<(Int, F64)> {
+fn energies_near(level: F64, seed: u64) -> List<Point> {
   values = signals.noise(seed, 2_000, 0.3)
   List.filled_by(values.size, i => (10 * (i + 1), level + values[i]))
 }
 
 fn obstacles(client: TestClient, project: Str) -> Text {
-  client.get("{project}/report/energy").json_at("quantities.0.obstacles")
+  client.get("{project}/report/e").json_at("quantities.0.obstacles")
 }
 
 test "a quantity settles only while its runs agree and have enough blocks" {
@@ -714,18 +645,18 @@ test "a quantity settles only while its runs agree and have enough blocks" {
     ann = sign_up("ann")
     project = start_project(ann)
     runs = ["r1", "r2", "r3"].map(name => start_run(ann, project, name))
-    expect ann.get("{project}/report/energy").status() == 404
+    expect ann.get("{project}/report/e").status() == 404
     _ = post(ann, runs[0], 0, energies_near(-50.0, 1))
     expect obstacles(ann, project) == `["no_target"]`
-    _ = ann.put("{project}/targets/energy", `{"max_error":0.5,"tolerance":0.5}`)
+    _ = ann.put("{project}/targets/e", `{"max_error":0.5,"tolerance":0.5}`)
     expect obstacles(ann, project) == `["too_few_runs"]`
     _ = post(ann, runs[1], 0, energies_near(-50.0, 2))
-    expect ann.get("{project}/report/energy").json_at("quantities.0.settled") == "true"
+    expect ann.get("{project}/report/e").json_at("quantities.0.settled") == "true"
 
     _ = post(ann, runs[2], 0, energies_near(-49.0, 3))
     expect obstacles(ann, project) == `["runs_disagree"]`
-    _ = ann.put("{runs[2]}/exclusion", `{"reason":"wrong salt"}`)
-    excused = ann.get("{project}/report/energy")
+    _ = exclude(ann, runs[2], "wrong salt")
+    excused = ann.get("{project}/report/e")
     expect excused.json_at("settled") == "true"
       and excused.text_at("excluded_runs.r3") == "wrong salt"
     _ = ann.delete("{runs[2]}/exclusion")
@@ -753,7 +684,7 @@ test "a run that restarted gives the same numbers as one that never did" {
     _ = post(ann, bumpy, 1, energies[799..].reversed())
     _ = post(ann, bumpy, 0, energies[400..800] + energies_at(30_000, 10))
 
-    report = ann.get("{project}/report/energy")
+    report = ann.get("{project}/report/e")
     expect report.int_at("quantities.0.runs.1.abandoned") == 310
     for field in ["trimmed", "averaged", "first_step", "last_step", "mean", "levels"] {
       expect report.json_at("quantities.0.runs.1.{field}")
@@ -780,11 +711,11 @@ test "a project is settled once it has targets, and all of them are met" {
     project = start_project(ann)
     run = start_run(ann, project, "r1")
     _ = post(ann, run, 0, energies_near(-50.0, 1))
-    _ = ann.post("{run}/measurements", `{"attempt":0,"frames":[{"step":1,"values":{"volume":3}}]}`)
+    _ = post(ann, run, 0, [(1, 3.0)], ["volume"])
     expect ann.get("{project}/report").json_at("settled") == "false"
 
     target = `{"max_error":0.5,"tolerance":0.5,"min_runs":1}`
-    _ = ann.put("{project}/targets/energy", target)
+    _ = ann.put("{project}/targets/e", target)
     expect ann.get("{project}/report").json_at("settled") == "true"
     _ = ann.put("{project}/targets/density", target)
     expect ann.get("{project}/report").json_at("settled") == "false"
@@ -809,7 +740,7 @@ test "chance in one run of ten doesn't hold a quantity up, and only the runs tha
   with_server(() => {
     ann = sign_up("ann")
     project = start_project(ann)
-    _ = ann.put("{project}/targets/energy", `{"max_error":0.2,"tolerance":1}`)
+    _ = ann.put("{project}/targets/e", `{"max_error":0.2,"tolerance":1}`)
 
     // All of these are steady, but by chance 65 seems to have a slow motion, and 95 to drift.
     runs = List.filled_by(10, i => start_run(ann, project, "r{i}"))
@@ -823,26 +754,23 @@ test "chance in one run of ten doesn't hold a quantity up, and only the runs tha
     expect obstacles(ann, project) == `[]`
 
     // Neither excluded runs nor those that have only posted other quantities count.
-    for run in runs[2..] { _ = ann.put("{run}/exclusion", `{"reason":"wrong salt"}`) }
+    for run in runs[2..] { _ = exclude(ann, run, "wrong salt") }
 
     other = start_run(ann, project, "other")
-    _ = ann.post(
-      "{other}/measurements",
-      `{"attempt":0,"frames":[{"step":1,"values":{"volume":3}}]}`,
-    )
+    _ = post(ann, other, 0, [(1, 3.0)], ["volume"])
     expect obstacles(ann, project) == `["warming_up","too_few_blocks"]`
   })
 }
 
 // Returns the step to this power, mod 101, at each of `count` steps.
-fn residues(power: Size, count: Int, from: Int = 0) -> List<(Int, F64)> {
+fn residues(power: Size, count: Int, from: Int = 0) -> List<Point> {
   List.filled_by(count, i => (from + i, F64((from + i).pow(power) % 101)))
 }
 
 // Starts a project with a target, in which the runs a, b and so on have posted these energies.
-fn project_with(lead: TestClient, runs: [List<(Int, F64)>]) -> Text {
+fn project_with(lead: TestClient, runs: [List<Point>]) -> Text {
   project = start_project(lead)
-  expect lead.put("{project}/targets/energy", `{"max_error":2,"tolerance":5}`).status() == 200
+  expect lead.put("{project}/targets/e", `{"max_error":2,"tolerance":5}`).status() == 200
   for i, energies in runs {
     expect post(lead, start_run(lead, project, run_names[i]), 0, energies).status() == 200
   }
@@ -866,13 +794,13 @@ test "a copied run keeps a quantity from settling, until a lead excludes it" {
     project = project_with(ann, [residues(2, 2_000), residues(2, 2_000)])
     expect obstacles(ann, project) == `["runs_identical"]`
     expect copies_in(ann, project) == ["b copies a"]
-    report = ann.get("{project}/report/energy")
+    report = ann.get("{project}/report/e")
     expect report.json_at("settled") == "false"
     expect (json.decode<F64>(report.json_at("quantities.0.mean")) - 50.0245).abs() < 1e-9
 
     _ = post(ann, start_run(ann, project, "c"), 0, residues(3, 2_000))
     expect obstacles(ann, project) == `["runs_identical"]`
-    _ = ann.put("{project}/runs/b/exclusion", `{"reason":"reused seed"}`)
+    _ = exclude(ann, "{project}/runs/b", "reused seed")
     expect ann.get("{project}/report").json_at("settled") == "true"
   })
 }
@@ -967,7 +895,7 @@ test "a report names the same copies as a plain model" (drawn: DrawnRuns, has_ta
       List.filled_by(values.size, i => (i * run.stride, values[i]))
     }))
 
-    if not has_target { _ = ann.delete("{project}/targets/energy") }
+    if not has_target { _ = ann.delete("{project}/targets/e") }
     var counted = List<(Text, List<F64>)>()
     for i, run in drawn {
       path = "{project}/runs/{run_names[i]}"
@@ -978,7 +906,7 @@ test "a report names the same copies as a plain model" (drawn: DrawnRuns, has_ta
       }
 
       if run.is_excluded {
-        expect ann.put("{path}/exclusion", `{"reason":"slow"}`).status() == 200
+        expect exclude(ann, path, "slow").status() == 200
       } else {
         counted.push((run_names[i], values))
       }
@@ -1016,10 +944,8 @@ test "a report agrees with a plain model of several runs and quantities" (moves:
           (step, value) = (checkpoints[Int(run)] + 1 + slot, F64(number))
           line = Line { run, quantity, step, value, survives: true }
           if lines.any(it => Line { ..it, value } == line) { continue }
-          values = json.object().put(quantity.name, value).finish()
-          frame = `{"step":` + "{step}" + `,"values":` + values + "}"
-          batch = `{"attempt":` + "{attempts[Int(run)]}" + `,"frames":[` + frame + "]}"
-          expect ann.post("{runs[Int(run)]}/measurements", batch).int_at("added") == 1
+          reply = post(ann, runs[Int(run)], attempts[Int(run)], [(step, value)], [quantity.name])
+          expect reply.int_at("added") == 1
           lines.push(line)
         }
         :restart(run, checkpoint) => {
@@ -1031,7 +957,7 @@ test "a report agrees with a plain model of several runs and quantities" (moves:
           }
         }
         :exclude(run) => {
-          expect ann.put("{runs[Int(run)]}/exclusion", `{"reason":"slow"}`).status() == 200
+          expect exclude(ann, "{runs[Int(run)]}", "slow").status() == 200
           excluded[Int(run)] = true
         }
         :include(run) => {
@@ -1076,24 +1002,12 @@ fn post_series(
   value: fn(Int) -> Int,
   quantities: [Text] = ["e"],
 ) {
-  frames = List.filled_by(to - from, i => {
-    Frame { step: 10 * (from + i), values: Map.of(quantities, name => (name, value(from + i))) }
-  })
-
-  batch = Batch { attempt: job.get(run).int_at("attempt"), frames }
-  expect job.post("{run}/measurements", json.encode(batch)).status() == 200
+  points = List.filled_by(to - from, i => (10 * (from + i), F64(value(from + i))))
+  expect post(job, run, job.get(run).int_at("attempt"), points, quantities).status() == 200
 }
-
-data Frame is json.Json { step: Int, values: Map<Text, Int> }
-data Batch is json.Json { attempt: Int, frames: List<Frame> }
 
 fn series_a(i: Int) -> Int { i.pow(2) % 101 }
 fn series_b(i: Int) -> Int { i.pow(3) % 101 }
-
-fn set_target(lead: TestClient, project: Str, quantity: Str, max_error: F64, min_runs: Int = 2) {
-  target = json.object().put("max_error", max_error).put("tolerance", 5).put("min_runs", min_runs)
-  expect lead.put("{project}/targets/{quantity}", target.finish()).status() == 200
-}
 
 // Starts a project in which run a has 2,000 values of series A, and b has some of series B.
 fn project_of_two(lead: TestClient, size_of_b: Int, quantities: [Text] = ["e"]) -> Text {
@@ -1237,7 +1151,7 @@ test "a lead is asked for more runs, and to exclude a copy" {
       == ["a: wait", "b: wait, e at 3290", "c: continue", "add_runs e", "exclude_copy b"]
     expect ann.get("{project}/plan").json_at("tasks")
       == `[{"task":"add_runs","quantity":"e"},{"task":"exclude_copy","run":"b"}]`
-    _ = ann.put("{project}/runs/b/exclusion", `{"reason":"reused seed"}`)
+    _ = exclude(ann, "{project}/runs/b", "reused seed")
     expect advice(ann, project) == ["a: wait", "b: stop", "c: continue", "add_runs e"]
   })
 }
@@ -1283,10 +1197,6 @@ test "steps past the budget are still accepted and averaged" {
   })
 }
 
-fn obstacles_to_e(client: TestClient, project: Str) -> Text {
-  client.get("{project}/report/e").json_at("quantities.0.obstacles")
-}
-
 // Returns this field of each run in the report on e.
 fn of_each_run(client: TestClient, project: Str, field: Str) -> List<Text> {
   report = client.get("{project}/report/e")
@@ -1319,7 +1229,7 @@ test "a contact that's only made early isn't settled at zero" {
     expect part.mean == 0.0 and part.standard_error == 0.0
     expect of_each_run(ann, project, "trimmed") == ["865", "906"]
     expect of_each_run(ann, project, "warmed_up") == ["false", "false"]
-    expect obstacles_to_e(ann, project) == `["warming_up"]`
+    expect obstacles(ann, project) == `["warming_up"]`
     expect advice(ann, project) == ["a", "b"].map(run => "{run}: continue until 39990, e at 39990")
   })
 }
@@ -1329,7 +1239,7 @@ test "a run that freezes holds its quantity up, until it restarts from before th
     ann = sign_up("ann")
     project = project_of_series(ann, series_a, i => if i < 800 { series_b(i) } else { 48 })
     expect comparison(ann, "{project}/report").quantities[0].mean?.to_fixed(5) == "49.01225"
-    expect obstacles_to_e(ann, project) == `["warming_up"]`
+    expect obstacles(ann, project) == `["warming_up"]`
     expect of_each_run(ann, project, "warmed_up") == ["true", "false"]
     expect advice(ann, project) == ["a: wait", "b: continue until 39990, e at 39990"]
 
@@ -1352,7 +1262,7 @@ test "constant runs settle, unless a value that survives was different" {
     varied = project_of_series(ann, _ => 7, i => if i == 0 { 8 } else { 7 })
     expect of_each_run(ann, varied, "trimmed") == ["0", "22"]
     expect of_each_run(ann, varied, "warmed_up") == ["true", "false"]
-    expect obstacles_to_e(ann, varied) == `["warming_up"]`
+    expect obstacles(ann, varied) == `["warming_up"]`
   })
 }
 
@@ -1368,7 +1278,7 @@ test "tightening a target keeps the fields that weren't sent, until it's removed
     kill()
     start([])
     expect ann.get("{project}/targets").json_at("targets.e") == tightened
-    expect obstacles_to_e(ann, project) == `["too_few_runs"]`
+    expect obstacles(ann, project) == `["too_few_runs"]`
     expect advice(ann, project) == ["a: wait", "b: wait", "add_runs e"]
 
     expect ann.put(path, `{"max_error":1,"tolerance":5,"min_runs":2}`).int_at("min_blocks") == 30
@@ -1406,7 +1316,7 @@ test "a quantity that's short of runs doesn't wake a copy, and one that has enou
     post_series(ann, start_run(ann, project, "c"), 0, 300, series_a)
     expect advice(ann, project)
       == ["a: continue", "b: continue", "c: wait, e at 3290", "add_runs f", "exclude_copy c"]
-    _ = ann.put("{project}/runs/c/exclusion", `{"reason":"reused seed"}`)
+    _ = exclude(ann, "{project}/runs/c", "reused seed")
     expect advice(ann, project) == ["a: continue", "b: continue", "c: stop", "add_runs f"]
 
     set_target(ann, project, "f", 2.0, min_runs: 1)
@@ -1592,9 +1502,7 @@ fn expect_plain_plan(drawn: DrawnProject) {
       }
 
       if run.restarts_at is some(it) { expect restart(ann, path, 1, it.step).status() == 201 }
-      if run.is_excluded {
-        expect ann.put("{path}/exclusion", `{"reason":"slow"}`).status() == 200
-      }
+      if run.is_excluded { expect exclude(ann, path, "slow").status() == 200 }
     }
 
     if drawn.budget is some(it) { expect set_budget(ann, project, it.step).status() == 200 }
@@ -1757,10 +1665,10 @@ test "a difference follows the reference's restarts and exclusions" {
     (protein, water) = protein_and_water(ann)
     _ = restart(ann, "{water}/runs/b", 1, 2_990)
     expect differences(ann, protein) == ["e: 49.9170 ± 1.2160, unsettled"]
-    _ = ann.put("{water}/runs/b/exclusion", `{"reason":"short"}`)
+    _ = exclude(ann, "{water}/runs/b", "short")
     set_target(ann, water, "e", 2.0, min_runs: 1)
     expect differences(ann, protein) == ["e: 50.0051 ± 1.1665, settled"]
-    _ = ann.put("{water}/runs/a/exclusion", `{"reason":"wrong salt"}`)
+    _ = exclude(ann, "{water}/runs/a", "wrong salt")
     expect differences(ann, protein) == ["e: none"]
     expect ann.get("{protein}/report").text_at("reference") == id_of(water)
   })
@@ -1817,7 +1725,7 @@ test "both projects' people see a difference, and only a lead who has logged in 
     (protein, water) = protein_and_water(ann)
     salt = system_of(ann, it => it + 7)
     bo = add_scientist(ann, protein, "bo")
-    _ = ann.put("{water}/people/bo", `{"role":"scientist"}`)
+    _ = set_role(ann, water, "bo", "scientist")
     for client in [bo, job_with(create_key(bo), "bo's job")] {
       expect differences(client, protein) == [protein_less_water]
     }
@@ -1850,7 +1758,7 @@ test "someone only sees a difference while they belong to the reference, even if
     expect clients.all(client => differences(client, protein) == ["e: none"])
     expect bo.get("{protein}/report").text_at("reference") == id_of(water)
 
-    _ = ann.put("{water}/people/bo", `{"role":"lead"}`)
+    _ = set_role(ann, water, "bo", "lead")
     expect bo.delete("{water}/people/ann").status() == 204
     expect clients.all(client => differences(client, protein) == [protein_less_water])
     expect differences(ann, protein) == ["e: none"]
@@ -1959,9 +1867,9 @@ fn set_up_customer(name: Str) -> Customer {
   scientist = add_scientist(lead, project, "{name}-scientist")
   leaver = add_scientist(lead, project, "{name}-leaver")
   run = start_run(scientist, project, "{name}-run")
-  _ = post(scientist, run, 0, [(10, 1.0), (20, 2.0), (30, 3.0)])
+  _ = post(scientist, run, 0, [(10, 1.0), (20, 2.0), (30, 3.0)], ["energy"])
   _ = restart(scientist, run, 1, 20)
-  _ = post(scientist, run, 1, [(30, 4.0)])
+  _ = post(scientist, run, 1, [(30, 4.0)], ["energy"])
   _ = scientist.get("{run}/measurements/energy")
   _ = lead.put("{project}/targets/energy", `{"max_error":0.1,"tolerance":0.5}`)
   _ = lead.put("{project}/targets/{name}-contacts", `{"max_error":1,"tolerance":2}`)
@@ -1970,11 +1878,11 @@ fn set_up_customer(name: Str) -> Customer {
   _ = lead.get("{project}/report/energy")
   _ = create_key(lead)
   broken = start_run(lead, project, "{name}-broken")
-  _ = lead.put("{broken}/exclusion", json.object().put("reason", "{name}'s mistake").finish())
+  _ = exclude(lead, broken, "{name}'s mistake")
 
   // This lead has started no run, so their key may not write to any, by any route.
   second_lead = add_scientist(lead, project, "{name}-second")
-  _ = lead.put("{project}/people/{name}-second", `{"role":"lead"}`)
+  _ = set_role(lead, project, "{name}-second", "lead")
   leads_job = job_with(create_key(second_lead), "{name}-lead-job")
   Customer {
     people: [lead, scientist, job_with(create_key(scientist), "{name}-job"), leads_job],
@@ -2024,22 +1932,22 @@ fn expect_hidden(secrets: Secrets) {
     run = start_run(ann, project, "r1")
 
     // Bo has a project with the same names in it, and Di used to belong to Ann's.
-    _ = post(bo, start_run(bo, start_project(bo), "r1"), 0, [(10, 1.0)])
+    _ = post(bo, start_run(bo, start_project(bo), "r1"), 0, [(10, 1.0)], ["energy"])
     di = add_scientist(ann, project, "di")
     _ = ann.delete("{project}/people/di")
 
     _ = worlds.secretly(owner: ann, outsiders: [bo, di, anonymous()], () => match secrets {
       :results => {
         _ = start_run(ann, project, "r2")
-        expect post(ann, run, 0, [(10, 2.0)]).status() == 200
+        expect post(ann, run, 0, [(10, 2.0)], ["energy"]).status() == 200
         expect restart(ann, run, 1, 10).status() == 201
         expect ann.put("{project}/targets/energy", `{"max_error":1,"tolerance":1}`).status() == 200
-        excluded = ann.put("{run}/exclusion", `{"reason":"wrong salt"}`)
+        excluded = exclude(ann, run, "wrong salt")
         expect excluded.status() == 200
         excluded
       }
       :management => {
-        expect ann.put("{project}/people/cy", `{"role":"scientist"}`).status() == 200
+        expect set_role(ann, project, "cy", "scientist").status() == 200
         expect set_budget(ann, project, 5_000).status() == 200
         created = ann.post("/projects", `{"title":"Ligand 8"}`)
         expect set_reference(ann, project, created.text_at("id")).status() == 200
@@ -2054,15 +1962,19 @@ test "an outsider can't tell what happens to a project by having it as their ref
   two_worlds.run(with_server, worlds => {
     (ann, bo) = (sign_up("ann"), sign_up("bo"))
     (protein, water) = (start_project(bo), start_project(ann))
-    _ = post(bo, start_run(bo, protein, "r1"), 0, [(10, 1.0)])
+    _ = post(bo, start_run(bo, protein, "r1"), 0, [(10, 1.0)], ["energy"])
     run = start_run(ann, water, "r1")
 
     // Bo named Water while he belonged to it.
-    _ = ann.put("{water}/people/bo", `{"role":"lead"}`)
+    _ = set_role(ann, water, "bo", "lead")
     expect set_reference(bo, protein, water).status() == 200
     _ = ann.delete("{water}/people/bo")
 
-    _ = worlds.secretly(owner: ann, outsiders: [bo], () => post(ann, run, 0, [(10, 2.0)]))
+    _ = worlds.secretly(
+      owner: ann,
+      outsiders: [bo],
+      () => post(ann, run, 0, [(10, 2.0)], ["energy"]),
+    )
   })
 }
 
