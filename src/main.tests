@@ -10,6 +10,9 @@ import ./scenes/helpers/requests {
   Point, add_scientist, create_key, exclude, id_of, job_with, log_in, post, restart, set_budget,
   set_reference, set_role, set_target, sign_up, start_project, start_run, with_server,
 }
+import ./scenes/helpers/samples {
+  project_with, ramp, residues, run_names, series_a, series_b, series_of, with_steps, with_values,
+}
 import ./signals
 
 with scenarios
@@ -237,7 +240,7 @@ test "a malformed batch is refused" {
         == 400
     }
 
-    expect post(ann, run, 0, energies_at(0, 5_001)).status() == 413
+    expect post(ann, run, 0, ramp(0, 5_001)).status() == 413
     expect ann.post("{run}/measurements", `{"frames":[]}`).status() == 400
     expect ann.get("{run}/measurements/e").status() == 404
   })
@@ -465,7 +468,7 @@ test "a lead's key reads a colleague's run, but only adds to the lead's own" {
     bo = add_scientist(ann, project, "bo")
     (anns_job, bos_job) = (job_with(create_key(ann), "job"), job_with(create_key(bo), "bo's job"))
     r1 = start_run(bo, project, "r1")
-    _ = post(bo, r1, 0, energies_at(0, 3))
+    _ = post(bo, r1, 0, ramp(0, 3))
     before = stored_values(ann, r1)
 
     expect is_not_owner(restart(anns_job, r1, 1, 0))
@@ -537,18 +540,14 @@ test "a key can't add to a run that a colleague starts at the same moment" {
   })
 }
 
-fn energies_at(from: Int, count: Int, stride: Int = 1) -> List<Point> {
-  List.filled_by(count, i => (from + i * stride, F64(from + i * stride)))
-}
-
 test "jobs that post overlapping batches at once store each step once" {
   with_server(() => {
     ann = sign_up("ann")
     run = start_run(ann, start_project(ann), "r1")
     replies =
-      simulate(only: [], () => tasks.map_index(3, i => post(ann, run, 0, energies_at(i * 50, 100))))
+      simulate(only: [], () => tasks.map_index(3, i => post(ann, run, 0, ramp(i * 50, 100))))
     expect replies.sum(reply => reply.int_at("added")) == 200
-    expect stored_values(ann, run).map(it => (it.step, it.value)) == energies_at(0, 200)
+    expect stored_values(ann, run).map(it => (it.step, it.value)) == ramp(0, 200)
   })
 }
 
@@ -557,7 +556,7 @@ test "whatever fails, what was acknowledged is kept, and a retry stores nothing 
   with_server(() => {
     ann = sign_up("ann")
     run = start_run(ann, start_project(ann), "r1")
-    batches = [energies_at(0, 70), energies_at(70, 70)]
+    batches = [ramp(0, 70), ramp(70, 70)]
     replies = simulate(() => tasks.map_index(3, i => {
       if i < 2 { post(ann, run, 0, batches[i]) } else { restart(ann, run, 1, 99) }
     }))
@@ -679,10 +678,10 @@ test "a run that restarted gives the same numbers as one that never did" {
     _ = post(ann, smooth, 0, energies)
 
     _ = post(ann, bumpy, 0, energies[..500])
-    _ = post(ann, bumpy, 0, energies_at(8_005, 300, 5))
+    _ = post(ann, bumpy, 0, ramp(8_005, 300, 5))
     _ = restart(ann, bumpy, 1, 8_000)
     _ = post(ann, bumpy, 1, energies[799..].reversed())
-    _ = post(ann, bumpy, 0, energies[400..800] + energies_at(30_000, 10))
+    _ = post(ann, bumpy, 0, energies[400..800] + ramp(30_000, 10))
 
     report = ann.get("{project}/report/e")
     expect report.int_at("quantities.0.runs.1.abandoned") == 310
@@ -762,24 +761,6 @@ test "chance in one run of ten doesn't hold a quantity up, and only the runs tha
   })
 }
 
-// Returns the step to this power, mod 101, at each of `count` steps.
-fn residues(power: Size, count: Int, from: Int = 0) -> List<Point> {
-  List.filled_by(count, i => (from + i, F64((from + i).pow(power) % 101)))
-}
-
-// Starts a project with a target, in which the runs a, b and so on have posted these energies.
-fn project_with(lead: TestClient, runs: [List<Point>]) -> Text {
-  project = start_project(lead)
-  expect lead.put("{project}/targets/e", `{"max_error":2,"tolerance":5}`).status() == 200
-  for i, energies in runs {
-    expect post(lead, start_run(lead, project, run_names[i]), 0, energies).status() == 200
-  }
-
-  project
-}
-
-const run_names: List<Text> = ["a", "b", "c", "d", "e"]
-
 data CopySeen is json.Json { run: Text, copy_of: Text? }
 
 // Returns "b copies a" for each such run in the project's report.
@@ -791,14 +772,14 @@ fn copies_in(client: TestClient, project: Str) -> List<Text> {
 test "a copied run keeps a quantity from settling, until a lead excludes it" {
   with_server(() => {
     ann = sign_up("ann")
-    project = project_with(ann, [residues(2, 2_000), residues(2, 2_000)])
+    project = project_with(ann, [series_a, series_a])
     expect obstacles(ann, project) == `["runs_identical"]`
     expect copies_in(ann, project) == ["b copies a"]
     report = ann.get("{project}/report/e")
     expect report.json_at("settled") == "false"
     expect (json.decode<F64>(report.json_at("quantities.0.mean")) - 50.0245).abs() < 1e-9
 
-    _ = post(ann, start_run(ann, project, "c"), 0, residues(3, 2_000))
+    _ = post(ann, start_run(ann, project, "c"), 0, series_b)
     expect obstacles(ann, project) == `["runs_identical"]`
     _ = exclude(ann, "{project}/runs/b", "reused seed")
     expect ann.get("{project}/report").json_at("settled") == "true"
@@ -808,8 +789,8 @@ test "a copied run keeps a quantity from settling, until a lead excludes it" {
 test "a copy names the longest run that it copies, whatever their steps" {
   with_server(() => {
     ann = sign_up("ann")
-    spaced = residues(2, 2_000).map(((step, energy)) => (10 * step, energy))
-    project = project_with(ann, [residues(2, 1_500), residues(2, 2_000), spaced])
+    spaced = with_steps(series_a, step => 10 * step)
+    project = project_with(ann, [series_a[..1_500], series_a, spaced])
     expect copies_in(ann, project) == ["a copies b", "c copies b"]
   })
 }
@@ -817,10 +798,10 @@ test "a copy names the longest run that it copies, whatever their steps" {
 test "a copy that restarts is one until it takes its own way" {
   with_server(() => {
     ann = sign_up("ann")
-    project = project_with(ann, [residues(2, 2_000), residues(2, 2_000)])
-    _ = restart(ann, "{project}/runs/b", 1, 99)
+    project = project_with(ann, [series_a, series_a])
+    _ = restart(ann, "{project}/runs/b", 1, 990)
     expect copies_in(ann, project) == ["b copies a"]
-    _ = post(ann, "{project}/runs/b", 1, residues(3, 1_900, from: 100))
+    _ = post(ann, "{project}/runs/b", 1, series_b[100..])
     expect copies_in(ann, project).is_empty() and obstacles(ann, project) == `[]`
   })
 }
@@ -828,12 +809,12 @@ test "a copy that restarts is one until it takes its own way" {
 test "a run is only a copy once its values have changed 20 times" {
   with_server(() => {
     ann = sign_up("ann")
-    project = project_with(ann, [residues(2, 2_000), residues(2, 20)])
+    project = project_with(ann, [series_a, series_a[..20]])
     expect copies_in(ann, project).is_empty()
-    _ = post(ann, "{project}/runs/b", 0, residues(2, 1, from: 20))
+    _ = post(ann, "{project}/runs/b", 0, series_a[20..21])
     expect copies_in(ann, project) == ["b copies a"]
 
-    sevens = List.filled_by(2_000, step => (step, 7.0))
+    sevens = series_of(2_000, _ => 7)
     constant = project_with(ann, [sevens, sevens])
     expect copies_in(ann, constant).is_empty() and obstacles(ann, constant) == `[]`
   })
@@ -993,31 +974,6 @@ fn expect_run(seen: RunSeen, posted: [Line]) {
   }
 }
 
-// Posts values number `from` up to `to` of a series, in which number i falls at step 10i.
-fn post_series(
-  job: TestClient,
-  run: Str,
-  from: Int,
-  to: Int,
-  value: fn(Int) -> Int,
-  quantities: [Text] = ["e"],
-) {
-  points = List.filled_by(to - from, i => (10 * (from + i), F64(value(from + i))))
-  expect post(job, run, job.get(run).int_at("attempt"), points, quantities).status() == 200
-}
-
-fn series_a(i: Int) -> Int { i.pow(2) % 101 }
-fn series_b(i: Int) -> Int { i.pow(3) % 101 }
-
-// Starts a project in which run a has 2,000 values of series A, and b has some of series B.
-fn project_of_two(lead: TestClient, size_of_b: Int, quantities: [Text] = ["e"]) -> Text {
-  project = start_project(lead)
-  post_series(lead, start_run(lead, project, "b"), 0, size_of_b, series_b, quantities)
-  post_series(lead, start_run(lead, project, "a"), 0, 2_000, series_a, quantities)
-  set_target(lead, project, "e", 2.0)
-  project
-}
-
 data NeedSeen is json.Json { quantity: Text, step: Int? }
 data EntrySeen is json.Json { run: Text, action: Text, needs: List<NeedSeen>, until_step: Int? }
 data TaskSeen is json.Json { task: Text, quantity: Text? = none, run: Text? = none }
@@ -1057,9 +1013,9 @@ fn plan_for_short_b() -> Text {
 test "a short run continues while the other waits, and then both stop" {
   with_server(() => {
     ann = sign_up("ann")
-    project = project_of_two(ann, 300)
+    project = project_with(ann, [series_a, series_b[..300]])
     expect ann.get("{project}/plan").body == plan_for_short_b()
-    post_series(ann, "{project}/runs/b", 300, 330, series_b)
+    expect post(ann, "{project}/runs/b", 0, series_b[300..330]).status() == 200
     expect plan_of(ann, project).settled and advice(ann, project) == ["a: stop", "b: stop"]
   })
 }
@@ -1067,7 +1023,7 @@ test "a short run continues while the other waits, and then both stop" {
 test "a restart brings a run that had stopped back" {
   with_server(() => {
     ann = sign_up("ann")
-    project = project_of_two(ann, 2_000)
+    project = project_with(ann, [series_a, series_b])
     expect advice(ann, project) == ["a: stop", "b: stop"]
     _ = restart(ann, "{project}/runs/b", 1, 2_990)
     expect ann.get("{project}/plan").body == plan_for_short_b()
@@ -1083,7 +1039,7 @@ test "a restart brings a run that had stopped back" {
 test "a run continues until the furthest of its needs" {
   with_server(() => {
     ann = sign_up("ann")
-    project = project_of_two(ann, 2_000, ["f", "e"])
+    project = project_with(ann, [series_a, series_b], ["f", "e"])
     set_target(ann, project, "e", 0.4)
     expect advice(ann, project)
       == ["a: continue until 30870, e at 30870", "b: continue until 23260, e at 23260"]
@@ -1098,9 +1054,7 @@ test "a run continues until the furthest of its needs" {
 test "runs that disagree all continue, up to the largest step" {
   with_server(() => {
     ann = sign_up("ann")
-    project = start_project(ann)
-    post_series(ann, start_run(ann, project, "a"), 0, 2_000, series_a)
-    post_series(ann, start_run(ann, project, "b"), 0, 2_000, i => series_b(i) + 7)
+    project = project_with(ann, [series_a, with_values(series_b, it => it + 7.0)])
     set_target(ann, project, "e", 4.0)
     expect ann.get("{project}/report").json_at("quantities.0.obstacles") == `["runs_disagree"]`
     expect advice(ann, project)
@@ -1114,7 +1068,7 @@ test "runs that disagree all continue, up to the largest step" {
 test "a budget holds runs back until it's lifted, even across a crash" {
   with_server(() => {
     ann = sign_up("ann")
-    project = project_of_two(ann, 2_000, ["e", "f"])
+    project = project_with(ann, [series_a, series_b], ["e", "f"])
     set_target(ann, project, "e", 0.4)
     first = ann.get("{project}/plan").body
     _ = set_budget(ann, project, 25_000)
@@ -1142,10 +1096,8 @@ test "a budget holds runs back until it's lifted, even across a crash" {
 test "a lead is asked for more runs, and to exclude a copy" {
   with_server(() => {
     ann = sign_up("ann")
-    project = start_project(ann)
+    project = project_with(ann, [series_a, series_a[..300]])
     set_target(ann, project, "e", 2.0, min_runs: 3)
-    post_series(ann, start_run(ann, project, "a"), 0, 2_000, series_a)
-    post_series(ann, start_run(ann, project, "b"), 0, 300, series_a)
     _ = start_run(ann, project, "c")
     expect advice(ann, project)
       == ["a: wait", "b: wait, e at 3290", "c: continue", "add_runs e", "exclude_copy b"]
@@ -1162,8 +1114,8 @@ test "every run continues until there's a target" {
     project = start_project(ann)
     expect ann.get("{project}/plan").body
       == `{"settled":false,"runs":[],"tasks":[{"task":"set_target"}]}`
-    post_series(ann, start_run(ann, project, "a"), 0, 2_000, series_a)
-    post_series(ann, start_run(ann, project, "b"), 0, 1_000, i => i)
+    expect post(ann, start_run(ann, project, "a"), 0, series_a).status() == 200
+    expect post(ann, start_run(ann, project, "b"), 0, series_of(1_000, i => i)).status() == 200
     expect advice(ann, project) == ["a: continue", "b: continue", "set_target"]
     set_target(ann, project, "e", 2.0)
     expect advice(ann, project) == ["a: wait", "b: continue until 19990, e at 19990"]
@@ -1173,7 +1125,7 @@ test "every run continues until there's a target" {
 test "a project's people and their keys read its plan, and outsiders don't" {
   with_server(() => {
     ann = sign_up("ann")
-    project = project_of_two(ann, 300)
+    project = project_with(ann, [series_a, series_b[..300]])
     job = job_with(create_key(add_scientist(ann, project, "bo")), "job")
     expect job.get("{project}/plan").body == plan_for_short_b()
     expect job.get("{project}/runs/b/plan").body == b_goes_on
@@ -1188,11 +1140,11 @@ test "a project's people and their keys read its plan, and outsiders don't" {
 test "steps past the budget are still accepted and averaged" {
   with_server(() => {
     ann = sign_up("ann")
-    project = project_of_two(ann, 300)
+    project = project_with(ann, [series_a, series_b[..300]])
     report = ann.get("{project}/report").body
     expect set_budget(ann, project, 100).status() == 200
     expect ann.get("{project}/report").body == report
-    post_series(ann, "{project}/runs/b", 300, 330, series_b)
+    expect post(ann, "{project}/runs/b", 0, series_b[300..330]).status() == 200
     expect plan_of(ann, project).settled and advice(ann, project) == ["a: stop", "b: stop"]
   })
 }
@@ -1206,23 +1158,13 @@ fn of_each_run(client: TestClient, project: Str, field: Str) -> List<Text> {
   )
 }
 
-// Starts a project with a target, in which runs a and b have each posted 2,000 values as e.
-fn project_of_series(lead: TestClient, of_a: fn(Int) -> Int, of_b: fn(Int) -> Int) -> Text {
-  project = start_project(lead)
-  post_series(lead, start_run(lead, project, "a"), 0, 2_000, of_a)
-  post_series(lead, start_run(lead, project, "b"), 0, 2_000, of_b)
-  set_target(lead, project, "e", 2.0)
-  project
-}
-
 test "a contact that's only made early isn't settled at zero" {
   with_server(() => {
     ann = sign_up("ann")
-    project = project_of_series(
-      ann,
-      i => if i is 100..=199 | 500..=699 { 1 } else { 0 },
-      i => if i is 300..=449 | 600..=749 { 1 } else { 0 },
-    )
+    project = project_with(ann, [
+      series_of(2_000, i => if i is 100..=199 | 500..=699 { 1 } else { 0 }),
+      series_of(2_000, i => if i is 300..=449 | 600..=749 { 1 } else { 0 }),
+    ])
 
     expect ann.put("{project}/targets/e", `{"max_error":0.01,"tolerance":0.05}`).status() == 200
     part = comparison(ann, "{project}/report").quantities[0]
@@ -1237,14 +1179,15 @@ test "a contact that's only made early isn't settled at zero" {
 test "a run that freezes holds its quantity up, until it restarts from before that" {
   with_server(() => {
     ann = sign_up("ann")
-    project = project_of_series(ann, series_a, i => if i < 800 { series_b(i) } else { 48 })
+    freezing = series_b[..800] + with_values(series_b[800..], _ => 48.0)
+    project = project_with(ann, [series_a, freezing])
     expect comparison(ann, "{project}/report").quantities[0].mean?.to_fixed(5) == "49.01225"
     expect obstacles(ann, project) == `["warming_up"]`
     expect of_each_run(ann, project, "warmed_up") == ["true", "false"]
     expect advice(ann, project) == ["a: wait", "b: continue until 39990, e at 39990"]
 
     expect restart(ann, "{project}/runs/b", 1, 7_990).status() == 201
-    post_series(ann, "{project}/runs/b", 800, 2_000, series_b)
+    expect post(ann, "{project}/runs/b", 1, series_b[800..]).status() == 200
     part = comparison(ann, "{project}/report").quantities[0]
     expect part.settled and rounded(part.mean, part.standard_error) == "50.0148 ± 0.4655"
   })
@@ -1253,13 +1196,14 @@ test "a run that freezes holds its quantity up, until it restarts from before th
 test "constant runs settle, unless a value that survives was different" {
   with_server(() => {
     ann = sign_up("ann")
-    constant = project_of_series(ann, _ => 7, _ => 7)
+    sevens = series_of(2_000, _ => 7)
+    constant = project_with(ann, [sevens, sevens])
     expect plan_of(ann, constant).settled
-    post_series(ann, "{constant}/runs/b", 2_000, 2_001, _ => 8)
+    expect post(ann, "{constant}/runs/b", 0, [(20_000, 8.0)]).status() == 200
     expect restart(ann, "{constant}/runs/b", 1, 19_990).status() == 201
     expect plan_of(ann, constant).settled
 
-    varied = project_of_series(ann, _ => 7, i => if i == 0 { 8 } else { 7 })
+    varied = project_with(ann, [sevens, series_of(2_000, i => if i == 0 { 8 } else { 7 })])
     expect of_each_run(ann, varied, "trimmed") == ["0", "22"]
     expect of_each_run(ann, varied, "warmed_up") == ["true", "false"]
     expect obstacles(ann, varied) == `["warming_up"]`
@@ -1269,7 +1213,7 @@ test "constant runs settle, unless a value that survives was different" {
 test "tightening a target keeps the fields that weren't sent, until it's removed" {
   with_server(() => {
     ann = sign_up("ann")
-    project = project_of_series(ann, series_a, series_b)
+    project = project_with(ann, [series_a, series_b])
     path = "{project}/targets/e"
     _ = ann.put(path, `{"max_error":2,"tolerance":5,"min_blocks":30,"min_runs":5}`)
     tightened = `{"max_error":1,"tolerance":5,"min_blocks":30,"min_runs":5}`
@@ -1291,19 +1235,23 @@ test "tightening a target keeps the fields that weren't sent, until it's removed
   })
 }
 
+// These begin where series A and B end.
+const late_a = with_steps(series_a, step => 20_000 + step)
+const late_b = with_steps(series_b, step => 20_000 + step)
+
 test "runs continue until they've posted a quantity that's short of runs" {
   with_server(() => {
     ann = sign_up("ann")
-    project = project_of_series(ann, series_a, series_b)
+    project = project_with(ann, [series_a, series_b])
     set_target(ann, project, "f", 2.0)
     expect advice(ann, project) == ["a: continue", "b: continue", "add_runs f"]
     _ = set_budget(ann, project, 50_000)
     expect advice(ann, project)
       == ["a: continue until 50000", "b: continue until 50000", "add_runs f"]
 
-    post_series(ann, "{project}/runs/a", 2_000, 4_000, i => series_a(i - 2_000), ["f"])
+    expect post(ann, "{project}/runs/a", 0, late_a, ["f"]).status() == 200
     expect advice(ann, project) == ["a: wait", "b: continue until 50000", "add_runs f"]
-    post_series(ann, "{project}/runs/b", 2_000, 4_000, i => series_b(i - 2_000), ["f"])
+    expect post(ann, "{project}/runs/b", 0, late_b, ["f"]).status() == 200
     expect plan_of(ann, project).settled and advice(ann, project) == ["a: stop", "b: stop"]
   })
 }
@@ -1311,16 +1259,16 @@ test "runs continue until they've posted a quantity that's short of runs" {
 test "a quantity that's short of runs doesn't wake a copy, and one that has enough wakes nobody" {
   with_server(() => {
     ann = sign_up("ann")
-    project = project_of_series(ann, series_a, series_b)
+    project = project_with(ann, [series_a, series_b])
     set_target(ann, project, "f", 2.0)
-    post_series(ann, start_run(ann, project, "c"), 0, 300, series_a)
+    expect post(ann, start_run(ann, project, "c"), 0, series_a[..300]).status() == 200
     expect advice(ann, project)
       == ["a: continue", "b: continue", "c: wait, e at 3290", "add_runs f", "exclude_copy c"]
     _ = exclude(ann, "{project}/runs/c", "reused seed")
     expect advice(ann, project) == ["a: continue", "b: continue", "c: stop", "add_runs f"]
 
     set_target(ann, project, "f", 2.0, min_runs: 1)
-    post_series(ann, "{project}/runs/a", 2_000, 2_100, i => series_a(i - 2_000), ["f"])
+    expect post(ann, "{project}/runs/a", 0, late_a[..100], ["f"]).status() == 200
     expect advice(ann, project) == ["a: continue until 21650, f at 21650", "b: wait", "c: stop"]
   })
 }
@@ -1439,9 +1387,9 @@ table Output | size: Int {
   nothing    | 0
 }
 
-fn Output.values(self, seed: u64) -> List<Int> {
+fn Output.points(self, seed: u64) -> List<Point> {
   noise = signals.noise(if self is :shared { 0 } else { seed }, @size, 0.0)
-  List.filled_by(@size, i => {
+  series_of(@size, i => {
     value = (noise[i] * if self is :noisy { 100.0 } else { 20.0 }).to_int() else panic("it's small")
     value + if self is :offset { 9 } else if self is :rising { i } else { 0 }
   })
@@ -1497,8 +1445,8 @@ fn expect_plain_plan(drawn: DrawnProject) {
       path = start_run(ann, project, run_names[i])
       for j, output in run.outputs {
         if output is :nothing { continue }
-        values = output.values(u64(1 + 2 * i + j))
-        post_series(ann, path, 0, values.size, at => values[at], ["q{j}"])
+        points = output.points(u64(1 + 2 * i + j))
+        expect post(ann, path, 0, points, ["q{j}"]).status() == 200
       }
 
       if run.restarts_at is some(it) { expect restart(ann, path, 1, it.step).status() == 201 }
@@ -1521,14 +1469,14 @@ fn expect_plain_plan(drawn: DrawnProject) {
 
 // Plays a job that asks for its plan after each stretch, until it has nothing left to do. Returns
 // the last step that it posted.
-fn follow_plan(job: TestClient, run: Str, value: fn(Int) -> Int) -> Int {
+fn follow_plan(job: TestClient, run: Str, output: [Point]) -> Int {
   var posted = 0
   loop {
     entry = json.decode<EntrySeen>(job.get("{run}/plan").body)
     if entry.action != "continue" { return 10 * (posted - 1) }
     end = entry.until_step.map(step => step / 10 + 1) else (posted + 100)
     expect end > posted
-    post_series(job, run, posted, end, value)
+    expect post(job, run, 0, output[posted..end]).status() == 200
     posted = end
   }
 }
@@ -1542,7 +1490,8 @@ test "jobs that follow their plans at once bring a project to settle" {
     runs = run_names[..3].map(name => start_run(ann, project, name))
     _ = simulate(only: [], () => tasks.map_index(3, i => {
       noise = signals.noise(u64(i), 5_000, 0.5)
-      follow_plan(ann, runs[i], at => (20.0 * noise[at]).to_int() else panic("it's small"))
+      output = series_of(noise.size, at => (20.0 * noise[at]).to_int() else panic("it's small"))
+      follow_plan(ann, runs[i], output)
     }))
 
     expect advice(ann, project) == ["a: stop", "b: stop", "c: stop"]
@@ -1557,22 +1506,22 @@ test "jobs that never agree end at the budget, and a lead is told" {
     set_target(ann, project, "e", 2.0)
     _ = set_budget(ann, project, 25_005)
     (a, b) = (start_run(ann, project, "a"), start_run(ann, project, "b"))
-    post_series(ann, a, 0, 2_000, series_a)
-    expect follow_plan(ann, b, i => series_b(i) + 50) == 25_000
-    expect follow_plan(ann, a, series_a) == 25_000
+    expect post(ann, a, 0, series_a).status() == 200
+    expect follow_plan(ann, b, with_values(residues(3, 5_000), it => it + 50.0)) == 25_000
+    expect follow_plan(ann, a, residues(2, 5_000)) == 25_000
     expect advice(ann, project).last_items(2) == ["raise_budget a", "raise_budget b"]
   })
 }
 
 // Starts a project whose runs a and b have posted series A and B as e, each value changed like
 // this.
-fn system_of(lead: TestClient, change: readonly fn(Int) -> Int) -> Text {
-  project_of_series(lead, i => change(series_a(i)), i => change(series_b(i)))
+fn system_of(lead: TestClient, change: fn(F64) -> F64) -> Text {
+  project_with(lead, [with_values(series_a, change), with_values(series_b, change)])
 }
 
 // Returns the paths of Protein and of its reference, Water.
 fn protein_and_water(lead: TestClient) -> (Text, Text) {
-  (protein, water) = (system_of(lead, it => 2 * it), system_of(lead, it => it))
+  (protein, water) = (system_of(lead, it => 2.0 * it), system_of(lead, it => it))
   expect set_reference(lead, protein, water).status() == 200
   (protein, water)
 }
@@ -1620,7 +1569,7 @@ fn reports_and_plan(client: TestClient, project: Str) -> List<Text> {
 test "a reference adds a difference to a project's reports, and changes nothing else" {
   with_server(() => {
     ann = sign_up("ann")
-    (protein, water) = (system_of(ann, it => 2 * it), system_of(ann, it => it))
+    (protein, water) = (system_of(ann, it => 2.0 * it), system_of(ann, it => it))
     parts = [protein, water].map(project => comparison(ann, "{project}/report").quantities[0])
     expect parts.map(it => rounded(it.mean, it.standard_error))
       == ["100.0296 ± 0.9310", "50.0148 ± 0.4655"]
@@ -1678,15 +1627,17 @@ test "a difference needs a mean on both sides, and its error needs both errors" 
   with_server(() => {
     ann = sign_up("ann")
     (protein, water) = protein_and_water(ann)
-    post_series(ann, "{protein}/runs/a", 0, 2_000, i => 2 * series_a(i), ["f"])
-    post_series(ann, "{protein}/runs/b", 0, 2_000, i => 2 * series_b(i), ["f"])
-    post_series(ann, "{water}/runs/a", 0, 2_000, series_a, ["g"])
-    post_series(ann, "{water}/runs/b", 0, 2_000, series_b, ["g"])
+    for (run, points) in [("a", series_a), ("b", series_b)] {
+      doubled = with_values(points, it => 2.0 * it)
+      expect post(ann, "{protein}/runs/{run}", 0, doubled, ["f"]).status() == 200
+      expect post(ann, "{water}/runs/{run}", 0, points, ["g"]).status() == 200
+    }
+
     set_target(ann, water, "f", 2.0)
     expect differences(ann, protein) == [protein_less_water, "f: none"]
     expect ann.get("{protein}/report/g").status() == 404
 
-    post_series(ann, start_run(ann, water, "c"), 0, 1, _ => 40, ["f"])
+    expect post(ann, start_run(ann, water, "c"), 0, [(0, 40.0)], ["f"]).status() == 200
     expect differences(ann, protein) == [protein_less_water, "f: 60.0296, unsettled"]
   })
 }
@@ -1698,7 +1649,7 @@ test "the reference's own reference plays no part, even if they name each other"
     _ = set_reference(ann, water, protein)
     expect differences(ann, water) == ["e: -50.0148 ± 1.0408, settled"]
     expect differences(ann, protein) == [protein_less_water]
-    _ = set_reference(ann, water, system_of(ann, it => it + 7))
+    _ = set_reference(ann, water, system_of(ann, it => it + 7.0))
     expect differences(ann, water) == ["e: -7.0000 ± 0.6583, settled"]
     expect differences(ann, protein) == [protein_less_water]
   })
@@ -1708,7 +1659,7 @@ test "a new reference replaces the old, and outlasts a crash until it's removed"
   with_server(() => {
     ann = sign_up("ann")
     (protein, _) = protein_and_water(ann)
-    _ = set_reference(ann, protein, system_of(ann, it => it + 7))
+    _ = set_reference(ann, protein, system_of(ann, it => it + 7.0))
     kill()
     start([])
     expect differences(ann, protein) == ["e: 43.0148 ± 1.0408, settled"]
@@ -1723,7 +1674,7 @@ test "both projects' people see a difference, and only a lead who has logged in 
   with_server(() => {
     ann = sign_up("ann")
     (protein, water) = protein_and_water(ann)
-    salt = system_of(ann, it => it + 7)
+    salt = system_of(ann, it => it + 7.0)
     bo = add_scientist(ann, protein, "bo")
     _ = set_role(ann, water, "bo", "scientist")
     for client in [bo, job_with(create_key(bo), "bo's job")] {
@@ -1775,8 +1726,8 @@ fn project_drawn_as(lead: TestClient, quantities: [DrawnQuantity], seed: Int) ->
   for j, quantity in quantities {
     for i, output in quantity.outputs {
       if output is :nothing { continue }
-      values = output.values(u64(seed + 2 * i + j))
-      post_series(lead, runs[i], 0, values.size, at => values[at], ["q{j}"])
+      points = output.points(u64(seed + 2 * i + j))
+      expect post(lead, runs[i], 0, points, ["q{j}"]).status() == 200
     }
 
     if quantity.target is some((it, min_runs)) {
@@ -1827,7 +1778,7 @@ test "a report that's read as the reference is replaced has the difference from 
   with_server(() => {
     ann = sign_up("ann")
     (protein, water) = protein_and_water(ann)
-    salt = system_of(ann, it => it + 7)
+    salt = system_of(ann, it => it + 7.0)
     replies = simulate(only: [], () => tasks.map_index(3, i => match i {
       0 => ann.get("{protein}/report")
       1 => set_reference(ann, protein, salt)
