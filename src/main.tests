@@ -6,6 +6,10 @@ import server/request_search
 import server/rules
 import server/scenarios { Reply, TestClient, anonymous, as_user, day, kill, start, wait }
 import server/two_worlds
+import ./scenes/helpers/replies {
+  DifferenceSeen, EntrySeen, NeedSeen, PlanSeen, QuantitySeen, ReportSeen, RunSeen, Stored,
+  TargetSeen, TaskSeen, advice, obstacles, plan_of, report_of, rounded, stored_values,
+}
 import ./scenes/helpers/requests {
   Point, add_scientist, create_key, exclude, id_of, job_with, log_in, post, restart, set_budget,
   set_reference, set_role, set_target, sign_up, start_project, start_run, with_server,
@@ -16,12 +20,6 @@ import ./scenes/helpers/samples {
 import ./signals
 
 with scenarios
-
-data Stored is json.Json { attempt: Int, step: Int, value: F64, abandoned: Bool }
-
-fn stored_values(client: TestClient, run: Str) -> List<Stored> {
-  json.decode<List<Stored>>(client.get("{run}/measurements/e?limit=10000").json_at("measurements"))
-}
 
 test "a project is made once for each idempotency key, even across a crash" {
   with_server(() => {
@@ -635,10 +633,6 @@ fn energies_near(level: F64, seed: u64) -> List<Point> {
   List.filled_by(values.size, i => (10 * (i + 1), level + values[i]))
 }
 
-fn obstacles(client: TestClient, project: Str) -> Text {
-  client.get("{project}/report/e").json_at("quantities.0.obstacles")
-}
-
 test "a quantity settles only while its runs agree and have enough blocks" {
   with_server(() => {
     ann = sign_up("ann")
@@ -646,26 +640,26 @@ test "a quantity settles only while its runs agree and have enough blocks" {
     runs = ["r1", "r2", "r3"].map(name => start_run(ann, project, name))
     expect ann.get("{project}/report/e").status() == 404
     _ = post(ann, runs[0], 0, energies_near(-50.0, 1))
-    expect obstacles(ann, project) == `["no_target"]`
+    expect obstacles(ann, project) == ["no_target"]
     _ = ann.put("{project}/targets/e", `{"max_error":0.5,"tolerance":0.5}`)
-    expect obstacles(ann, project) == `["too_few_runs"]`
+    expect obstacles(ann, project) == ["too_few_runs"]
     _ = post(ann, runs[1], 0, energies_near(-50.0, 2))
     expect ann.get("{project}/report/e").json_at("quantities.0.settled") == "true"
 
     _ = post(ann, runs[2], 0, energies_near(-49.0, 3))
-    expect obstacles(ann, project) == `["runs_disagree"]`
+    expect obstacles(ann, project) == ["runs_disagree"]
     _ = exclude(ann, runs[2], "wrong salt")
     excused = ann.get("{project}/report/e")
     expect excused.json_at("settled") == "true"
       and excused.text_at("excluded_runs.r3") == "wrong salt"
     _ = ann.delete("{runs[2]}/exclusion")
-    expect obstacles(ann, project) == `["runs_disagree"]`
+    expect obstacles(ann, project) == ["runs_disagree"]
 
     // The run isn't forgotten when nothing of it survives.
     _ = restart(ann, runs[2], 1, 0)
-    expect obstacles(ann, project) == `["too_few_blocks","error_unknown"]`
+    expect obstacles(ann, project) == ["too_few_blocks", "error_unknown"]
     _ = post(ann, runs[2], 1, energies_near(-50.0, 4))
-    expect obstacles(ann, project) == `[]`
+    expect obstacles(ann, project) == []
   })
 }
 
@@ -750,22 +744,20 @@ test "chance in one run of ten doesn't hold a quantity up, and only the runs tha
       }
     }
 
-    expect obstacles(ann, project) == `[]`
+    expect obstacles(ann, project) == []
 
     // Neither excluded runs nor those that have only posted other quantities count.
     for run in runs[2..] { _ = exclude(ann, run, "wrong salt") }
 
     other = start_run(ann, project, "other")
     _ = post(ann, other, 0, [(1, 3.0)], ["volume"])
-    expect obstacles(ann, project) == `["warming_up","too_few_blocks"]`
+    expect obstacles(ann, project) == ["warming_up", "too_few_blocks"]
   })
 }
 
-data CopySeen is json.Json { run: Text, copy_of: Text? }
-
 // Returns "b copies a" for each such run in the project's report.
 fn copies_in(client: TestClient, project: Str) -> List<Text> {
-  runs = json.decode<List<CopySeen>>(client.get("{project}/report").json_at("quantities.0.runs"))
+  runs = report_of(client, project).quantities[0].runs
   runs.filter_map(it => it.copy_of.map(original => "{it.run} copies {original}"))
 }
 
@@ -773,14 +765,14 @@ test "a copied run keeps a quantity from settling, until a lead excludes it" {
   with_server(() => {
     ann = sign_up("ann")
     project = project_with(ann, [series_a, series_a])
-    expect obstacles(ann, project) == `["runs_identical"]`
+    expect obstacles(ann, project) == ["runs_identical"]
     expect copies_in(ann, project) == ["b copies a"]
     report = ann.get("{project}/report/e")
     expect report.json_at("settled") == "false"
     expect (json.decode<F64>(report.json_at("quantities.0.mean")) - 50.0245).abs() < 1e-9
 
     _ = post(ann, start_run(ann, project, "c"), 0, series_b)
-    expect obstacles(ann, project) == `["runs_identical"]`
+    expect obstacles(ann, project) == ["runs_identical"]
     _ = exclude(ann, "{project}/runs/b", "reused seed")
     expect ann.get("{project}/report").json_at("settled") == "true"
   })
@@ -802,7 +794,7 @@ test "a copy that restarts is one until it takes its own way" {
     _ = restart(ann, "{project}/runs/b", 1, 990)
     expect copies_in(ann, project) == ["b copies a"]
     _ = post(ann, "{project}/runs/b", 1, series_b[100..])
-    expect copies_in(ann, project).is_empty() and obstacles(ann, project) == `[]`
+    expect copies_in(ann, project).is_empty() and obstacles(ann, project) == []
   })
 }
 
@@ -816,7 +808,7 @@ test "a run is only a copy once its values have changed 20 times" {
 
     sevens = series_of(2_000, _ => 7)
     constant = project_with(ann, [sevens, sevens])
-    expect copies_in(ann, constant).is_empty() and obstacles(ann, constant) == `[]`
+    expect copies_in(ann, constant).is_empty() and obstacles(ann, constant) == []
   })
 }
 
@@ -895,7 +887,7 @@ test "a report names the same copies as a plain model" (drawn: DrawnRuns, has_ta
 
     expected = plain_copies(counted)
     expect copies_in(ann, project) == expected
-    expect obstacles(ann, project).contains("runs_identical") == not expected.is_empty()
+    expect obstacles(ann, project).has("runs_identical") == not expected.is_empty()
   })
 }
 
@@ -906,10 +898,6 @@ type Move = post(Pair, Pair, Slot) | restart(Pair, Slot) | exclude(Pair) | inclu
 type Moves = List<Move> where it.size <= 16
 
 data Line { run: Pair, quantity: Pair, step: Int, value: F64, survives: Bool }
-
-data RunSeen is json.Json { run: Text, abandoned: Int, trimmed: Int, averaged: Int, mean: F64? }
-
-data QuantitySeen is json.Json { quantity: Text, runs: List<RunSeen> }
 
 // The model is one list of all that was posted, in which a restart marks what it abandons.
 test "a report agrees with a plain model of several runs and quantities" (moves: Moves) {
@@ -949,7 +937,7 @@ test "a report agrees with a plain model of several runs and quantities" (moves:
       }
     }
 
-    seen = json.decode<List<QuantitySeen>>(ann.get("{project}/report").json_at("quantities"))
+    seen = report_of(ann, project).quantities
     quantities = Pair.all.filter(quantity => lines.any(line => line.quantity == quantity))
     expect seen.map(it => it.quantity) == quantities.map(quantity => "{quantity.name}")
     for i, quantity in quantities {
@@ -972,35 +960,6 @@ fn expect_run(seen: RunSeen, posted: [Line]) {
     some(mean) => expect (mean - kept.sum(line => line.value) / F64(kept.size)).abs() < 1e-9
     none => expect history.is_empty()
   }
-}
-
-data NeedSeen is json.Json { quantity: Text, step: Int? }
-data EntrySeen is json.Json { run: Text, action: Text, needs: List<NeedSeen>, until_step: Int? }
-data TaskSeen is json.Json { task: Text, quantity: Text? = none, run: Text? = none }
-
-data PlanSeen is json.Json {
-  settled: Bool,
-  max_step: Int?,
-  runs: List<EntrySeen>,
-  tasks: List<TaskSeen>,
-}
-
-fn plan_of(client: TestClient, project: Str) -> PlanSeen {
-  json.decode_strict<PlanSeen>(client.get("{project}/plan").body)
-}
-
-// Returns a line for each run, as in "b: continue until 3290, e at 3290", and then for each task.
-fn advice(client: TestClient, project: Str) -> List<Text> {
-  plan = plan_of(client, project)
-  entries = plan.runs.map(entry => {
-    until = entry.until_step.map(step => " until {step}") else ""
-    needs =
-      entry.needs.map(need => ", {need.quantity}{need.step.map(step => " at {step}") else ""}")
-    "{entry.run}: {entry.action}{until}{needs.join("")}"
-  })
-
-  entries
-    + plan.tasks.map(it => "{it.task}{(it.quantity else it.run).map(name => " {name}") else ""}")
 }
 
 const b_goes_on =
@@ -1149,15 +1108,6 @@ test "steps past the budget are still accepted and averaged" {
   })
 }
 
-// Returns this field of each run in the report on e.
-fn of_each_run(client: TestClient, project: Str, field: Str) -> List<Text> {
-  report = client.get("{project}/report/e")
-  List.filled_by(
-    report.int_at("quantities.0.runs.size"),
-    i => report.json_at("quantities.0.runs.{i}.{field}"),
-  )
-}
-
 test "a contact that's only made early isn't settled at zero" {
   with_server(() => {
     ann = sign_up("ann")
@@ -1167,11 +1117,10 @@ test "a contact that's only made early isn't settled at zero" {
     ])
 
     expect ann.put("{project}/targets/e", `{"max_error":0.01,"tolerance":0.05}`).status() == 200
-    part = comparison(ann, "{project}/report").quantities[0]
+    part = report_of(ann, project).quantities[0]
     expect part.mean == 0.0 and part.standard_error == 0.0
-    expect of_each_run(ann, project, "trimmed") == ["865", "906"]
-    expect of_each_run(ann, project, "warmed_up") == ["false", "false"]
-    expect obstacles(ann, project) == `["warming_up"]`
+    expect part.runs.map(run => (run.trimmed, run.warmed_up)) == [(865, false), (906, false)]
+    expect obstacles(ann, project) == ["warming_up"]
     expect advice(ann, project) == ["a", "b"].map(run => "{run}: continue until 39990, e at 39990")
   })
 }
@@ -1181,14 +1130,15 @@ test "a run that freezes holds its quantity up, until it restarts from before th
     ann = sign_up("ann")
     freezing = series_b[..800] + with_values(series_b[800..], _ => 48.0)
     project = project_with(ann, [series_a, freezing])
-    expect comparison(ann, "{project}/report").quantities[0].mean?.to_fixed(5) == "49.01225"
-    expect obstacles(ann, project) == `["warming_up"]`
-    expect of_each_run(ann, project, "warmed_up") == ["true", "false"]
+    frozen = report_of(ann, project).quantities[0]
+    expect frozen.mean?.to_fixed(5) == "49.01225"
+    expect obstacles(ann, project) == ["warming_up"]
+    expect frozen.runs.map(run => run.warmed_up) == [true, false]
     expect advice(ann, project) == ["a: wait", "b: continue until 39990, e at 39990"]
 
     expect restart(ann, "{project}/runs/b", 1, 7_990).status() == 201
     expect post(ann, "{project}/runs/b", 1, series_b[800..]).status() == 200
-    part = comparison(ann, "{project}/report").quantities[0]
+    part = report_of(ann, project).quantities[0]
     expect part.settled and rounded(part.mean, part.standard_error) == "50.0148 ± 0.4655"
   })
 }
@@ -1204,9 +1154,9 @@ test "constant runs settle, unless a value that survives was different" {
     expect plan_of(ann, constant).settled
 
     varied = project_with(ann, [sevens, series_of(2_000, i => if i == 0 { 8 } else { 7 })])
-    expect of_each_run(ann, varied, "trimmed") == ["0", "22"]
-    expect of_each_run(ann, varied, "warmed_up") == ["true", "false"]
-    expect obstacles(ann, varied) == `["warming_up"]`
+    runs = report_of(ann, varied, "e").quantities[0].runs
+    expect runs.map(run => (run.trimmed, run.warmed_up)) == [(0, true), (22, false)]
+    expect obstacles(ann, varied) == ["warming_up"]
   })
 }
 
@@ -1222,7 +1172,7 @@ test "tightening a target keeps the fields that weren't sent, until it's removed
     kill()
     start([])
     expect ann.get("{project}/targets").json_at("targets.e") == tightened
-    expect obstacles(ann, project) == `["too_few_runs"]`
+    expect obstacles(ann, project) == ["too_few_runs"]
     expect advice(ann, project) == ["a: wait", "b: wait", "add_runs e"]
 
     expect ann.put(path, `{"max_error":1,"tolerance":5,"min_runs":2}`).int_at("min_blocks") == 30
@@ -1273,38 +1223,8 @@ test "a quantity that's short of runs doesn't wake a copy, and one that has enou
   })
 }
 
-data RunFigures is json.Json {
-  run: Text,
-  copy_of: Text?,
-  trimmed: Int,
-  averaged: Int,
-  first_step: Int?,
-  last_step: Int?,
-  warmed_up: Bool,
-  standard_error: F64?,
-  block_size: Int?,
-  blocks: Int,
-}
-
-data TargetFigures is json.Json { max_error: F64, tolerance: F64, min_blocks: Int, min_runs: Int }
-
-data Figures is json.Json {
-  quantity: Text,
-  obstacles: List<Text>,
-  standard_error: F64?,
-  spread: F64?,
-  target: TargetFigures?,
-  runs: List<RunFigures>,
-}
-
-data ReportSeen is json.Json {
-  settled: Bool,
-  quantities: List<Figures>,
-  excluded_runs: Map<Text, Text>,
-}
-
 // Returns every number of values that applies to the run before the runs are taken together.
-fn plain_wants(run: RunFigures, part: Figures, target: TargetFigures) -> List<F64> {
+fn plain_wants(run: RunSeen, part: QuantitySeen, target: TargetSeen) -> List<F64> {
   error = run.standard_error else return [F64(run.trimmed + run.averaged)]
   var wants = List<F64>()
   if not run.warmed_up { wants.push(F64(run.trimmed + run.averaged)) }
@@ -1317,7 +1237,7 @@ fn plain_wants(run: RunFigures, part: Figures, target: TargetFigures) -> List<F6
 }
 
 // Returns the run's need, and the step of its next value.
-fn plain_need(name: Str, part: Figures) -> (NeedSeen, Int?)? {
+fn plain_need(name: Str, part: QuantitySeen) -> (NeedSeen, Int?)? {
   (target, run) = (try part.target, try part.runs.first_where(it => it.run == name))
   var wants = plain_wants(run, part, target)
   others = part.obstacles.count(it => it != "error_too_large" and it != "runs_disagree")
@@ -1526,33 +1446,13 @@ fn protein_and_water(lead: TestClient) -> (Text, Text) {
   (protein, water)
 }
 
-data DifferenceSeen is json.Json { mean: F64, standard_error: F64?, settled: Bool }
-
-data Compared is json.Json {
-  quantity: Text,
-  settled: Bool,
-  mean: F64?,
-  standard_error: F64?,
-  difference: DifferenceSeen?,
-}
-
-data Comparison is json.Json { reference: Text?, quantities: List<Compared> }
-
-fn comparison(client: TestClient, path: Str) -> Comparison {
-  json.decode<Comparison>(client.get(path).body)
-}
-
-fn rounded(mean: F64?, error: F64?) -> Text {
-  [mean, error].filter_map(it => it?.to_fixed(4)).join(" ± ")
-}
-
 // Returns a line for each quantity, as in "e: 50.0148 ± 1.0408, settled". Its own report has to
 // agree with the project's.
 fn differences(client: TestClient, project: Str) -> List<Text> {
-  whole = comparison(client, "{project}/report")
+  whole = report_of(client, project)
   whole.quantities.map(part => {
-    expect comparison(client, "{project}/report/{part.quantity}")
-      == Comparison { reference: whole.reference, quantities: [part] }
+    own = report_of(client, project, part.quantity)
+    expect own.reference == whole.reference and own.quantities == [part]
     it = part.difference else return "{part.quantity}: none"
     verdict = if it.settled { "settled" } else { "unsettled" }
     "{part.quantity}: {rounded(it.mean, it.standard_error)}, {verdict}"
@@ -1570,7 +1470,7 @@ test "a reference adds a difference to a project's reports, and changes nothing 
   with_server(() => {
     ann = sign_up("ann")
     (protein, water) = (system_of(ann, it => 2.0 * it), system_of(ann, it => it))
-    parts = [protein, water].map(project => comparison(ann, "{project}/report").quantities[0])
+    parts = [protein, water].map(project => report_of(ann, project).quantities[0])
     expect parts.map(it => rounded(it.mean, it.standard_error))
       == ["100.0296 ± 0.9310", "50.0148 ± 0.4655"]
     before = [protein, water].map(project => reports_and_plan(ann, project))
@@ -1664,7 +1564,7 @@ test "a new reference replaces the old, and outlasts a crash until it's removed"
     start([])
     expect differences(ann, protein) == ["e: 43.0148 ± 1.0408, settled"]
     expect ann.delete("{protein}/reference").status() == 204
-    expect comparison(ann, "{protein}/report").reference is none
+    expect report_of(ann, protein).reference is none
     expect differences(ann, protein) == ["e: none"]
     expect ann.delete("{protein}/reference").status() == 404
   })
@@ -1739,7 +1639,7 @@ fn project_drawn_as(lead: TestClient, quantities: [DrawnQuantity], seed: Int) ->
 }
 
 // The model does by hand what a scientist would, with the two reports side by side.
-fn plain_difference(own: Compared, reference: Comparison) -> DifferenceSeen? {
+fn plain_difference(own: QuantitySeen, reference: ReportSeen) -> DifferenceSeen? {
   other = try reference.quantities.first_where(it => it.quantity == own.quantity)
   errors = [own.standard_error, other.standard_error].filter_map(it => it)
   DifferenceSeen {
@@ -1756,15 +1656,16 @@ test "projects that name each other get the differences of a plain model" (drawn
   with_server(() => {
     ann = sign_up("ann")
     projects = List.filled_by(2, i => project_drawn_as(ann, drawn[i], seed: 1 + 4 * i))
-    alone = projects.map(project => comparison(ann, "{project}/report"))
+    alone = projects.map(project => report_of(ann, project))
     plans = projects.map(project => plan_of(ann, project))
     for i, project in projects { _ = set_reference(ann, project, projects[1 - i]) }
 
     for i, project in projects {
-      expect comparison(ann, "{project}/report") == Comparison {
+      expect report_of(ann, project) == ReportSeen {
+        ..alone[i],
         reference: id_of(projects[1 - i]),
         quantities: alone[i].quantities.map(part => {
-          Compared { ..part, difference: plain_difference(part, alone[1 - i]) }
+          QuantitySeen { ..part, difference: plain_difference(part, alone[1 - i]) }
         }),
       }
 
@@ -1786,7 +1687,7 @@ test "a report that's read as the reference is replaced has the difference from 
     }))
 
     expect replies.map(reply => reply.status()) == [200, 200, 204]
-    seen = json.decode<Comparison>(replies[0].body)
+    seen = json.decode<ReportSeen>(replies[0].body)
     mean = seen.quantities[0].difference?.mean.to_fixed(4)
     expect (seen.reference is none and mean is none)
       or (seen.reference == id_of(water) and mean == "50.0148")
@@ -1805,7 +1706,7 @@ test "the largest and smallest values still have a difference" {
     }
 
     _ = set_reference(ann, high, low)
-    seen = comparison(ann, "{high}/report").quantities[0].difference else panic("both have means")
+    seen = report_of(ann, high).quantities[0].difference else panic("both have means")
     expect (seen.mean / 1e100).to_fixed(4) == "1.0000"
     expect seen.standard_error.map(it => (it / 1e100).to_fixed(4)) == "0.7071"
   })
