@@ -6,6 +6,8 @@ import server/request_search
 import server/rules
 import server/scenarios { Reply, TestClient, anonymous, as_user, day, kill, start, wait }
 import server/two_worlds
+import ./signals
+import ./scenes/helpers/drawn_projects { FewRuns, Output, Outputs, Targets, project_drawn_as }
 import ./scenes/helpers/replies {
   DifferenceSeen, EntrySeen, NeedSeen, PlanSeen, QuantitySeen, ReportSeen, RunSeen, Stored,
   TargetSeen, TaskSeen, advice, obstacles, plan_of, report_of, rounded, stored_values,
@@ -15,9 +17,9 @@ import ./scenes/helpers/requests {
   set_reference, set_role, set_target, sign_up, start_project, start_run, with_server,
 }
 import ./scenes/helpers/samples {
-  project_with, ramp, residues, run_names, series_a, series_b, series_of, with_steps, with_values,
+  Stride, project_with, ramp, residues, run_names, series_a, series_b, series_of, with_steps,
+  with_values,
 }
-import ./signals
 
 with scenarios
 
@@ -292,13 +294,14 @@ test "a target that would mean nothing is refused, whether or not there's one al
   })
 }
 
-// Each range has its field's default in it.
+// This lies on both sides of `min_blocks`' default.
 type FewBlocks = Int where 19 <= it <= 21
-type FewRuns = Int where 1 <= it <= 3
+
+type WholeMargin = Int where 1 <= it <= 3
 
 data TargetSent is json.Json {
-  max_error: Stride,
-  tolerance: Stride,
+  max_error: WholeMargin,
+  tolerance: WholeMargin,
   min_blocks: FewBlocks?,
   min_runs: FewRuns?,
 }
@@ -573,7 +576,6 @@ test "whatever fails, what was acknowledged is kept, and a retry stores nothing 
 
 // Batches are large enough, and overlap enough, to split pages in the middle.
 type Hundreds = Int where 0 <= it <= 4
-type Stride = Int where 1 <= it <= 3
 type Action = post(Hundreds, Stride) | post_late(Hundreds, Stride) | restart(Hundreds) | crash
 type Actions = List<Action> where it.size <= 12
 
@@ -1295,33 +1297,6 @@ fn plain_plan(report: ReportSeen, names: [Text], max_step: Int?) -> PlanSeen {
   PlanSeen { settled: report.settled, max_step, runs, tasks: ordered }
 }
 
-// What a run has posted of one quantity. Two runs that post the `shared` series are copies.
-table Output | size: Int {
-  steady     | 600
-  short      | 200
-  single     | 1
-  offset     | 600
-  noisy      | 600
-  rising     | 200
-  shared     | 600
-  nothing    | 0
-}
-
-fn Output.points(self, seed: u64) -> List<Point> {
-  noise = signals.noise(if self is :shared { 0 } else { seed }, @size, 0.0)
-  series_of(@size, i => {
-    value = (noise[i] * if self is :noisy { 100.0 } else { 20.0 }).to_int() else panic("it's small")
-    value + if self is :offset { 9 } else if self is :rising { i } else { 0 }
-  })
-}
-
-table Strictness | max_error: F64 {
-  lax            | 8.0
-  usual          | 2.0
-  strict         | 0.5
-  hopeless       | 1e-100
-}
-
 // These lie on both sides of the steps that follow the outputs' last ones.
 table Limit | step: Int {
   zero      | 0
@@ -1332,8 +1307,8 @@ table Limit | step: Int {
   far       | 9_000
 }
 
-data PlannedRun { outputs: [Output; 2], restarts_at: Limit?, is_excluded: Bool }
-data DrawnProject { runs: [PlannedRun; 3], targets: [(Strictness, Stride)?; 2], budget: Limit? }
+data PlannedRun { outputs: Outputs, restarts_at: Limit?, is_excluded: Bool }
+data DrawnProject { runs: [PlannedRun; 3], targets: Targets, budget: Limit? }
 
 test "a plan agrees with a plain model of its report" (drawn: DrawnProject) {
   set_time_limit(5m)
@@ -1360,26 +1335,16 @@ test "a plan agrees with the model, whichever runs have posted a second quantity
 fn expect_plain_plan(drawn: DrawnProject) {
   with_server(() => {
     ann = sign_up("ann")
-    project = start_project(ann)
-    for i, run in reverse drawn.runs {
-      path = start_run(ann, project, run_names[i])
-      for j, output in run.outputs {
-        if output is :nothing { continue }
-        points = output.points(u64(1 + 2 * i + j))
-        expect post(ann, path, 0, points, ["q{j}"]).status() == 200
-      }
-
+    project = project_drawn_as(ann, drawn.runs.map(run => run.outputs), drawn.targets, seed: 1)
+    for i, run in drawn.runs {
+      path = "{project}/runs/{run_names[i]}"
       if run.restarts_at is some(it) { expect restart(ann, path, 1, it.step).status() == 201 }
       if run.is_excluded { expect exclude(ann, path, "slow").status() == 200 }
     }
 
     if drawn.budget is some(it) { expect set_budget(ann, project, it.step).status() == 200 }
-    for j, target in drawn.targets {
-      if target is some((it, min_runs)) { set_target(ann, project, "q{j}", it.max_error, min_runs) }
-    }
 
-    report = json.decode<ReportSeen>(ann.get("{project}/report").body)
-    expected = plain_plan(report, run_names[..3], drawn.budget?.step)
+    expected = plain_plan(report_of(ann, project), run_names[..3], drawn.budget?.step)
     expect plan_of(ann, project) == expected
     for entry in expected.runs {
       expect json.decode<EntrySeen>(ann.get("{project}/runs/{entry.run}/plan").body) == entry
@@ -1617,27 +1582,6 @@ test "someone only sees a difference while they belong to the reference, even if
   })
 }
 
-// What a project's two runs have posted of one quantity, and its target.
-data DrawnQuantity { outputs: [Output; 2], target: (Strictness, Stride)? }
-
-fn project_drawn_as(lead: TestClient, quantities: [DrawnQuantity], seed: Int) -> Text {
-  project = start_project(lead)
-  runs = run_names[..2].map(name => start_run(lead, project, name))
-  for j, quantity in quantities {
-    for i, output in quantity.outputs {
-      if output is :nothing { continue }
-      points = output.points(u64(seed + 2 * i + j))
-      expect post(lead, runs[i], 0, points, ["q{j}"]).status() == 200
-    }
-
-    if quantity.target is some((it, min_runs)) {
-      set_target(lead, project, "q{j}", it.max_error, min_runs)
-    }
-  }
-
-  project
-}
-
 // The model does by hand what a scientist would, with the two reports side by side.
 fn plain_difference(own: QuantitySeen, reference: ReportSeen) -> DifferenceSeen? {
   other = try reference.quantities.first_where(it => it.quantity == own.quantity)
@@ -1649,13 +1593,17 @@ fn plain_difference(own: QuantitySeen, reference: ReportSeen) -> DifferenceSeen?
   }
 }
 
-type DrawnPair = [[DrawnQuantity; 2]; 2]
+data DrawnSystem { runs: [Outputs; 2], targets: Targets }
+type DrawnPair = [DrawnSystem; 2]
 
 test "projects that name each other get the differences of a plain model" (drawn: DrawnPair) {
   set_time_limit(5m)
   with_server(() => {
     ann = sign_up("ann")
-    projects = List.filled_by(2, i => project_drawn_as(ann, drawn[i], seed: 1 + 4 * i))
+    projects = List.filled_by(
+      2,
+      i => project_drawn_as(ann, drawn[i].runs, drawn[i].targets, seed: 1 + 4 * i),
+    )
     alone = projects.map(project => report_of(ann, project))
     plans = projects.map(project => plan_of(ann, project))
     for i, project in projects { _ = set_reference(ann, project, projects[1 - i]) }

@@ -19,6 +19,9 @@ pub fn ramp(from: Int, size: Size, stride: Int = 1) -> List<Point> {
   List.filled_by(size, i => (from + i * stride, F64(from + i * stride)))
 }
 
+// The number of steps from one value of a generated series to the next.
+pub type Stride = Int where 1 <= it <= 3
+
 pub fn with_values(points: [Point], change: fn(F64) -> F64) -> List<Point> {
   points.map(((step, value)) => (step, change(value)))
 }
