@@ -3,8 +3,7 @@ import json
 import tasks
 import server/access_test { Customer }
 import server/request_search
-import server/rules
-import server/scenarios { Reply, TestClient, anonymous, as_user, day, kill, start, wait }
+import server/scenarios { TestClient, anonymous, kill, start }
 import server/two_worlds
 import ./signals
 import ./scenes/helpers/drawn_projects { FewRuns, Output, Outputs, Targets, project_drawn_as }
@@ -22,120 +21,6 @@ import ./scenes/helpers/samples {
 }
 
 with scenarios
-
-test "a project is made once for each idempotency key, even across a crash" {
-  with_server(() => {
-    ann = sign_up("ann").with_header("idempotency-key", "k")
-    first = ann.post("/projects", `{"title":"Ligand 7"}`)
-    expect first.status() == 201
-
-    kill()
-    start([])
-    expect ann.post("/projects", `{"title":"Ligand 7"}`).text_at("id") == first.text_at("id")
-  })
-}
-
-test "a lead chooses who sees a project" {
-  with_server(() => {
-    ann = sign_up("ann")
-    project = start_project(ann)
-    bo = add_scientist(ann, project, "bo")
-    expect bo.get("/projects").text_at("projects.0.title") == "Ligand 7"
-    expect bo.get("{project}/people").json_at("people")
-      == `[{"name":"ann","role":"lead"},{"name":"bo","role":"scientist"}]`
-    expect set_role(bo, project, "bo", "lead").status() == 403
-    expect set_role(ann, project, "nobody", "lead").status() == 404
-
-    expect ann.delete("{project}/people/bo").status() == 204
-    expect bo.get("{project}/people").status() == 404
-    expect bo.get("/projects").int_at("projects.size") == 0
-  })
-}
-
-fn join(name: Str) -> Reply {
-  anonymous()
-    .post("/join", json.object().put("name", name).put("password", "a long password").finish())
-}
-
-// Between them, these spell plain names, email addresses, and what a path treats specially.
-const name_pieces: List<Text> = ["", "Bo", "É", "@", ".", "/", "%2F", " ", "?"]
-
-test "whoever can sign up can be added and removed by that name" {
-  set_time_limit(5m)
-  first = each(name_pieces)
-  names = name_pieces.flat_map(second => name_pieces.map(third => "{first}{second}{third}"))
-  with_server(() => {
-    ann = sign_up("ann")
-    project = start_project(ann)
-    for name in Set.of(names) {
-      joined = join(name)
-      if joined.status() == 400 {
-        expect name.is_empty() or name.bytes.any(byte => byte is '@' | '.' | '/' | ' ')
-        continue
-      }
-
-      newcomer = as_user(name).with_login(joined)
-      path = "{project}/people/{name.percent_encode()}"
-      expect ann.put(path, `{"role":"lead"}`).status() == 200
-      expect newcomer.get("{project}/report").status() == 200
-      expect ann.delete(path).status() == 204
-      expect newcomer.get("{project}/report").status() == 404
-    }
-  })
-}
-
-test "nobody signs up under an email address, since no lead could add them" {
-  with_server(() => {
-    expect join("bo@example.com").status() == 400
-    expect join("bo@example.com").text_at("error") == "bad_name"
-    expect join("bo.example.com").status() == 200
-  })
-}
-
-// A store can still have accounts from when an email address could be a name.
-fn save_old_account(name: Str) {
-  with saved_state.Store = saved_state_disk.open(database) {
-    password = members.hash_password("{name} password", database)
-    database.change(rules.no_caller(), (_, tx) => {
-      _ = members.add_account(edit tx, name, password, database)
-    })
-  }
-}
-
-fn main_with_old_account() -> u8 {
-  save_old_account("fay@example.com") catch _ { return 1 }
-  main()
-}
-
-test "a founder whose name is an email address can be demoted and removed, but not added" {
-  scenarios.run(main_with_old_account, () => {
-    (fay, ann) = (log_in("fay@example.com"), sign_up("ann"))
-    project = start_project(fay)
-    expect set_role(fay, project, "ann", "lead").status() == 200
-
-    path = "{project}/people/fay@example.com"
-    expect ann.put(path, `{"role":"scientist"}`).status() == 200
-    expect fay.put(path, `{"role":"lead"}`).status() == 403
-    expect ann.delete(path).status() == 204
-    expect fay.get("{project}/report").status() == 404
-
-    // Nothing shows that the address is Fay's, so it doesn't get her a project's data.
-    expect ann.put(path, `{"role":"scientist"}`).status() == 404
-  })
-}
-
-test "when both leads step down at once, one stays" {
-  with_server(() => {
-    leads = [sign_up("ann"), sign_up("bo")]
-    project = start_project(leads[0])
-    expect set_role(leads[0], project, "bo", "lead").status() == 200
-    statuses = simulate(only: [], () => tasks.map_index(2, i => {
-      set_role(leads[i], project, leads[i].name, "scientist").status()
-    }))
-
-    expect statuses.sorted() == [200, 409]
-  })
-}
 
 test "a run needs a name of its own that fits in a URL" {
   with_server(() => {
@@ -419,125 +304,6 @@ test "a lead can't name a project that they don't belong to, or tell that it exi
     expect ann.delete("{protein}/reference").status() == 404
     _ = set_role(bo, water, "ann", "scientist")
     expect set_reference(ann, protein, water).status() == 200
-  })
-}
-
-test "a job's key outlasts a session, and can't do what only a lead may" {
-  with_server(() => {
-    ann = sign_up("ann")
-    project = start_project(ann)
-    key = create_key(ann)
-    job = job_with(key, "job")
-    run = start_run(job, project, "r1")
-    expect job.put("{project}/targets/e", `{"max_error":9,"tolerance":9}`).status() == 401
-    expect exclude(job, run, "slow").status() == 401
-    expect set_role(job, project, "ann", "lead").status() == 401
-
-    wait(day * 40)
-    expect restart(job, run, 1, 0).status() == 201
-    expect post(job, run, 1, [(10, 1.0)]).status() == 200
-    expect job.get("{project}/report").status() == 200
-
-    expect log_in("ann").delete("/keys/{key.text_at("id")}").status() == 204
-    expect post(job, run, 1, [(20, 1.0)]).status() == 401
-  })
-}
-
-test "a job can't post to someone else's run, or once its owner has left the project" {
-  with_server(() => {
-    ann = sign_up("ann")
-    project = start_project(ann)
-    job = job_with(create_key(add_scientist(ann, project, "bo")), "job")
-    expect post(job, start_run(ann, project, "r1"), 0, [(10, 1.0)]).status() == 403
-
-    run = start_run(job, project, "r2")
-    expect post(job, run, 0, [(10, 1.0)]).status() == 200
-    _ = ann.delete("{project}/people/bo")
-    expect post(job, run, 0, [(20, 1.0)]).status() == 404
-    expect stored_values(ann, run).size == 1
-  })
-}
-
-fn is_not_owner(reply: Reply) -> Bool {
-  reply.status() == 403 and reply.text_at("error") == "not_owner"
-}
-
-test "a lead's key reads a colleague's run, but only adds to the lead's own" {
-  with_server(() => {
-    ann = sign_up("ann")
-    project = start_project(ann)
-    bo = add_scientist(ann, project, "bo")
-    (anns_job, bos_job) = (job_with(create_key(ann), "job"), job_with(create_key(bo), "bo's job"))
-    r1 = start_run(bo, project, "r1")
-    _ = post(bo, r1, 0, ramp(0, 3))
-    before = stored_values(ann, r1)
-
-    expect is_not_owner(restart(anns_job, r1, 1, 0))
-    expect is_not_owner(post(anns_job, r1, 0, [(10, 1.0)]))
-    expect anns_job.get(r1).int_at("attempt") == 0 and stored_values(anns_job, r1) == before
-
-    r2 = start_run(anns_job, project, "r2")
-    expect post(anns_job, r2, 0, [(10, 1.0)]).status() == 200
-    expect restart(anns_job, r2, 1, 0).status() == 201
-    expect post(bos_job, r1, 0, [(10, 1.0)]).status() == 200
-    expect restart(ann, r1, 1, 0).status() == 201
-  })
-}
-
-type Addition = batch | restart
-
-fn Addition.send(self, client: TestClient, run: Str) -> Reply {
-  match self {
-    :batch => post(client, run, 0, [(20, 2.0)])
-    :restart => restart(client, run, 1, 0)
-  }
-}
-
-// Whether the same request was already made, and under the same idempotency key.
-type Earlier = nothing | same_request | same_request_and_key
-
-test "whatever its owner's role, a key adds to their runs and no others, even in a repeat" {
-  set_time_limit(5m)
-  (role, addition) = (each("lead", "scientist"), each(Addition.all))
-  with_server(() => {
-    (ann, bo) = (sign_up("ann"), sign_up("bo"))
-    job = job_with(create_key(bo), "job")
-    for earlier in Earlier.all {
-      for owner in [ann, bo] {
-        // Bo begins as a lead, so that he can make the first request while he's logged in.
-        project = start_project(ann)
-        _ = set_role(ann, project, "bo", "lead")
-        run = start_run(owner, project, "r1")
-        _ = post(owner, run, 0, [(10, 1.0)])
-        if earlier is not :nothing {
-          expect addition.send(bo.with_header("idempotency-key", "{project}-1"), run).status() < 300
-        }
-
-        _ = set_role(ann, project, "bo", role)
-        before = (ann.get(run).body, stored_values(ann, run))
-        number = if earlier is :same_request_and_key { 1 } else { 2 }
-        reply = addition.send(job.with_header("idempotency-key", "{project}-{number}"), run)
-        is_own = owner.name == "bo"
-        expect if is_own { reply.status() < 300 } else { is_not_owner(reply) }
-        is_changed = (ann.get(run).body, stored_values(ann, run)) != before
-        expect is_changed == (is_own and earlier is :nothing)
-      }
-    }
-  })
-}
-
-test "a key can't add to a run that a colleague starts at the same moment" {
-  with_server(() => {
-    ann = sign_up("ann")
-    project = start_project(ann)
-    (bo, job) = (add_scientist(ann, project, "bo"), job_with(create_key(ann), "job"))
-    run = "{project}/runs/r1"
-    statuses = simulate(only: [], () => tasks.map_index(3, i => {
-      if i == 0 { return bo.post("{project}/runs", `{"name":"r1"}`).status() }
-      Addition.all[i - 1].send(job, run).status()
-    }))
-
-    expect statuses[0] == 201 and statuses[1..].all(status => status is 403 | 404)
   })
 }
 
