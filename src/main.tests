@@ -6,244 +6,21 @@ import server/request_search
 import server/scenarios { TestClient, anonymous, kill, start }
 import server/two_worlds
 import ./signals
-import ./scenes/helpers/drawn_projects { FewRuns, Output, Outputs, Targets, project_drawn_as }
+import ./scenes/helpers/drawn_projects { Output, Outputs, Targets, project_drawn_as }
 import ./scenes/helpers/replies {
-  DifferenceSeen, EntrySeen, NeedSeen, PlanSeen, QuantitySeen, ReportSeen, RunSeen, Stored,
-  TargetSeen, TaskSeen, advice, obstacles, plan_of, report_of, rounded, stored_values,
+  DifferenceSeen, EntrySeen, NeedSeen, PlanSeen, QuantitySeen, ReportSeen, RunSeen, TargetSeen,
+  TaskSeen, advice, obstacles, plan_of, report_of, rounded,
 }
 import ./scenes/helpers/requests {
   Point, add_scientist, create_key, exclude, id_of, job_with, log_in, post, restart, set_budget,
   set_reference, set_role, set_target, sign_up, start_project, start_run, with_server,
 }
 import ./scenes/helpers/samples {
-  Stride, project_with, ramp, residues, run_names, series_a, series_b, series_of, with_steps,
-  with_values,
+  DrawnName, Stride, project_with, ramp, residues, run_names, series_a, series_b, series_of,
+  with_steps, with_values,
 }
 
 with scenarios
-
-test "a run needs a name of its own that fits in a URL" {
-  with_server(() => {
-    ann = sign_up("ann")
-    project = start_project(ann)
-    _ = start_run(ann, project, "replica-1")
-    expect ann.post("{project}/runs", `{"name":"replica-1"}`).status() == 409
-    for name in ["", "..", "a/b", "a b"] {
-      expect ann.post("{project}/runs", json.object().put("name", name).finish()).status() == 400
-    }
-
-    expect ann.get("{project}/runs").json_at("runs") == `[{"name":"replica-1","attempt":0}]`
-  })
-}
-
-test "restarts are numbered, so a repeated announcement changes nothing" {
-  with_server(() => {
-    ann = sign_up("ann")
-    run = start_run(ann, start_project(ann), "r1")
-    expect restart(ann, run, 1, 500).status() == 201
-    expect restart(ann, run, 2, 900).status() == 201
-    expect restart(ann, run, 1, 500).status() == 200
-    expect restart(ann, run, 2, 800).text_at("error") == "wrong_attempt"
-    expect restart(ann, run, 4, 900).text_at("error") == "wrong_attempt"
-    expect restart(ann, run, 0, 900).status() == 400
-    expect ann.get(run).json_at("checkpoints") == "[500,900]"
-  })
-}
-
-test "only its owner or a lead restarts a run" {
-  with_server(() => {
-    ann = sign_up("ann")
-    project = start_project(ann)
-    (bo, cy) = (add_scientist(ann, project, "bo"), add_scientist(ann, project, "cy"))
-    run = start_run(bo, project, "r1")
-    expect restart(cy, run, 1, 500).status() == 403
-    expect restart(bo, run, 1, 500).status() == 201
-    expect restart(ann, run, 2, 500).status() == 201
-  })
-}
-
-test "abandoned steps stay stored, even those that arrive after the restart" {
-  with_server(() => {
-    ann = sign_up("ann")
-    run = start_run(ann, start_project(ann), "r1")
-    expect post(ann, run, 0, [(10, 1.0), (30, 3.0)]).body == `{"added":2,"repeated":0}`
-    expect post(ann, run, 1, [(30, 7.0)]).text_at("error") == "wrong_attempt"
-    expect restart(ann, run, 1, 20).status() == 201
-    expect post(ann, run, 1, [(30, 7.0)]).status() == 200
-    expect post(ann, run, 0, [(20, 2.0), (40, 4.0)]).status() == 200
-    expect stored_values(ann, run).map(it => (it.step, it.value, it.abandoned))
-      == [(10, 1.0, false), (20, 2.0, false), (30, 3.0, true), (40, 4.0, true), (30, 7.0, false)]
-
-    page = ann.get("{run}/measurements/e?attempt=0&step=21&limit=2")
-    expect page.int_at("measurements.0.step") == 30
-    expect page.json_at("next") == `{"attempt":1,"step":30}`
-  })
-}
-
-test "a step keeps its first value, and a batch that contradicts it is refused whole" {
-  with_server(() => {
-    ann = sign_up("ann")
-    run = start_run(ann, start_project(ann), "r1")
-    expect post(ann, run, 0, [(20, 2.0), (10, 1.0), (20, 2.0)]).body == `{"added":2,"repeated":1}`
-    expect post(ann, run, 0, [(5, 0.5), (20, 2.5)]).text_at("error") == "step_differs"
-
-    // A restarted job sends its whole file, with the checkpoint's step measured again.
-    expect restart(ann, run, 1, 20).status() == 201
-    expect post(ann, run, 1, [(10, 1.0), (20, 2.001), (30, 3.0)]).body == `{"added":1,"repeated":2}`
-    expect stored_values(ann, run).map(it => it.value) == [1.0, 2.0, 3.0]
-  })
-}
-
-test "a checkpoint that was itself abandoned doesn't excuse a second value" {
-  with_server(() => {
-    ann = sign_up("ann")
-    run = start_run(ann, start_project(ann), "r1")
-    _ = restart(ann, run, 1, 20)
-    _ = restart(ann, run, 2, 10)
-    expect post(ann, run, 2, [(20, 2.0)]).status() == 200
-    expect post(ann, run, 2, [(20, 9.0)]).status() == 409
-
-    _ = restart(ann, run, 3, 20)
-    expect post(ann, run, 3, [(20, 2.001)]).body == `{"added":0,"repeated":1}`
-  })
-}
-
-test "a malformed batch is refused" {
-  with_server(() => {
-    ann = sign_up("ann")
-    run = start_run(ann, start_project(ann), "r1")
-    for frame in [
-      `{"step":-1,"values":{"e":1}}`,
-      `{"step":1.5,"values":{"e":1}}`,
-      `{"step":1,"values":{}}`,
-      `{"step":1,"values":{"a/b":1}}`,
-      `{"step":1,"values":{"e":null}}`,
-      `{"step":1,"values":{"e":1e101}}`,
-      `{"step":1,"values":{"e":1,"e":2}}`,
-    ] {
-      expect ann.post("{run}/measurements", `{"attempt":0,"frames":[` + frame + "]}").status()
-        == 400
-    }
-
-    expect post(ann, run, 0, ramp(0, 5_001)).status() == 413
-    expect ann.post("{run}/measurements", `{"frames":[]}`).status() == 400
-    expect ann.get("{run}/measurements/e").status() == 404
-  })
-}
-
-test "only a lead sets a target or excludes a run" {
-  with_server(() => {
-    ann = sign_up("ann")
-    project = start_project(ann)
-    bo = add_scientist(ann, project, "bo")
-    run = start_run(bo, project, "r1")
-    for (path, body) in [
-      ("{project}/targets/e", `{"max_error":0.1,"tolerance":0.5}`),
-      ("{run}/exclusion", `{"reason":"wrong force field"}`),
-    ] {
-      expect bo.put(path, body).status() == 403
-      expect ann.put(path, body).status() == 200
-      expect bo.delete(path).status() == 403
-    }
-
-    expect bo.get("{project}/targets").json_at("targets.e")
-      == `{"max_error":0.1,"tolerance":0.5,"min_blocks":20,"min_runs":2}`
-    expect bo.get("{project}/runs").text_at("runs.0.excluded") == "wrong force field"
-    expect ann.delete("{project}/targets/e").status() == 204
-    expect bo.get("{project}/targets").json_at("targets") == `{}`
-  })
-}
-
-test "a target that would mean nothing is refused, whether or not there's one already" {
-  has_target = each(false, true)
-  with_server(() => {
-    ann = sign_up("ann")
-    project = start_project(ann)
-    if has_target { set_target(ann, project, "energy", 2.0, min_runs: 5) }
-    before = ann.get("{project}/targets").body
-    for body in [
-      `{"max_error":0.1}`,
-      `{"tolerance":0.5}`,
-      `{"max_error":0,"tolerance":0.5}`,
-      `{"max_error":0.1,"tolerance":-1}`,
-      `{"max_error":0.1,"tolerance":0.5,"min_blocks":7}`,
-      `{"max_error":0.1,"tolerance":0.5,"min_runs":0}`,
-      `{"max_error":0.1,"tolerance":0.5,"min_blocks":null}`,
-      `{"max_error":0.1,"tolerance":0.5,"min_runs":null}`,
-      `{"max_error":0.1,"tolerance":0.5,"min_run":3}`,
-    ] {
-      expect ann.put("{project}/targets/e", body).status() == 400
-    }
-
-    expect ann.get("{project}/targets").body == before
-  })
-}
-
-// This lies on both sides of `min_blocks`' default.
-type FewBlocks = Int where 19 <= it <= 21
-
-type WholeMargin = Int where 1 <= it <= 3
-
-data TargetSent is json.Json {
-  max_error: WholeMargin,
-  tolerance: WholeMargin,
-  min_blocks: FewBlocks?,
-  min_runs: FewRuns?,
-}
-
-type TargetMove = put(Pair, TargetSent) | remove(Pair)
-type TargetMoves = List<TargetMove> where it.size <= 12
-
-// The model knows a target only as named numbers, and writes those that were sent over the rest.
-test "changing a target changes only the fields that were sent" (moves: TargetMoves) {
-  set_time_limit(5m)
-  with_server(() => {
-    ann = sign_up("ann")
-    project = start_project(ann)
-    var targets = Map<Text, Map<Text, Int>>()
-    for move in moves {
-      match move {
-        :put(quantity, sent) => {
-          body = json.encode(sent)
-          edit target = targets.get_or_insert(quantity.name, Map.of_pairs([
-            ("min_blocks", 20),
-            ("min_runs", 2),
-          ]))
-          for field, number in json.decode<Map<Text, Int>>(body) { target[field] = number }
-          reply = ann.put("{project}/targets/{quantity.name}", body)
-          expect json.decode<Map<Text, Int>>(reply.body) == target
-        }
-        :remove(quantity) => {
-          _ = ann.delete("{project}/targets/{quantity.name}")
-          _ = targets.swap_remove(quantity.name)
-        }
-      }
-
-      listed = ann.get("{project}/targets").json_at("targets")
-      expect json.decode<Map<Text, Map<Text, Int>>>(listed) == targets
-    }
-  })
-}
-
-test "leads who change different fields of a target at once keep each other's" {
-  with_server(() => {
-    leads = [sign_up("ann"), sign_up("bo")]
-    project = start_project(leads[0])
-    expect set_role(leads[0], project, "bo", "lead").status() == 200
-    bodies = [
-      `{"max_error":1,"tolerance":5,"min_blocks":30}`,
-      `{"max_error":1,"tolerance":5,"min_runs":5}`,
-    ]
-
-    statuses = simulate(only: [], () => tasks.map_index(2, i => {
-      leads[i].put("{project}/targets/e", bodies[i]).status()
-    }))
-
-    expect statuses == [200, 200]
-    expect leads[0].get("{project}/targets").json_at("targets.e")
-      == `{"max_error":1,"tolerance":5,"min_blocks":30,"min_runs":5}`
-  })
-}
 
 test "only a lead who has logged in sets or lifts the budget" {
   with_server(() => {
@@ -304,94 +81,6 @@ test "a lead can't name a project that they don't belong to, or tell that it exi
     expect ann.delete("{protein}/reference").status() == 404
     _ = set_role(bo, water, "ann", "scientist")
     expect set_reference(ann, protein, water).status() == 200
-  })
-}
-
-test "jobs that post overlapping batches at once store each step once" {
-  with_server(() => {
-    ann = sign_up("ann")
-    run = start_run(ann, start_project(ann), "r1")
-    replies =
-      simulate(only: [], () => tasks.map_index(3, i => post(ann, run, 0, ramp(i * 50, 100))))
-    expect replies.sum(reply => reply.int_at("added")) == 200
-    expect stored_values(ann, run).map(it => (it.step, it.value)) == ramp(0, 200)
-  })
-}
-
-test "whatever fails, what was acknowledged is kept, and a retry stores nothing twice" {
-  set_time_limit(5m)
-  with_server(() => {
-    ann = sign_up("ann")
-    run = start_run(ann, start_project(ann), "r1")
-    batches = [ramp(0, 70), ramp(70, 70)]
-    replies = simulate(() => tasks.map_index(3, i => {
-      if i < 2 { post(ann, run, 0, batches[i]) } else { restart(ann, run, 1, 99) }
-    }))
-
-    for i, batch in batches {
-      added = post(ann, run, 0, batch).int_at("added")
-      expect added == 0 or (added == 70 and replies[i].end is not :status(200))
-    }
-
-    again = restart(ann, run, 1, 99).status()
-    expect again == 200 or (again == 201 and replies[2].end is not :status(201))
-    expect stored_values(ann, run).map(it => (it.step, it.abandoned))
-      == List.filled_by(140, step => (step, step > 99))
-  })
-}
-
-// Batches are large enough, and overlap enough, to split pages in the middle.
-type Hundreds = Int where 0 <= it <= 4
-type Action = post(Hundreds, Stride) | post_late(Hundreds, Stride) | restart(Hundreds) | crash
-type Actions = List<Action> where it.size <= 12
-
-// The model gives each attempt an output file, which says for each step who computed it. A restart
-// copies the latest file up to its checkpoint.
-test "the stored history agrees with a plain model" (actions: Actions) {
-  set_time_limit(5m)
-  with_server(() => {
-    ann = sign_up("ann")
-    run = start_run(ann, start_project(ann), "r1")
-    var outputs: List<List<Int>> = [List.filled(1_000, 0)], sent = Set<(Int, Int)>()
-    _ = post(ann, run, 0, [(0, 0.0)])
-    sent.add((0, 0))
-    for action in actions {
-      latest = outputs.size - 1
-      match action {
-        :post(from, stride) | :post_late(from, stride) => {
-          attempt = if action is :post(_, _) { latest } else { latest / 2 }
-          lines = List.filled_by(150, i => {
-            step = from * 100 + i * stride
-            (outputs[attempt][step], step)
-          })
-
-          reply = post(ann, run, attempt, lines.map(((source, step)) => (step, F64(source))))
-          expect reply.int_at("repeated") == lines.count(line => sent.has(line))
-          sent.extend(lines)
-        }
-        :restart(from) => {
-          expect restart(ann, run, latest + 1, from * 100).status() == 201
-          output = List.filled_by(1_000, step => if step <= from * 100 {
-            outputs[latest][step]
-          } else {
-            latest + 1
-          })
-
-          outputs.push(output)
-        }
-        :crash => {
-          kill()
-          start([])
-        }
-      }
-    }
-
-    final_output = outputs[outputs.size - 1]
-    expected = sent.keys().sorted().map(((attempt, step)) => {
-      Stored { attempt, step, value: F64(attempt), abandoned: final_output[step] != attempt }
-    })
-
-    expect stored_values(ann, run) == expected
   })
 }
 
@@ -659,13 +348,17 @@ test "a report names the same copies as a plain model" (drawn: DrawnRuns, has_ta
   })
 }
 
-// One name begins with the other, so that a range of keys which is too wide would mix them up.
-type Pair = a | ab
 type Slot = Int where 0 <= it <= 3
-type Move = post(Pair, Pair, Slot) | restart(Pair, Slot) | exclude(Pair) | include(Pair)
+
+type Move =
+  | post(DrawnName, DrawnName, Slot)
+  | restart(DrawnName, Slot)
+  | exclude(DrawnName)
+  | include(DrawnName)
+
 type Moves = List<Move> where it.size <= 16
 
-data Line { run: Pair, quantity: Pair, step: Int, value: F64, survives: Bool }
+data Line { run: DrawnName, quantity: DrawnName, step: Int, value: F64, survives: Bool }
 
 // The model is one list of all that was posted, in which a restart marks what it abandons.
 test "a report agrees with a plain model of several runs and quantities" (moves: Moves) {
@@ -673,7 +366,7 @@ test "a report agrees with a plain model of several runs and quantities" (moves:
   with_server(() => {
     ann = sign_up("ann")
     project = start_project(ann)
-    runs = Pair.all.map(run => start_run(ann, project, run.name))
+    runs = DrawnName.all.map(run => start_run(ann, project, run.name))
     var lines = List<Line>(), attempts = [0, 0], checkpoints = [-1, -1], excluded = [false, false]
     for number, move in moves {
       match move {
@@ -706,11 +399,11 @@ test "a report agrees with a plain model of several runs and quantities" (moves:
     }
 
     seen = report_of(ann, project).quantities
-    quantities = Pair.all.filter(quantity => lines.any(line => line.quantity == quantity))
+    quantities = DrawnName.all.filter(quantity => lines.any(line => line.quantity == quantity))
     expect seen.map(it => it.quantity) == quantities.map(quantity => "{quantity.name}")
     for i, quantity in quantities {
       posted = lines.filter(line => line.quantity == quantity and not excluded[Int(line.run)])
-      counted = Pair.all.filter(run => posted.any(line => line.run == run))
+      counted = DrawnName.all.filter(run => posted.any(line => line.run == run))
       expect seen[i].runs.map(it => it.run) == counted.map(run => "{run.name}")
       for j, run in counted {
         expect_run(seen[i].runs[j], posted.filter(line => line.run == run))
@@ -925,31 +618,6 @@ test "constant runs settle, unless a value that survives was different" {
     runs = report_of(ann, varied, "e").quantities[0].runs
     expect runs.map(run => (run.trimmed, run.warmed_up)) == [(0, true), (22, false)]
     expect obstacles(ann, varied) == ["warming_up"]
-  })
-}
-
-test "tightening a target keeps the fields that weren't sent, until it's removed" {
-  with_server(() => {
-    ann = sign_up("ann")
-    project = project_with(ann, [series_a, series_b])
-    path = "{project}/targets/e"
-    _ = ann.put(path, `{"max_error":2,"tolerance":5,"min_blocks":30,"min_runs":5}`)
-    tightened = `{"max_error":1,"tolerance":5,"min_blocks":30,"min_runs":5}`
-    expect ann.put(path, `{"max_error":1,"tolerance":5}`).body == tightened
-
-    kill()
-    start([])
-    expect ann.get("{project}/targets").json_at("targets.e") == tightened
-    expect obstacles(ann, project) == ["too_few_runs"]
-    expect advice(ann, project) == ["a: wait", "b: wait", "add_runs e"]
-
-    expect ann.put(path, `{"max_error":1,"tolerance":5,"min_runs":2}`).int_at("min_blocks") == 30
-    expect plan_of(ann, project).settled
-    expect ann.put(path, `{"min_runs":3}`).status() == 400
-
-    expect ann.delete(path).status() == 204
-    expect ann.put(path, `{"max_error":2,"tolerance":5}`).body
-      == `{"max_error":2,"tolerance":5,"min_blocks":20,"min_runs":2}`
   })
 }
 

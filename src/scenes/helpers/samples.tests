@@ -32,6 +32,9 @@ pub fn with_steps(points: [Point], change: fn(Int) -> Int) -> List<Point> {
 
 pub const run_names: List<Text> = ["a", "b", "c", "d", "e"]
 
+// One name begins with the other, so that a range of keys which is too wide would mix them up.
+pub type DrawnName = a | ab
+
 // Starts a project in which the runs a, b and so on have posted these series. It has a target for
 // e, with a `max_error` of 2 and a `tolerance` of 5.
 pub fn project_with(lead: TestClient, runs: [List<Point>], quantities: [Text] = ["e"]) -> Text {
