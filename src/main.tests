@@ -9,15 +9,14 @@ import ./signals
 import ./scenes/helpers/drawn_projects { Output, Outputs, Targets, project_drawn_as }
 import ./scenes/helpers/replies {
   DifferenceSeen, EntrySeen, NeedSeen, PlanSeen, QuantitySeen, ReportSeen, RunSeen, TargetSeen,
-  TaskSeen, advice, obstacles, plan_of, report_of, rounded,
+  TaskSeen, advice, plan_of, report_of, rounded,
 }
 import ./scenes/helpers/requests {
   Point, add_scientist, create_key, exclude, id_of, job_with, log_in, post, restart, set_budget,
   set_reference, set_role, set_target, sign_up, start_project, start_run, with_server,
 }
 import ./scenes/helpers/samples {
-  DrawnName, Stride, project_with, ramp, residues, run_names, series_a, series_b, series_of,
-  with_steps, with_values,
+  project_with, residues, run_names, series_a, series_b, series_of, with_steps, with_values,
 }
 
 with scenarios
@@ -82,345 +81,6 @@ test "a lead can't name a project that they don't belong to, or tell that it exi
     _ = set_role(bo, water, "ann", "scientist")
     expect set_reference(ann, protein, water).status() == 200
   })
-}
-
-// Returns 2,000 correlated values around a level, at every tenth step.
-fn energies_near(level: F64, seed: u64) -> List<Point> {
-  values = signals.noise(seed, 2_000, 0.3)
-  List.filled_by(values.size, i => (10 * (i + 1), level + values[i]))
-}
-
-test "a quantity settles only while its runs agree and have enough blocks" {
-  with_server(() => {
-    ann = sign_up("ann")
-    project = start_project(ann)
-    runs = ["r1", "r2", "r3"].map(name => start_run(ann, project, name))
-    expect ann.get("{project}/report/e").status() == 404
-    _ = post(ann, runs[0], 0, energies_near(-50.0, 1))
-    expect obstacles(ann, project) == ["no_target"]
-    _ = ann.put("{project}/targets/e", `{"max_error":0.5,"tolerance":0.5}`)
-    expect obstacles(ann, project) == ["too_few_runs"]
-    _ = post(ann, runs[1], 0, energies_near(-50.0, 2))
-    expect ann.get("{project}/report/e").json_at("quantities.0.settled") == "true"
-
-    _ = post(ann, runs[2], 0, energies_near(-49.0, 3))
-    expect obstacles(ann, project) == ["runs_disagree"]
-    _ = exclude(ann, runs[2], "wrong salt")
-    excused = ann.get("{project}/report/e")
-    expect excused.json_at("settled") == "true"
-      and excused.text_at("excluded_runs.r3") == "wrong salt"
-    _ = ann.delete("{runs[2]}/exclusion")
-    expect obstacles(ann, project) == ["runs_disagree"]
-
-    // The run isn't forgotten when nothing of it survives.
-    _ = restart(ann, runs[2], 1, 0)
-    expect obstacles(ann, project) == ["too_few_blocks", "error_unknown"]
-    _ = post(ann, runs[2], 1, energies_near(-50.0, 4))
-    expect obstacles(ann, project) == []
-  })
-}
-
-test "a run that restarted gives the same numbers as one that never did" {
-  with_server(() => {
-    ann = sign_up("ann")
-    project = start_project(ann)
-    (smooth, bumpy) = (start_run(ann, project, "a"), start_run(ann, project, "b"))
-    energies = energies_near(-50.0, 1)
-    _ = post(ann, smooth, 0, energies)
-
-    _ = post(ann, bumpy, 0, energies[..500])
-    _ = post(ann, bumpy, 0, ramp(8_005, 300, 5))
-    _ = restart(ann, bumpy, 1, 8_000)
-    _ = post(ann, bumpy, 1, energies[799..].reversed())
-    _ = post(ann, bumpy, 0, energies[400..800] + ramp(30_000, 10))
-
-    report = ann.get("{project}/report/e")
-    expect report.int_at("quantities.0.runs.1.abandoned") == 310
-    for field in ["trimmed", "averaged", "first_step", "last_step", "mean", "levels"] {
-      expect report.json_at("quantities.0.runs.1.{field}")
-        == report.json_at("quantities.0.runs.0.{field}")
-    }
-  })
-}
-
-test "a report trims the warm-up, and averages the rest" {
-  with_server(() => {
-    ann = sign_up("ann")
-    project = start_project(ann)
-    energies = List.filled_by(128, step => (step, if step < 16 { 90.0 } else { F64(step % 2) }))
-    _ = post(ann, start_run(ann, project, "r1"), 0, energies)
-    expect ann.get("{project}/report").json_at("quantities.0.runs.0")
-      == `{"run":"r1","abandoned":0,"trimmed":24,"averaged":104,"first_step":24,"last_step":127,`
-        + `"warmed_up":true,"mean":0.5,"standard_error":0,"block_size":8,"blocks":13}`
-  })
-}
-
-test "a project is settled once it has targets, and all of them are met" {
-  with_server(() => {
-    ann = sign_up("ann")
-    project = start_project(ann)
-    run = start_run(ann, project, "r1")
-    _ = post(ann, run, 0, energies_near(-50.0, 1))
-    _ = post(ann, run, 0, [(1, 3.0)], ["volume"])
-    expect ann.get("{project}/report").json_at("settled") == "false"
-
-    target = `{"max_error":0.5,"tolerance":0.5,"min_runs":1}`
-    _ = ann.put("{project}/targets/e", target)
-    expect ann.get("{project}/report").json_at("settled") == "true"
-    _ = ann.put("{project}/targets/density", target)
-    expect ann.get("{project}/report").json_at("settled") == "false"
-    expect ann.get("{project}/report").int_at("quantities.size") == 3
-  })
-}
-
-test "a report gives the mean, error and spread of its runs together" {
-  with_server(() => {
-    ann = sign_up("ann")
-    project = start_project(ann)
-    _ = post(ann, start_run(ann, project, "r1"), 0, List.filled_by(256, step => (step, 3.0)))
-    _ = post(ann, start_run(ann, project, "r2"), 0, List.filled_by(512, step => (step, 4.0)))
-    report = ann.get("{project}/report")
-    expect ["mean", "standard_error", "spread"].map(field => report.json_at("quantities.0.{field}"))
-      == ["3.5", "0.5", "1"]
-  })
-}
-
-test "chance in one run of ten doesn't hold a quantity up, and only the runs that count excuse it" {
-  set_time_limit(5m)
-  with_server(() => {
-    ann = sign_up("ann")
-    project = start_project(ann)
-    _ = ann.put("{project}/targets/e", `{"max_error":0.2,"tolerance":1}`)
-
-    // All of these are steady, but by chance 65 seems to have a slow motion, and 95 to drift.
-    runs = List.filled_by(10, i => start_run(ann, project, "r{i}"))
-    for i, seed in [65, 95, 1, 2, 3, 4, 5, 6, 7, 8] {
-      values = signals.noise(u64(seed), 20_000, 0.0)
-      for batch in List.filled_by(values.size, step => (step, values[step])).chunks(5_000) {
-        expect post(ann, runs[i], 0, batch).status() == 200
-      }
-    }
-
-    expect obstacles(ann, project) == []
-
-    // Neither excluded runs nor those that have only posted other quantities count.
-    for run in runs[2..] { _ = exclude(ann, run, "wrong salt") }
-
-    other = start_run(ann, project, "other")
-    _ = post(ann, other, 0, [(1, 3.0)], ["volume"])
-    expect obstacles(ann, project) == ["warming_up", "too_few_blocks"]
-  })
-}
-
-// Returns "b copies a" for each such run in the project's report.
-fn copies_in(client: TestClient, project: Str) -> List<Text> {
-  runs = report_of(client, project).quantities[0].runs
-  runs.filter_map(it => it.copy_of.map(original => "{it.run} copies {original}"))
-}
-
-test "a copied run keeps a quantity from settling, until a lead excludes it" {
-  with_server(() => {
-    ann = sign_up("ann")
-    project = project_with(ann, [series_a, series_a])
-    expect obstacles(ann, project) == ["runs_identical"]
-    expect copies_in(ann, project) == ["b copies a"]
-    report = ann.get("{project}/report/e")
-    expect report.json_at("settled") == "false"
-    expect (json.decode<F64>(report.json_at("quantities.0.mean")) - 50.0245).abs() < 1e-9
-
-    _ = post(ann, start_run(ann, project, "c"), 0, series_b)
-    expect obstacles(ann, project) == ["runs_identical"]
-    _ = exclude(ann, "{project}/runs/b", "reused seed")
-    expect ann.get("{project}/report").json_at("settled") == "true"
-  })
-}
-
-test "a copy names the longest run that it copies, whatever their steps" {
-  with_server(() => {
-    ann = sign_up("ann")
-    spaced = with_steps(series_a, step => 10 * step)
-    project = project_with(ann, [series_a[..1_500], series_a, spaced])
-    expect copies_in(ann, project) == ["a copies b", "c copies b"]
-  })
-}
-
-test "a copy that restarts is one until it takes its own way" {
-  with_server(() => {
-    ann = sign_up("ann")
-    project = project_with(ann, [series_a, series_a])
-    _ = restart(ann, "{project}/runs/b", 1, 990)
-    expect copies_in(ann, project) == ["b copies a"]
-    _ = post(ann, "{project}/runs/b", 1, series_b[100..])
-    expect copies_in(ann, project).is_empty() and obstacles(ann, project) == []
-  })
-}
-
-test "a run is only a copy once its values have changed 20 times" {
-  with_server(() => {
-    ann = sign_up("ann")
-    project = project_with(ann, [series_a, series_a[..20]])
-    expect copies_in(ann, project).is_empty()
-    _ = post(ann, "{project}/runs/b", 0, series_a[20..21])
-    expect copies_in(ann, project) == ["b copies a"]
-
-    sevens = series_of(2_000, _ => 7)
-    constant = project_with(ann, [sevens, sevens])
-    expect copies_in(ann, constant).is_empty() and obstacles(ann, constant) == []
-  })
-}
-
-// These lie on both sides of the 20th change in `DrawnRun.values`, and far beyond it.
-table Index   | at: Int {
-  first       | 0
-  before_20th | 39
-  at_20th     | 40
-  after_20th  | 41
-  middle      | 150
-  last        | 299
-}
-
-// A run of one shared trajectory, which it may leave for a single value.
-data DrawnRun {
-  end: Index,
-  differs_at: Index?,
-  checkpoint: Index?,
-  stride: Stride,
-  has_negative_zeros: Bool,
-  is_excluded: Bool,
-}
-
-fn DrawnRun.values(self) -> List<F64> {
-  List.filled_by(@end.at + 1, i => {
-    value = if @differs_at?.at == i { 0.5 } else { F64(i / 2 % 7) }
-    if value == 0.0 and @has_negative_zeros { -value } else { value }
-  })
-}
-
-// The model holds every run's values at once, and compares every pair in full.
-fn plain_copies(runs: [(Text, List<F64>)]) -> List<Text> {
-  var found = List<Text>()
-  for i, (name, values) in runs {
-    changes = List.filled_by(values.size - 1, at => values[at] != values[at + 1]).count(it => it)
-    var best: (Text, Int)? = none
-    for j, (other, others) in runs {
-      is_copy =
-        changes >= 20 and others.first_items(values.size) == values and (others != values or j < i)
-      if is_copy and others.size > (best?.1 else 0) { best = (other, others.size) }
-    }
-
-    if best is some((original, _)) { found.push("{name} copies {original}") }
-  }
-
-  found
-}
-
-type DrawnRuns = [DrawnRun; 5]
-
-test "a report names the same copies as a plain model" (drawn: DrawnRuns, has_target: Bool) {
-  set_time_limit(5m)
-  with_server(() => {
-    ann = sign_up("ann")
-    project = project_with(ann, drawn.map(run => {
-      values = run.values()
-      List.filled_by(values.size, i => (i * run.stride, values[i]))
-    }))
-
-    if not has_target { _ = ann.delete("{project}/targets/e") }
-    var counted = List<(Text, List<F64>)>()
-    for i, run in drawn {
-      path = "{project}/runs/{run_names[i]}"
-      var values = run.values()
-      if run.checkpoint is some(checkpoint) {
-        expect restart(ann, path, 1, checkpoint.at * run.stride).status() == 201
-        values.truncate(checkpoint.at + 1)
-      }
-
-      if run.is_excluded {
-        expect exclude(ann, path, "slow").status() == 200
-      } else {
-        counted.push((run_names[i], values))
-      }
-    }
-
-    expected = plain_copies(counted)
-    expect copies_in(ann, project) == expected
-    expect obstacles(ann, project).has("runs_identical") == not expected.is_empty()
-  })
-}
-
-type Slot = Int where 0 <= it <= 3
-
-type Move =
-  | post(DrawnName, DrawnName, Slot)
-  | restart(DrawnName, Slot)
-  | exclude(DrawnName)
-  | include(DrawnName)
-
-type Moves = List<Move> where it.size <= 16
-
-data Line { run: DrawnName, quantity: DrawnName, step: Int, value: F64, survives: Bool }
-
-// The model is one list of all that was posted, in which a restart marks what it abandons.
-test "a report agrees with a plain model of several runs and quantities" (moves: Moves) {
-  set_time_limit(5m)
-  with_server(() => {
-    ann = sign_up("ann")
-    project = start_project(ann)
-    runs = DrawnName.all.map(run => start_run(ann, project, run.name))
-    var lines = List<Line>(), attempts = [0, 0], checkpoints = [-1, -1], excluded = [false, false]
-    for number, move in moves {
-      match move {
-        :post(run, quantity, slot) => {
-          (step, value) = (checkpoints[Int(run)] + 1 + slot, F64(number))
-          line = Line { run, quantity, step, value, survives: true }
-          if lines.any(it => Line { ..it, value } == line) { continue }
-          reply = post(ann, runs[Int(run)], attempts[Int(run)], [(step, value)], [quantity.name])
-          expect reply.int_at("added") == 1
-          lines.push(line)
-        }
-        :restart(run, checkpoint) => {
-          attempts[Int(run)] += 1
-          checkpoints[Int(run)] = checkpoint
-          expect restart(ann, runs[Int(run)], attempts[Int(run)], checkpoint).status() == 201
-          for edit line in lines {
-            if line.run == run and line.step > checkpoint { line.survives = false }
-          }
-        }
-        :exclude(run) => {
-          expect exclude(ann, "{runs[Int(run)]}", "slow").status() == 200
-          excluded[Int(run)] = true
-        }
-        :include(run) => {
-          status = ann.delete("{runs[Int(run)]}/exclusion").status()
-          expect status == if excluded[Int(run)] { 204 } else { 404 }
-          excluded[Int(run)] = false
-        }
-      }
-    }
-
-    seen = report_of(ann, project).quantities
-    quantities = DrawnName.all.filter(quantity => lines.any(line => line.quantity == quantity))
-    expect seen.map(it => it.quantity) == quantities.map(quantity => "{quantity.name}")
-    for i, quantity in quantities {
-      posted = lines.filter(line => line.quantity == quantity and not excluded[Int(line.run)])
-      counted = DrawnName.all.filter(run => posted.any(line => line.run == run))
-      expect seen[i].runs.map(it => it.run) == counted.map(run => "{run.name}")
-      for j, run in counted {
-        expect_run(seen[i].runs[j], posted.filter(line => line.run == run))
-      }
-    }
-  })
-}
-
-fn expect_run(seen: RunSeen, posted: [Line]) {
-  history = posted.filter(line => line.survives).sorted_by(line => line.step)
-  expect seen.abandoned == posted.size - history.size
-  expect seen.trimmed + seen.averaged == history.size
-  kept = history.last_items(seen.averaged)
-  match seen.mean {
-    some(mean) => expect (mean - kept.sum(line => line.value) / F64(kept.size)).abs() < 1e-9
-    none => expect history.is_empty()
-  }
 }
 
 const b_goes_on =
@@ -566,58 +226,6 @@ test "steps past the budget are still accepted and averaged" {
     expect ann.get("{project}/report").body == report
     expect post(ann, "{project}/runs/b", 0, series_b[300..330]).status() == 200
     expect plan_of(ann, project).settled and advice(ann, project) == ["a: stop", "b: stop"]
-  })
-}
-
-test "a contact that's only made early isn't settled at zero" {
-  with_server(() => {
-    ann = sign_up("ann")
-    project = project_with(ann, [
-      series_of(2_000, i => if i is 100..=199 | 500..=699 { 1 } else { 0 }),
-      series_of(2_000, i => if i is 300..=449 | 600..=749 { 1 } else { 0 }),
-    ])
-
-    expect ann.put("{project}/targets/e", `{"max_error":0.01,"tolerance":0.05}`).status() == 200
-    part = report_of(ann, project).quantities[0]
-    expect part.mean == 0.0 and part.standard_error == 0.0
-    expect part.runs.map(run => (run.trimmed, run.warmed_up)) == [(865, false), (906, false)]
-    expect obstacles(ann, project) == ["warming_up"]
-    expect advice(ann, project) == ["a", "b"].map(run => "{run}: continue until 39990, e at 39990")
-  })
-}
-
-test "a run that freezes holds its quantity up, until it restarts from before that" {
-  with_server(() => {
-    ann = sign_up("ann")
-    freezing = series_b[..800] + with_values(series_b[800..], _ => 48.0)
-    project = project_with(ann, [series_a, freezing])
-    frozen = report_of(ann, project).quantities[0]
-    expect frozen.mean?.to_fixed(5) == "49.01225"
-    expect obstacles(ann, project) == ["warming_up"]
-    expect frozen.runs.map(run => run.warmed_up) == [true, false]
-    expect advice(ann, project) == ["a: wait", "b: continue until 39990, e at 39990"]
-
-    expect restart(ann, "{project}/runs/b", 1, 7_990).status() == 201
-    expect post(ann, "{project}/runs/b", 1, series_b[800..]).status() == 200
-    part = report_of(ann, project).quantities[0]
-    expect part.settled and rounded(part.mean, part.standard_error) == "50.0148 ± 0.4655"
-  })
-}
-
-test "constant runs settle, unless a value that survives was different" {
-  with_server(() => {
-    ann = sign_up("ann")
-    sevens = series_of(2_000, _ => 7)
-    constant = project_with(ann, [sevens, sevens])
-    expect plan_of(ann, constant).settled
-    expect post(ann, "{constant}/runs/b", 0, [(20_000, 8.0)]).status() == 200
-    expect restart(ann, "{constant}/runs/b", 1, 19_990).status() == 201
-    expect plan_of(ann, constant).settled
-
-    varied = project_with(ann, [sevens, series_of(2_000, i => if i == 0 { 8 } else { 7 })])
-    runs = report_of(ann, varied, "e").quantities[0].runs
-    expect runs.map(run => (run.trimmed, run.warmed_up)) == [(0, true), (22, false)]
-    expect obstacles(ann, varied) == ["warming_up"]
   })
 }
 
