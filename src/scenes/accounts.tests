@@ -1,4 +1,4 @@
-// Signing up, and the names that accounts may have.
+// Signing up, the names that accounts may have, and their sessions.
 import json
 import server/members
 import server/rules
@@ -7,7 +7,9 @@ import server/saved_state_disk
 import server/scenarios { Reply, anonymous, as_user }
 import /src/main
 import /src/state { database }
-import ./helpers/requests { log_in, set_role, sign_up, start_project, with_server }
+import ./helpers/requests {
+  create_key, job_with, log_in, set_role, sign_up, start_project, with_server,
+}
 
 with scenarios
 
@@ -80,5 +82,18 @@ test "a founder whose name is an email address can be demoted and removed, but n
 
     // Nothing shows that the address is Fay's, so it doesn't get her a project's data.
     expect ann.put(path, `{"role":"scientist"}`).status() == 404
+  })
+}
+
+test "a member keeps their latest 20 sessions, and a key outlasts the one that made it" {
+  set_time_limit(5m)
+  with_server(() => {
+    first = sign_up("ann")
+    project = start_project(first)
+    job = job_with(create_key(first), "job")
+    later = List.filled_by(20, _ => log_in("ann"))
+    expect first.get("/projects").status() == 401
+    for session in later { expect session.get("/projects").status() == 200 }
+    expect job.get("{project}/plan").status() == 200
   })
 }

@@ -1,7 +1,7 @@
 // What a job's key may do, and what it may not.
 import tasks
 import server/scenarios { Reply, TestClient, day, wait }
-import ./helpers/replies { stored_values }
+import ./helpers/replies { is_refusal, stored_values }
 import ./helpers/requests {
   add_scientist, create_key, exclude, job_with, log_in, post, restart, set_role, sign_up,
   start_project, start_run, with_server,
@@ -46,10 +46,6 @@ test "a job can't post to someone else's run, or once its owner has left the pro
   })
 }
 
-fn is_not_owner(reply: Reply) -> Bool {
-  reply.status() == 403 and reply.text_at("error") == "not_owner"
-}
-
 test "a lead's key reads a colleague's run, but only adds to the lead's own" {
   with_server(() => {
     ann = sign_up("ann")
@@ -60,8 +56,8 @@ test "a lead's key reads a colleague's run, but only adds to the lead's own" {
     _ = post(bo, r1, 0, ramp(0, 3))
     before = stored_values(ann, r1)
 
-    expect is_not_owner(restart(anns_job, r1, 1, 0))
-    expect is_not_owner(post(anns_job, r1, 0, [(10, 1.0)]))
+    expect is_refusal(restart(anns_job, r1, 1, 0), 403, "not_owner")
+    expect is_refusal(post(anns_job, r1, 0, [(10, 1.0)]), 403, "not_owner")
     expect anns_job.get(r1).int_at("attempt") == 0 and stored_values(anns_job, r1) == before
 
     r2 = start_run(anns_job, project, "r2")
@@ -106,7 +102,7 @@ test "whatever its owner's role, a key adds to their runs and no others, even in
         number = if earlier is :same_request_and_key { 1 } else { 2 }
         reply = addition.send(job.with_header("idempotency-key", "{project}-{number}"), run)
         is_own = owner.name == "bo"
-        expect if is_own { reply.status() < 300 } else { is_not_owner(reply) }
+        expect if is_own { reply.status() < 300 } else { is_refusal(reply, 403, "not_owner") }
         is_changed = (ann.get(run).body, stored_values(ann, run)) != before
         expect is_changed == (is_own and earlier is :nothing)
       }

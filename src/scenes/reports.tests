@@ -1,11 +1,13 @@
 // A report's figures, and when it calls a quantity or a project settled.
 import server/scenarios
 import /src/signals
-import ./helpers/replies { RunSeen, obstacles, report_of }
+import ./helpers/replies { RunSeen, advice, obstacles, report_of }
 import ./helpers/requests {
-  Point, exclude, post, restart, sign_up, start_project, start_run, with_server,
+  Point, exclude, post, restart, set_target, sign_up, start_project, start_run, with_server,
 }
-import ./helpers/samples { DrawnName, ramp }
+import ./helpers/samples {
+  DrawnName, project_with, ramp, series_a, series_b, series_of, with_values,
+}
 
 with scenarios
 
@@ -107,6 +109,40 @@ test "a project is settled once it has targets, and all of them are met" {
     _ = ann.put("{project}/targets/density", target)
     expect ann.get("{project}/report").json_at("settled") == "false"
     expect ann.get("{project}/report").int_at("quantities.size") == 3
+  })
+}
+
+test "a run that misspells a quantity is left out of its verdict" {
+  with_server(() => {
+    ann = sign_up("ann")
+    project = project_with(ann, [series_a, series_b])
+    far_off = with_values(series_b, it => it + 500.0)
+    expect post(ann, start_run(ann, project, "c"), 0, far_off, ["E"]).status() == 200
+    parts = report_of(ann, project).quantities
+    expect parts.map(part => part.quantity) == ["E", "e"]
+    expect parts[0].obstacles == ["no_target"]
+    expect parts[1].settled and parts[1].mean?.to_fixed(4) == "50.0148"
+    expect advice(ann, project) == ["a: stop", "b: stop", "c: stop"]
+  })
+}
+
+test "obstacles come in a fixed order, and two of them need no target" {
+  with_server(() => {
+    ann = sign_up("ann")
+    rising = series_of(2_000, i => i)
+    project = project_with(ann, [rising, rising, series_a])
+    set_target(ann, project, "e", 2.0, min_runs: 4)
+    expect obstacles(ann, project) == [
+      "runs_identical",
+      "warming_up",
+      "too_few_runs",
+      "too_few_blocks",
+      "runs_disagree",
+      "error_unknown",
+    ]
+
+    expect ann.delete("{project}/targets/e").status() == 204
+    expect obstacles(ann, project) == ["runs_identical", "warming_up", "no_target"]
   })
 }
 

@@ -1,6 +1,7 @@
 // Starting runs, and announcing their restarts.
 import json
 import server/scenarios
+import ./helpers/replies { is_refusal }
 import ./helpers/requests { add_scientist, restart, sign_up, start_project, start_run, with_server }
 
 with scenarios
@@ -16,6 +17,17 @@ test "a run needs a name of its own that fits in a URL" {
     }
 
     expect ann.get("{project}/runs").json_at("runs") == `[{"name":"replica-1","attempt":0}]`
+  })
+}
+
+test "a project has up to 500 runs" {
+  set_time_limit(5m)
+  with_server(() => {
+    ann = sign_up("ann")
+    project = start_project(ann)
+    for i in 0..500 { _ = start_run(ann, project, "r{i}") }
+    expect is_refusal(ann.post("{project}/runs", `{"name":"extra"}`), 409, "over_quota")
+    expect is_refusal(ann.post("{project}/runs", `{"name":"r0"}`), 409, "taken")
   })
 }
 

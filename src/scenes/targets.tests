@@ -3,7 +3,7 @@ import json
 import tasks
 import server/scenarios { kill, start }
 import ./helpers/drawn_projects { FewRuns }
-import ./helpers/replies { advice, obstacles, plan_of }
+import ./helpers/replies { TargetSeen, advice, is_refusal, obstacles, plan_of }
 import ./helpers/requests {
   add_scientist, set_role, set_target, sign_up, start_project, start_run, with_server,
 }
@@ -56,6 +56,20 @@ test "a target that would mean nothing is refused, whether or not there's one al
     }
 
     expect ann.get("{project}/targets").body == before
+  })
+}
+
+test "a project has up to 1,000 targets, and can still change those" {
+  set_time_limit(5m)
+  with_server(() => {
+    ann = sign_up("ann")
+    project = start_project(ann)
+    for i in 0..1_000 { set_target(ann, project, "q{i}", 2.0) }
+    body = `{"max_error":1,"tolerance":5}`
+    expect is_refusal(ann.put("{project}/targets/extra", body), 409, "over_quota")
+    expect ann.put("{project}/targets/q0", body).status() == 200
+    listed = ann.get("{project}/targets").json_at("targets")
+    expect json.decode<Map<Text, TargetSeen>>(listed).size == 1_000
   })
 }
 

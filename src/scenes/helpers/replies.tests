@@ -1,7 +1,11 @@
 // Reads the server's replies. These types are written apart from the server's own, so that a field
 // which is renamed there fails a scene.
 import json { Json }
-import server/scenarios { TestClient }
+import server/scenarios { Reply, TestClient }
+
+pub fn is_refusal(reply: Reply, status: Int, code: Str) -> Bool {
+  reply.status() == status and reply.text_at("error") == code
+}
 
 // ## Stored values
 
