@@ -12,13 +12,13 @@ import server/private_rows
 import server/saved_state
 import server/saved_state_disk
 import ./access
-import ./accounts
-import ./measurements
-import ./projects
-import ./reports
-import ./runs
+import ./routes/accounts
+import ./routes/measurements
+import ./routes/projects
+import ./routes/reports
+import ./routes/runs
 import ./state { database }
-import ./targets
+import ./routes/targets
 
 // A project's rows can only be read for one of its people. That takes this claim and the two in
 // access.stet.

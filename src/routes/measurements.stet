@@ -3,12 +3,12 @@ import error
 import json { Json }
 import server/http { Request, Response, SignedIn }
 import server/verbs { Verbs }
-import ./access
-import ./batch { Batch }
-import ./limits
-import ./series { Series }
-import ./state { database, Name }
-import ./timeline { Step }
+import ../access
+import ../batch { Batch }
+import ../limits
+import ../series { Series }
+import ../state { database, Name }
+import ../timeline { Step }
 
 pub fn add_routes(edit router: http.Router<Text>) {
   router.with(http.Options { max_body: 1_000_000, cpu: 2s }, group => {

@@ -5,11 +5,11 @@ import json { Json }
 import server/http { Request, Response, SignedIn }
 import server/private_rows { Private }
 import server/verbs { Verbs }
-import ./access
-import ./limits
-import ./state { database, Name, Title }
-import ./timeline { Step }
-import ./verdict { BlockCount, Margin, RunCount, Target }
+import ../access
+import ../limits
+import ../state { database, Name, Title }
+import ../timeline { Step }
+import ../verdict { BlockCount, Margin, RunCount, Target }
 
 pub fn add_routes(edit router: http.Router<Text>) {
   router.read("GET /projects/:project/targets", list)

@@ -6,7 +6,7 @@ import server/api_keys
 import server/http { Anyone, NoLimit, Request, Response, SignedIn }
 import server/members
 import server/verbs { Verbs }
-import ./state { database }
+import ../state { database }
 
 // The routes that a job's key works on. A key lies in scripts on a shared cluster for weeks, so it
 // can't change a target or a project's people.

@@ -6,9 +6,9 @@ import server/members { Member }
 import server/private_rows { Private }
 import server/saved_state { Tx }
 import server/verbs { Verbs }
-import ./access
-import ./limits
-import ./state { database, Project, Role, State, Title }
+import ../access
+import ../limits
+import ../state { database, Project, Role, State, Title }
 
 pub fn add_routes(edit router: http.Router<Text>) {
   router.write("POST /projects", create)

@@ -4,10 +4,10 @@ import json { Json }
 import server/http { Request, Response, SignedIn }
 import server/private_rows { Private }
 import server/verbs { Verbs }
-import ./access
-import ./limits
-import ./state { database, Name, Run }
-import ./timeline { Step }
+import ../access
+import ../limits
+import ../state { database, Name, Run }
+import ../timeline { Step }
 
 pub fn add_routes(edit router: http.Router<Text>) {
   router.write("POST /projects/:project/runs", create)

@@ -2,10 +2,10 @@
 // can be older than a restart or a target.
 import server/http { Request, SignedIn }
 import server/verbs { Verbs }
-import ./access
-import ./plan { Plan, RunPlan }
-import ./project_report { Report }
-import ./state { database, Name }
+import ../access
+import ../plan { Plan, RunPlan }
+import ../project_report { Report }
+import ../state { database, Name }
 
 pub fn add_routes(edit router: http.Router<Text>) {
   router.with(http.Options { cpu: 60s, time_limit: 120s, memory: 512 << 20 }, group => {
