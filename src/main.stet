@@ -13,12 +13,15 @@ import server/saved_state
 import server/saved_state_disk
 import ./access
 import ./routes/accounts
+import ./routes/budget
+import ./routes/exclusions
 import ./routes/measurements
 import ./routes/projects
+import ./routes/reference
 import ./routes/reports
 import ./routes/runs
-import ./state { database }
 import ./routes/targets
+import ./state { database }
 
 // A project's rows can only be read for one of its people. That takes this claim and the two in
 // access.stet.
@@ -36,6 +39,9 @@ fn add_routes(edit router: http.Router<Text>) {
   accounts.add_routes(edit router)
   projects.add_routes(edit router)
   targets.add_routes(edit router)
+  exclusions.add_routes(edit router)
+  budget.add_routes(edit router)
+  reference.add_routes(edit router)
   router.with(accounts.for_jobs, group => {
     runs.add_routes(edit group)
     measurements.add_routes(edit group)

@@ -1,5 +1,4 @@
-// The routes by which leads say what a quantity has to meet, which runs are compared, how far they
-// may go, and which project is the reference.
+// The routes for targets, by which a lead says what a quantity has to meet.
 import error
 import json { Json }
 import server/http { Request, Response, SignedIn }
@@ -7,8 +6,7 @@ import server/private_rows { Private }
 import server/verbs { Verbs }
 import ../access
 import ../limits
-import ../state { database, Name, Title }
-import ../timeline { Step }
+import ../state { database, Name }
 import ../verdict { BlockCount, Margin, RunCount, Target }
 
 pub fn add_routes(edit router: http.Router<Text>) {
@@ -17,12 +15,6 @@ pub fn add_routes(edit router: http.Router<Text>) {
   // allow(mass-assignment): a lead is meant to set every field of a target
   router.write("PUT /projects/:project/targets/:quantity", set)
   router.write("DELETE /projects/:project/targets/:quantity", remove)
-  router.write("PUT /projects/:project/runs/:run/exclusion", exclude)
-  router.write("DELETE /projects/:project/runs/:run/exclusion", include)
-  router.write("PUT /projects/:project/budget", set_budget)
-  router.write("DELETE /projects/:project/budget", lift_budget)
-  router.write("PUT /projects/:project/reference", set_reference)
-  router.write("DELETE /projects/:project/reference", remove_reference)
 }
 
 data TargetList is Json { targets: Map<Text, Target> }
@@ -86,77 +78,6 @@ fn remove(caller: SignedIn<Text>, request: Request, project: Str, quantity: Name
   database.write(request, caller, (state, tx) => {
     _ = error.found(access.lead_for(state, tx, project).target(state, quantity))
     state.targets.remove((project, quantity))
-    http.empty(204)
-  })
-}
-
-data Exclusion is Json { reason: Title }
-
-fn exclude(
-  caller: SignedIn<Text>,
-  request: Request,
-  project: Str,
-  run: Name,
-  new: Exclusion,
-) -> Response {
-  database.write(request, caller, (state, tx) => {
-    _ = access.lead_for(state, tx, project).run(state, run)
-    state.exclusions.put((project, run), Private(project, new.reason))
-    http.json_of(200, new)
-  })
-}
-
-fn include(caller: SignedIn<Text>, request: Request, project: Str, run: Name) -> Response {
-  database.write(request, caller, (state, tx) => {
-    _ = error.found(access.lead_for(state, tx, project).exclusion(state, run))
-    state.exclusions.remove((project, run))
-    http.empty(204)
-  })
-}
-
-data Budget is Json { max_step: Step }
-
-fn set_budget(caller: SignedIn<Text>, request: Request, project: Str, new: Budget) -> Response {
-  database.write(request, caller, (state, tx) => {
-    _ = access.lead_for(state, tx, project)
-    state.budgets.put(project, Private(project, new.max_step))
-    http.json_of(200, new)
-  })
-}
-
-fn lift_budget(caller: SignedIn<Text>, request: Request, project: Str) -> Response {
-  database.write(request, caller, (state, tx) => {
-    _ = error.found(access.lead_for(state, tx, project).budget(state))
-    state.budgets.remove(project)
-    http.empty(204)
-  })
-}
-
-data Reference is Json { project: Text }
-
-fn set_reference(
-  caller: SignedIn<Text>,
-  request: Request,
-  project: Str,
-  new: Reference,
-) -> Response {
-  database.write(request, caller, (state, tx) => {
-    _ = access.lead_for(state, tx, project)
-    if new.project == project {
-      fail error.bad_request("a project can't be its own reference")
-    }
-
-    // To a lead who doesn't belong to it, the other project doesn't exist.
-    _ = access.writer_for(state, tx, new.project)
-    state.references.put(project, Private(project, new.project))
-    http.json_of(200, new)
-  })
-}
-
-fn remove_reference(caller: SignedIn<Text>, request: Request, project: Str) -> Response {
-  database.write(request, caller, (state, tx) => {
-    _ = error.found(access.lead_for(state, tx, project).reference(state))
-    state.references.remove(project)
     http.empty(204)
   })
 }
