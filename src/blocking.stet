@@ -75,7 +75,7 @@ pub fn levels_of(values: [F64]) -> List<Level> {
 
 // Returns the first level whose blocks are independent, or none if the series is too short to have
 // one. An estimate has to rise by `allowance` more standard deviations than usual to be growing.
-pub fn plateau_of(levels: [Level], allowance: F64 = 0.0) -> Level? {
+pub fn plateau_of(levels: [Level], allowance: F64) -> Level? {
   claim if result is some(plateau) {
     any level in levels { identical(level, plateau) }
   }

@@ -1,6 +1,8 @@
 import ./signals { noise, plus, true_error }
 
-fn plateau_in(values: [F64]) -> Level { plateau_of(levels_of(values)) else panic("no plateau") }
+fn plateau_in(values: [F64]) -> Level {
+  plateau_of(levels_of(values), allowance: 0.0) else panic("no plateau")
+}
 
 // The claims on estimates and verdicts all rest on these two functions.
 test "the mean and its error agree with exact arithmetic" (numbers: List<i16>, offset: i32) {
@@ -40,7 +42,7 @@ test "the plateau is near the true error, however much neighbors resemble each o
 }
 
 test "a series that's shorter than its memory has no plateau" {
-  expect plateau_of(levels_of(noise(each(1, 2, 3), 1_000, 0.999))) is none
+  expect plateau_of(levels_of(noise(each(1, 2, 3), 1_000, 0.999)), allowance: 0.0) is none
 }
 
 test "a slow motion under fast noise leaves few blocks" {

@@ -26,7 +26,7 @@ pub spec fn is_frozen(values: [F64], trimmed: Int) -> Bool {
 }
 
 // A drift has to be `allowance` more standard errors than usual. That doesn't change the trim.
-pub fn find_warm_up(values: [F64], allowance: F64 = 0.0) -> WarmUp {
+pub fn find_warm_up(values: [F64], allowance: F64) -> WarmUp {
   claim values.is_empty() or result.size < values.size
   claim if result.has_ended { 2 * result.size <= values.size }
   claim if result.has_ended { not is_frozen(values, result.size) }
@@ -82,7 +82,7 @@ fn steadiest_cut(values: [F64]) -> Size {
 }
 
 // Fits a line by least squares. Trimming alone would shorten a gentle drift until it looked flat.
-fn has_trend(values: [F64], allowance: F64 = 0.0) -> Bool {
+fn has_trend(values: [F64], allowance: F64) -> Bool {
   if values.size < trend_batch_count { return false }
   means = batch_means(values, trend_batch_count)
   center = blocking.mean_of(means)
