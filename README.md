@@ -236,7 +236,7 @@ Reports, plans and differences share these gaps:
 **Checked on every change,** which is refused if it breaks one of these: no stored measurement or restart is lost or altered, each count equals the number of values that it counts, no attempt's step is stored in two pages, and a project keeps a lead.
 
 **Only tested**
-- The statistics, against exact arithmetic and on made-up series whose true mean and error are known. That includes how often steady and troubled runs settle (src/report.tests).
+- The statistics, against exact arithmetic and on made-up series whose true mean and error are known. That includes how often steady and troubled runs settle (src/quantity_report.tests).
 - Repeated, late and simultaneous batches, the list of stored values, reports on several runs, and which runs are copies, against a plain model or an exact answer.
 - Plans, against a plain model of the rules above, and with jobs that follow them at the same time.
 - The job above, against a stand-in for a service that's busy, down or cut off (test/job.py, which needs Python 3.10).

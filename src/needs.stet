@@ -1,6 +1,6 @@
 // Forecasts, from a quantity's report, how much further each of its runs has to go.
 import json { Json }
-import ./report { QuantityReport, RunReport }
+import ./quantity_report { QuantityReport, RunReport }
 import ./timeline { Step }
 import ./verdict { Target }
 

@@ -2,8 +2,8 @@
 import json { Json }
 import ./access { Viewer }
 import ./needs { Need, needs_in }
-import ./project_report { Report }
-import ./report { QuantityReport }
+import ./quantity_report { QuantityReport }
+import ./report { Report, lists_only_runs_that_count }
 import ./state { State }
 import ./timeline { Step }
 
@@ -114,7 +114,7 @@ pub fn Plan.for_project(state: State, viewer: Viewer) -> Plan {
     (state.runs.row((viewer.project(), run)) is not none) == names.has(run)
   }
 
-  proof project_report.lists_only_runs_that_count(report, state, viewer)
+  proof lists_only_runs_that_count(report, state, viewer)
   Plan.of(report, names, viewer.budget(state))
 }
 

@@ -1,243 +1,445 @@
-// What scientists are told about a quantity.
+// Gathers a project's stored runs and targets into a report.
+import error
 import json { Json }
-import ./blocking { Level }
-import ./copies { Fingerprint }
-import ./estimate { Estimate }
-import ./timeline { Measurement, Timeline }
-import ./verdict { Obstacle, Target }
-import ./warm_up { is_frozen }
+import server/http { SignedIn }
+import ./access { Viewer }
+import ./copies { Beginnings }
+import ./quantity_report { Difference, Finding, QuantityReport }
+import ./series { Series }
+import ./state { State }
+import ./timeline { Measurement }
 
-// One run's part. `abandoned`, `trimmed` and `averaged` count values, and add up to all that are
-// stored. The average is over the surviving steps from `first_step` to `last_step`.
-pub data RunReport is Json {
-  run: Text,
-  copy_of: Text?,
-  abandoned: Int,
-  trimmed: Int,
-  averaged: Int,
-  first_step: Int?,
-  last_step: Int?,
-  warmed_up: Bool,
-  mean: F64?,
-  standard_error: F64?,
-  block_size: Int?,
-  blocks: Int,
-  levels: List<Level>?,
-}
-
-// What one run's history says about one quantity.
-pub type Finding {
-  pub readonly run: Text,
-  pub readonly history: ProofOnly<List<Measurement>>,
-  pub readonly run_count: ProofOnly<Size>,
-  pub readonly fingerprint: Fingerprint,
-  abandoned: Int,
-  surviving: Int,
-  first_step: Int?,
-  last_step: Int?,
-  estimate: Estimate,
-}
-  // The estimate is made from the history's values, in order, and with no step twice.
-  claim identical(@estimate, Estimate.of(@history.map(it => F64(it.value)), @run_count))
-  claim every i in 1..@history.size { @history[i - 1].step < @history[i].step }
-  claim @surviving == @history.size
-  claim identical(@fingerprint.values, @history.map(it => F64(it.value)))
-  claim if @estimate.plateau is not none { @estimate.mean is not none }
-  claim if @estimate.warm_up.has_ended { not is_frozen(@values(), @estimate.warm_up.size) }
-
-pub spec fn Finding.values(self) -> [F64] { @history.map(it => F64(it.value)) }
-
-pub fn Finding.of(
-  run: Str,
-  timeline: Timeline,
-  take stored: List<Measurement>,
-  run_count: Size,
-) -> Finding {
-  claim result.run == run and result.run_count == run_count
-  claim identical(result.history, (old stored).filter(it => timeline.survives(it.attempt, it.step)))
-  claim result.abandoned == (old stored).size - result.history.size
-
-  stored_count = stored.size
-  history = timeline.surviving(stored)
-  values = history.map(it => F64(it.value))
-  estimate = Estimate.of(values, run_count)
-  Finding {
-    run,
-    history: proof_only(history),
-    run_count: proof_only(run_count),
-    fingerprint: Fingerprint.of(values),
-    abandoned: stored_count - history.size,
-    surviving: history.size,
-    first_step: history.get(estimate.warm_up.size)?.step,
-    last_step: history.last()?.step,
-    estimate,
-  }
-}
-
-spec fn RunReport.shows(self, finding: Finding) -> Bool {
-  estimate = finding.estimate
-  @run == finding.run
-    and @abandoned == finding.abandoned
-    and @trimmed == estimate.warm_up.size
-    and @trimmed + @averaged == finding.history.size
-    and @warmed_up == estimate.warm_up.has_ended
-    and identical(@mean, estimate.mean)
-    and identical(@standard_error, estimate.plateau?.standard_error)
-    and @block_size == estimate.plateau?.block_size
-    and @blocks == (estimate.plateau?.blocks else 0)
-}
-
-fn Finding.report(self, copy_of: Text?, lists_levels: Bool) -> RunReport {
-  claim result.shows(self) and result.copy_of == copy_of
-
-  Estimate { warm_up, mean, levels, plateau } = @estimate
-  RunReport {
-    run: @run,
-    copy_of,
-    abandoned: @abandoned,
-    trimmed: warm_up.size,
-    averaged: @surviving - warm_up.size,
-    first_step: @first_step,
-    last_step: @last_step,
-    warmed_up: warm_up.has_ended,
-    mean,
-    standard_error: plateau?.standard_error,
-    block_size: plateau?.block_size,
-    blocks: plateau?.blocks else 0,
-    levels: if lists_levels { levels } else { none },
-  }
-}
-
-// A quantity's figures in one project, less those in its reference.
-pub data Difference is Json { mean: F64, standard_error: F64?, settled: Bool }
-
-pub data QuantityReport is Json {
-  quantity: Text,
+// `excluded_runs` gives each one's reason.
+pub data Report is Json {
   settled: Bool,
-  obstacles: List<Obstacle>,
-  mean: F64?,
-  standard_error: F64?,
-  spread: F64?,
-  difference: Difference? = none,
-  target: Target?,
-  runs: List<RunReport>,
+  reference: Text? = none,
+  quantities: List<QuantityReport>,
+  excluded_runs: Map<Text, Text>,
 }
 
-// The report shows each of these findings, and the verdict on all of them under its target.
-pub spec fn QuantityReport.shows(self, findings: [Finding]) -> Bool {
-  has_copy = @runs.any(run => run.copy_of is not none)
-  judged = verdict.judge(findings.map(finding => finding.estimate), has_copy, @target)
-  @runs.size == findings.size
-    and (every i, run in @runs { run.shows(findings[i]) })
-    and @settled == judged.obstacles.is_empty()
-    and @obstacles == judged.obstacles
-    and identical(@mean, judged.mean)
-    and identical(@standard_error, judged.standard_error)
-    and identical(@spread, judged.spread)
+// ## What a report has to say
+
+// `State.rules` keeps a count for every series that has a measurement.
+spec fn has_posted(state: State, viewer: Viewer, quantity: Str, run: Str) -> Bool {
+  state.series_sizes.row((viewer.project(), quantity, run)) is not none
 }
 
-// The numbers that the report gives are within the target.
-pub spec fn QuantityReport.meets(self, wanted: Target) -> Bool {
-  @runs.size >= wanted.min_runs
-    and (every run in @runs { run.copy_of is none })
-    and (every run in @runs { run.warmed_up and run.blocks >= wanted.min_blocks })
-    and (every a in @runs {
-      every b in @runs {
-        a.mean is some(x) and b.mean is some(y) and (x - y).abs() <= wanted.tolerance
-      }
-    })
-    and @standard_error is some(error)
-    and error <= wanted.max_error
+spec fn takes_part(state: State, viewer: Viewer, quantity: Str, run: Str) -> Bool {
+  has_posted(state, viewer, quantity, run) and state.exclusions.row((viewer.project(), run)) is none
 }
 
-// Each run that has ever varied still does in the values that the report averages.
-pub spec fn QuantityReport.has_no_frozen_run(self, findings: [Finding]) -> Bool {
-  @runs.size == findings.size
-    and every i, run in @runs { not is_frozen(findings[i].values(), run.trimmed) }
+spec fn is_known(state: State, viewer: Viewer, quantity: Str) -> Bool {
+  state.targets.row((viewer.project(), quantity)) is not none
+    or any run: Text { has_posted(state, viewer, quantity, run) }
 }
 
-// It hasn't warmed up, or has no error bar, or has too few blocks.
-pub spec fn RunReport.is_short(self, wanted: Target) -> Bool {
-  not @warmed_up
-    or @standard_error is none
-    or (@block_size is not none and @blocks < wanted.min_blocks)
-}
-
-// It has runs, and nothing is in its way but its error or their spread.
-pub spec fn QuantityReport.is_imprecise(self) -> Bool {
-  @runs.size > 0
-    and @obstacles.size > 0
-    and every obstacle in @obstacles { obstacle is :error_too_large | :runs_disagree }
-}
-
-// If it misses its target, the report shows a cause that a lead or a run can do something about.
-pub spec fn QuantityReport.shows_cause(self) -> Bool {
-  wanted = @target else return true
-  @settled
-    or @obstacles.has(:too_few_runs)
-    or (any run in @runs { run.copy_of is not none or run.is_short(wanted) })
-    or @is_imprecise()
-}
-
-// `originals` has, for each finding, the name of the run that it's a copy of.
-pub fn QuantityReport.of(
-  quantity: Str,
-  findings: [Finding],
-  originals: [Text?],
-  target: Target?,
-  lists_levels: Bool,
-) -> QuantityReport {
-  require originals.size == findings.size
-
-  claim result.quantity == quantity and identical(result.target, target) and result.shows(findings)
-  claim every i, run in result.runs { run.copy_of == originals[i] }
-  claim result.difference is none
-
-  // Nobody is told "settled" beside numbers that say otherwise.
-  claim if result.settled { target is some(wanted) and result.meets(wanted) }
-  claim if result.settled { result.has_no_frozen_run(findings) }
-  claim result.shows_cause()
-
-  runs = List.filled_by(findings.size, i => findings[i].report(originals[i], lists_levels))
-  has_copy = runs.any(run => run.copy_of is not none)
-  judged = verdict.judge(findings.map(finding => finding.estimate), has_copy, target)
-  QuantityReport {
-    quantity,
-    settled: judged.is_settled(),
-    obstacles: judged.obstacles,
-    mean: judged.mean,
-    standard_error: judged.standard_error,
-    spread: judged.spread,
-    target,
-    runs,
+// The finding's history is all of its run's stored values that survive that run's own restarts.
+spec fn has_its_history(finding: Finding, state: State, viewer: Viewer, quantity: Text) -> Bool {
+  run = viewer.sees(state.runs.row((viewer.project(), finding.run))) else return false
+  series = Series { project: viewer.project(), quantity, run: finding.run }
+  every it: Measurement {
+    finding.history.has(it)
+      == (series.holds(state, viewer, it) and run.timeline.survives(it.attempt, it.step))
   }
 }
 
-// Its difference is from these figures of the reference's.
-pub spec fn QuantityReport.is_compared_with(self, reference: QuantityReport) -> Bool {
-  it = @difference else return @mean is none or reference.mean is none
-  @mean is some(x)
-    and reference.mean is some(y)
-    and identical(it.mean, x - y)
-    and it.settled == (@settled and reference.settled)
-    and if @standard_error is some(a) and reference.standard_error is some(b) {
-      identical(it.standard_error, some((a * a + b * b).sqrt()))
-    } else {
-      it.standard_error is none
+// There's one finding for each run that takes part, and no other. Each allows for that many runs.
+spec fn are_all_findings(
+  findings: [Finding],
+  state: State,
+  viewer: Viewer,
+  quantity: Text,
+) -> Bool {
+  (every run: Text {
+    takes_part(state, viewer, quantity, run) == any finding in findings { finding.run == run }
+  })
+    and findings.all_distinct(finding => finding.run)
+    and (every finding in findings { finding.run_count == findings.size })
+    and every finding in findings { has_its_history(finding, state, viewer, quantity) }
+}
+
+spec fn lists_every_run(part: QuantityReport, state: State, viewer: Viewer) -> Bool {
+  every run: Text {
+    if takes_part(state, viewer, part.quantity, run) {
+      any listed in part.runs { listed.run == run }
+    }
+  }
+}
+
+// Of two runs that are equal throughout, only the later is a copy.
+spec fn is_copy(findings: [Finding], run: Int, original: Int) -> Bool {
+  (mine, theirs) = (findings[run].values(), findings[original].values())
+  copies.repeats(mine, theirs) and (mine.size < theirs.size or original < run)
+}
+
+// No trajectory passes for two runs.
+spec fn are_independent(findings: [Finding]) -> Bool {
+  every i, a in findings {
+    every j, b in findings { i == j or not copies.repeats(a.values(), b.values()) }
+  }
+}
+
+proof fn independent_without_copies(findings: [Finding]) {
+  claim are_independent(findings) or any run in 0..findings.size {
+    any original in 0..findings.size { is_copy(findings, run, original) }
+  }
+
+  prove every i, a in findings {
+    every j, b in findings {
+      if i != j and copies.repeats(a.values(), b.values()) {
+        is_copy(findings, i, j) or is_copy(findings, j, i)
+      }
+    }
+  } by {
+    copies.equals_repeat_each_other(a.values(), b.values())
+  }
+}
+
+spec fn is_faithful(part: QuantityReport, state: State, viewer: Viewer) -> Bool {
+  identical(part.target, viewer.sees(state.targets.row((viewer.project(), part.quantity))))
+    and part.difference is none
+    and (not part.settled or (part.target is some(wanted) and part.meets(wanted)))
+    and part.shows_cause()
+    and any findings: List<Finding> {
+      are_all_findings(findings, state, viewer, part.quantity)
+        and part.shows(findings)
+        and (not part.settled or (are_independent(findings) and part.has_no_frozen_run(findings)))
     }
 }
 
-// Returns none unless both have a mean.
-pub fn Difference.between(own: QuantityReport, reference: QuantityReport) -> Difference? {
-  claim QuantityReport { ..own, difference: result }.is_compared_with(reference)
+spec fn Report.is_faithful(self, state: State, viewer: Viewer) -> Bool {
+  (every part in @quantities { is_faithful(part, state, viewer) })
+    and @settled
+      == ((any part in @quantities { part.target is not none })
+        and every part in @quantities { part.target is none or part.settled })
+    and every run: Text {
+      @excluded_runs.get(run) == viewer.sees(state.exclusions.row((viewer.project(), run)))
+    }
+}
 
-  Difference {
-    mean: (try own.mean) - (try reference.mean),
-    standard_error: if own.standard_error is some(a) and reference.standard_error is some(b) {
-      (a * a + b * b).sqrt()
-    } else {
-      none
-    },
-    settled: own.settled and reference.settled,
+// It's faithful, and has just the quantities that have a target.
+pub spec fn Report.covers_targets(self, state: State, viewer: Viewer) -> Bool {
+  @is_faithful(state, viewer) and every name: Text {
+    (state.targets.row((viewer.project(), name)) is not none)
+      == any part in @quantities { part.quantity == name }
   }
+}
+
+pub proof fn lists_only_runs_that_count(report: Report, state: State, viewer: Viewer) {
+  require report.is_faithful(state, viewer)
+
+  claim every part in report.quantities {
+    every listed in part.runs {
+      state.runs.row((viewer.project(), listed.run)) is not none
+        and not report.excluded_runs.has(listed.run)
+    }
+  }
+}
+
+// Apart from their differences, these are exactly the quantities in `alone`.
+spec fn are_same_figures(parts: [QuantityReport], alone: [QuantityReport]) -> Bool {
+  parts.size == alone.size and every i, part in parts {
+    identical(part, QuantityReport { ..alone[i], difference: part.difference })
+  }
+}
+
+// The difference is from a faithful report on the same quantity in `other`'s project.
+spec fn has_its_difference(part: QuantityReport, state: State, other: Viewer) -> Bool {
+  if part.mean is none { return part.difference is none }
+  any theirs: QuantityReport {
+    theirs.quantity == part.quantity
+      and is_faithful(theirs, state, other)
+      and part.is_compared_with(theirs)
+  }
+}
+
+// With every run that counts, the quantity's numbers are within the target that's stored for it.
+spec fn meets_target(state: State, viewer: Viewer, quantity: Text) -> Bool {
+  wanted = viewer.sees(state.targets.row((viewer.project(), quantity))) else return false
+  any part: QuantityReport {
+    part.quantity == quantity
+      and is_faithful(part, state, viewer)
+      and part.settled
+      and part.meets(wanted)
+  }
+}
+
+// ## Making one
+
+// Reports on every quantity that has been posted or has a target.
+pub fn Report.on_project(state: State, viewer: Viewer) -> Report {
+  claim if succeeds {
+    result.is_faithful(state, viewer) and every name: Text {
+      is_known(state, viewer, name) == any part in result.quantities { part.quantity == name }
+    }
+  }
+
+  // Nobody stops computing while a target is unmet, or a run that should count is missing.
+  claim if succeeds and result.settled {
+    every name: Text {
+      if viewer.sees(state.targets.row((viewer.project(), name))) is some(wanted) {
+        any part in result.quantities {
+          part.quantity == name and part.meets(wanted) and lists_every_run(part, state, viewer)
+        }
+      }
+    }
+  }
+
+  // The levels would swamp a report on every quantity.
+  Report.on(state, viewer, known_quantities(state, viewer), lists_levels: false)
+}
+
+// Leaves out the quantities that have no target, which have no say in whether it's settled.
+pub fn Report.on_targets(state: State, viewer: Viewer) -> Report {
+  claim if succeeds { result.covers_targets(state, viewer) }
+
+  Report.on(state, viewer, targeted_quantities(state, viewer), lists_levels: false)
+}
+
+pub fn Report.on_quantity(state: State, viewer: Viewer, quantity: Text) -> Report {
+  claim if succeeds {
+    result.is_faithful(state, viewer) and result.quantities is [part] and part.quantity == quantity
+  }
+
+  is_measured = state.series_sizes.count_under((viewer.project(), quantity)) > 0
+  if not is_measured and viewer.target(state, quantity) is none { fail error.not_found() }
+  Report.on(state, viewer, [quantity], lists_levels: true)
+}
+
+// Adds the project's reference, if it has one. The differences give away the reference's figures,
+// so they're only added for a caller who belongs to it.
+pub fn Report.with_reference(
+  take self,
+  state: State,
+  viewer: Viewer,
+  caller: SignedIn<Text>,
+) -> Report {
+  proved require every part in @quantities { part.difference is none }
+
+  claim if succeeds {
+    result.reference == viewer.sees(state.references.row(viewer.project()))
+      and result.settled == (old self).settled
+      and identical(result.excluded_runs, (old self).excluded_runs)
+      and are_same_figures(result.quantities, (old self).quantities)
+  }
+
+  claim if succeeds {
+    if result.reference is some(id) and state.people.row((id, caller.id)) is not none {
+      any other: Viewer {
+        other.project() == id
+          and every part in result.quantities { has_its_difference(part, state, other) }
+      }
+    } else {
+      every part in result.quantities { part.difference is none }
+    }
+  }
+
+  // Nobody publishes a difference as settled while either project misses its own target.
+  claim if succeeds {
+    every part in result.quantities {
+      if part.difference is some(it) and it.settled {
+        part.settled and any other: Viewer {
+          result.reference == other.project() and meets_target(state, other, part.quantity)
+        }
+      }
+    }
+  }
+
+  var report = Report { ..self, reference: viewer.reference(state) }
+  other = viewer.for_reference(state, caller) else return report
+  for done, edit part in report.quantities {
+    invariant every it in report.quantities[..done] { has_its_difference(it, state, other) }
+
+    if part.mean is none { continue }
+    theirs = part_on(state, other, part.quantity, lists_levels: false)
+    part.difference = Difference.between(part, theirs)
+  }
+
+  report
+}
+
+fn known_quantities(state: State, viewer: Viewer) -> List<Text> {
+  claim every name: Text { result.has(name) == is_known(state, viewer, name) }
+
+  series = state.series_sizes.all().under(viewer.project()).keys()
+  targets = state.targets.all().under(viewer.project()).keys()
+  prove every key in series { has_posted(state, viewer, key.1, key.2) }
+  prove every key in targets { state.targets.row((viewer.project(), key.1)) is not none }
+  prove every name: Text {
+    every run: Text {
+      if has_posted(state, viewer, name, run) { series.has((viewer.project(), name, run)) }
+    }
+  }
+
+  prove every name: Text {
+    if state.targets.row((viewer.project(), name)) is not none {
+      targets.has((viewer.project(), name))
+    }
+  }
+
+  names = series.map(key => key.1) + targets.map(key => key.1)
+  prove every name: Text { names.has(name) == is_known(state, viewer, name) }
+  Set.of(names).keys().sorted()
+}
+
+fn targeted_quantities(state: State, viewer: Viewer) -> List<Text> {
+  claim every name: Text {
+    result.has(name) == (state.targets.row((viewer.project(), name)) is not none)
+  }
+
+  targets = state.targets.all().under(viewer.project()).keys()
+  prove every key in targets { state.targets.row((viewer.project(), key.1)) is not none }
+  targets.map(key => key.1)
+}
+
+fn Report.on(state: State, viewer: Viewer, names: [Text], lists_levels: Bool) -> Report {
+  claim if succeeds {
+    result.is_faithful(state, viewer) and result.quantities.map(part => part.quantity) == names
+  }
+
+  var quantities = List<QuantityReport>()
+  for name in names { quantities.push(part_on(state, viewer, name, lists_levels)) }
+
+  Report {
+    settled: quantities.any(part => part.target is not none)
+      and quantities.all(part => part.target is none or part.settled),
+    quantities,
+    excluded_runs: excluded_runs(state, viewer),
+  }
+}
+
+fn part_on(state: State, viewer: Viewer, quantity: Text, lists_levels: Bool) -> QuantityReport {
+  claim if succeeds {
+    result.quantity == quantity and is_faithful(result, state, viewer)
+  }
+
+  findings = findings_on(state, viewer, quantity)
+  originals = originals_of(findings, state, viewer, quantity)
+  proof independent_without_copies(findings)
+  QuantityReport.of(quantity, findings, originals, viewer.target(state, quantity), lists_levels)
+}
+
+// Returns, for each finding that's a copy, the name of the longest run that it copies, or of the
+// first on a tie.
+fn originals_of(findings: [Finding], state: State, viewer: Viewer, quantity: Text) -> List<Text?> {
+  proved require every finding in findings { has_its_history(finding, state, viewer, quantity) }
+
+  claim if succeeds {
+    result.size == findings.size and every run in 0..findings.size {
+      every original in 0..findings.size {
+        if is_copy(findings, run, original) { result[run] is not none }
+      }
+    }
+  }
+
+  positions = List.filled_by(findings.size, i => i)
+  longest_first = positions.sorted_by(i => -findings[i].fingerprint.size)
+  var originals: List<Text?> = List.filled(findings.size, none)
+  for done, original in longest_first {
+    invariant originals.size == findings.size and every run in 0..findings.size {
+      every earlier in longest_first[..done] {
+        if is_copy(findings, run, earlier) { originals[run] is not none }
+      }
+    }
+
+    suspects =
+      positions.filter(run => originals[run] is none and may_be_copy(findings, run, original))
+    if suspects.is_empty() { continue }
+    beginnings = Beginnings.of(load_again(findings[original], state, viewer, quantity))
+    spec before = originals
+    for tried, run in suspects {
+      invariant originals.size == findings.size and every i in 0..findings.size {
+        if before[i] is not none or (suspects[..tried].has(i) and is_copy(findings, i, original)) {
+          originals[i] is not none
+        }
+      }
+
+      if beginnings.has(findings[run].fingerprint) { originals[run] = findings[original].run }
+    }
+  }
+
+  prove every i in 0..findings.size { positions[i] == i and longest_first.has(i) }
+  originals
+}
+
+fn may_be_copy(findings: [Finding], run: Int, original: Int) -> Bool {
+  claim if is_copy(findings, run, original) { result }
+
+  (mine, theirs) = (findings[run].fingerprint, findings[original].fingerprint)
+  mine.may_repeat(theirs) and (mine.size < theirs.size or original < run)
+}
+
+// Returns the values that a finding was made from.
+fn load_again(finding: Finding, state: State, viewer: Viewer, quantity: Text) -> List<F64> {
+  proved require has_its_history(finding, state, viewer, quantity)
+
+  claim if succeeds { result == finding.values() }
+
+  stored = Series { project: viewer.project(), quantity, run: finding.run }.load(state, viewer)
+  history = viewer.run(state, finding.run).timeline.surviving(stored)
+  proof timeline.has_one_order(history, finding.history)
+  history.map(it => F64(it.value))
+}
+
+// Returns a finding for each run that has ever posted the quantity, unless a lead has excluded it.
+fn findings_on(state: State, viewer: Viewer, quantity: Text) -> List<Finding> {
+  claim if succeeds { are_all_findings(result, state, viewer, quantity) }
+
+  runs = runs_taking_part(state, viewer, quantity)
+  var findings = List<Finding>()
+  for done, run in runs {
+    invariant findings.size == done
+    invariant every finding in findings { finding.run_count == runs.size }
+    invariant every i, finding in findings {
+      finding.run == runs[i] and has_its_history(finding, state, viewer, quantity)
+    }
+
+    stored = Series { project: viewer.project(), quantity, run }.load(state, viewer)
+    found = Finding.of(run, viewer.run(state, run).timeline, stored, runs.size)
+    prove has_its_history(found, state, viewer, quantity)
+    findings.push(found)
+  }
+
+  findings
+}
+
+fn runs_taking_part(state: State, viewer: Viewer, quantity: Str) -> List<Text> {
+  claim every run: Text { result.has(run) == takes_part(state, viewer, quantity, run) }
+  claim result.all_distinct(run => run)
+
+  series = state.series_sizes.all().under((viewer.project(), quantity)).keys()
+  prove every key in series {
+    key.0 == viewer.project() and key.1 == quantity and has_posted(state, viewer, quantity, key.2)
+  }
+
+  prove every run: Text {
+    if has_posted(state, viewer, quantity, run) { series.has((viewer.project(), quantity, run)) }
+  }
+
+  runs = series.map(key => key.2)
+  prove runs.all_distinct(run => run)
+  runs.filter(run => not state.exclusions.has((viewer.project(), run)))
+}
+
+fn excluded_runs(state: State, viewer: Viewer) -> Map<Text, Text> {
+  claim every run: Text {
+    result.get(run) == viewer.sees(state.exclusions.row((viewer.project(), run)))
+  }
+
+  var reasons = Map<Text, Text>()
+  for row in state.exclusions.all().under(viewer.project()) {
+    invariant every run: Text {
+      key = (viewer.project(), run)
+      reasons.get(run)
+        == if _rest.rows_left().get(key) is none {
+          viewer.sees(state.exclusions.row(key))
+        } else {
+          none
+        }
+    }
+
+    reasons[row.key().1] = viewer.open(row.value())
+  }
+
+  reasons
 }

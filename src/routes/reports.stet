@@ -4,7 +4,7 @@ import server/http { Request, SignedIn }
 import server/verbs { Verbs }
 import ../access
 import ../plan { Plan, RunPlan }
-import ../project_report { Report }
+import ../report { Report }
 import ../state { database, Name }
 
 pub fn add_routes(edit router: http.Router<Text>) {

@@ -1,0 +1,243 @@
+// What scientists are told about a quantity.
+import json { Json }
+import ./blocking { Level }
+import ./copies { Fingerprint }
+import ./estimate { Estimate }
+import ./timeline { Measurement, Timeline }
+import ./verdict { Obstacle, Target }
+import ./warm_up { is_frozen }
+
+// One run's part. `abandoned`, `trimmed` and `averaged` count values, and add up to all that are
+// stored. The average is over the surviving steps from `first_step` to `last_step`.
+pub data RunReport is Json {
+  run: Text,
+  copy_of: Text?,
+  abandoned: Int,
+  trimmed: Int,
+  averaged: Int,
+  first_step: Int?,
+  last_step: Int?,
+  warmed_up: Bool,
+  mean: F64?,
+  standard_error: F64?,
+  block_size: Int?,
+  blocks: Int,
+  levels: List<Level>?,
+}
+
+// What one run's history says about one quantity.
+pub type Finding {
+  pub readonly run: Text,
+  pub readonly history: ProofOnly<List<Measurement>>,
+  pub readonly run_count: ProofOnly<Size>,
+  pub readonly fingerprint: Fingerprint,
+  abandoned: Int,
+  surviving: Int,
+  first_step: Int?,
+  last_step: Int?,
+  estimate: Estimate,
+}
+  // The estimate is made from the history's values, in order, and with no step twice.
+  claim identical(@estimate, Estimate.of(@history.map(it => F64(it.value)), @run_count))
+  claim every i in 1..@history.size { @history[i - 1].step < @history[i].step }
+  claim @surviving == @history.size
+  claim identical(@fingerprint.values, @history.map(it => F64(it.value)))
+  claim if @estimate.plateau is not none { @estimate.mean is not none }
+  claim if @estimate.warm_up.has_ended { not is_frozen(@values(), @estimate.warm_up.size) }
+
+pub spec fn Finding.values(self) -> [F64] { @history.map(it => F64(it.value)) }
+
+pub fn Finding.of(
+  run: Str,
+  timeline: Timeline,
+  take stored: List<Measurement>,
+  run_count: Size,
+) -> Finding {
+  claim result.run == run and result.run_count == run_count
+  claim identical(result.history, (old stored).filter(it => timeline.survives(it.attempt, it.step)))
+  claim result.abandoned == (old stored).size - result.history.size
+
+  stored_count = stored.size
+  history = timeline.surviving(stored)
+  values = history.map(it => F64(it.value))
+  estimate = Estimate.of(values, run_count)
+  Finding {
+    run,
+    history: proof_only(history),
+    run_count: proof_only(run_count),
+    fingerprint: Fingerprint.of(values),
+    abandoned: stored_count - history.size,
+    surviving: history.size,
+    first_step: history.get(estimate.warm_up.size)?.step,
+    last_step: history.last()?.step,
+    estimate,
+  }
+}
+
+spec fn RunReport.shows(self, finding: Finding) -> Bool {
+  estimate = finding.estimate
+  @run == finding.run
+    and @abandoned == finding.abandoned
+    and @trimmed == estimate.warm_up.size
+    and @trimmed + @averaged == finding.history.size
+    and @warmed_up == estimate.warm_up.has_ended
+    and identical(@mean, estimate.mean)
+    and identical(@standard_error, estimate.plateau?.standard_error)
+    and @block_size == estimate.plateau?.block_size
+    and @blocks == (estimate.plateau?.blocks else 0)
+}
+
+fn Finding.report(self, copy_of: Text?, lists_levels: Bool) -> RunReport {
+  claim result.shows(self) and result.copy_of == copy_of
+
+  Estimate { warm_up, mean, levels, plateau } = @estimate
+  RunReport {
+    run: @run,
+    copy_of,
+    abandoned: @abandoned,
+    trimmed: warm_up.size,
+    averaged: @surviving - warm_up.size,
+    first_step: @first_step,
+    last_step: @last_step,
+    warmed_up: warm_up.has_ended,
+    mean,
+    standard_error: plateau?.standard_error,
+    block_size: plateau?.block_size,
+    blocks: plateau?.blocks else 0,
+    levels: if lists_levels { levels } else { none },
+  }
+}
+
+// A quantity's figures in one project, less those in its reference.
+pub data Difference is Json { mean: F64, standard_error: F64?, settled: Bool }
+
+pub data QuantityReport is Json {
+  quantity: Text,
+  settled: Bool,
+  obstacles: List<Obstacle>,
+  mean: F64?,
+  standard_error: F64?,
+  spread: F64?,
+  difference: Difference? = none,
+  target: Target?,
+  runs: List<RunReport>,
+}
+
+// The report shows each of these findings, and the verdict on all of them under its target.
+pub spec fn QuantityReport.shows(self, findings: [Finding]) -> Bool {
+  has_copy = @runs.any(run => run.copy_of is not none)
+  judged = verdict.judge(findings.map(finding => finding.estimate), has_copy, @target)
+  @runs.size == findings.size
+    and (every i, run in @runs { run.shows(findings[i]) })
+    and @settled == judged.obstacles.is_empty()
+    and @obstacles == judged.obstacles
+    and identical(@mean, judged.mean)
+    and identical(@standard_error, judged.standard_error)
+    and identical(@spread, judged.spread)
+}
+
+// The numbers that the report gives are within the target.
+pub spec fn QuantityReport.meets(self, wanted: Target) -> Bool {
+  @runs.size >= wanted.min_runs
+    and (every run in @runs { run.copy_of is none })
+    and (every run in @runs { run.warmed_up and run.blocks >= wanted.min_blocks })
+    and (every a in @runs {
+      every b in @runs {
+        a.mean is some(x) and b.mean is some(y) and (x - y).abs() <= wanted.tolerance
+      }
+    })
+    and @standard_error is some(error)
+    and error <= wanted.max_error
+}
+
+// Each run that has ever varied still does in the values that the report averages.
+pub spec fn QuantityReport.has_no_frozen_run(self, findings: [Finding]) -> Bool {
+  @runs.size == findings.size
+    and every i, run in @runs { not is_frozen(findings[i].values(), run.trimmed) }
+}
+
+// It hasn't warmed up, or has no error bar, or has too few blocks.
+pub spec fn RunReport.is_short(self, wanted: Target) -> Bool {
+  not @warmed_up
+    or @standard_error is none
+    or (@block_size is not none and @blocks < wanted.min_blocks)
+}
+
+// It has runs, and nothing is in its way but its error or their spread.
+pub spec fn QuantityReport.is_imprecise(self) -> Bool {
+  @runs.size > 0
+    and @obstacles.size > 0
+    and every obstacle in @obstacles { obstacle is :error_too_large | :runs_disagree }
+}
+
+// If it misses its target, the report shows a cause that a lead or a run can do something about.
+pub spec fn QuantityReport.shows_cause(self) -> Bool {
+  wanted = @target else return true
+  @settled
+    or @obstacles.has(:too_few_runs)
+    or (any run in @runs { run.copy_of is not none or run.is_short(wanted) })
+    or @is_imprecise()
+}
+
+// `originals` has, for each finding, the name of the run that it's a copy of.
+pub fn QuantityReport.of(
+  quantity: Str,
+  findings: [Finding],
+  originals: [Text?],
+  target: Target?,
+  lists_levels: Bool,
+) -> QuantityReport {
+  require originals.size == findings.size
+
+  claim result.quantity == quantity and identical(result.target, target) and result.shows(findings)
+  claim every i, run in result.runs { run.copy_of == originals[i] }
+  claim result.difference is none
+
+  // Nobody is told "settled" beside numbers that say otherwise.
+  claim if result.settled { target is some(wanted) and result.meets(wanted) }
+  claim if result.settled { result.has_no_frozen_run(findings) }
+  claim result.shows_cause()
+
+  runs = List.filled_by(findings.size, i => findings[i].report(originals[i], lists_levels))
+  has_copy = runs.any(run => run.copy_of is not none)
+  judged = verdict.judge(findings.map(finding => finding.estimate), has_copy, target)
+  QuantityReport {
+    quantity,
+    settled: judged.is_settled(),
+    obstacles: judged.obstacles,
+    mean: judged.mean,
+    standard_error: judged.standard_error,
+    spread: judged.spread,
+    target,
+    runs,
+  }
+}
+
+// Its difference is from these figures of the reference's.
+pub spec fn QuantityReport.is_compared_with(self, reference: QuantityReport) -> Bool {
+  it = @difference else return @mean is none or reference.mean is none
+  @mean is some(x)
+    and reference.mean is some(y)
+    and identical(it.mean, x - y)
+    and it.settled == (@settled and reference.settled)
+    and if @standard_error is some(a) and reference.standard_error is some(b) {
+      identical(it.standard_error, some((a * a + b * b).sqrt()))
+    } else {
+      it.standard_error is none
+    }
+}
+
+// Returns none unless both have a mean.
+pub fn Difference.between(own: QuantityReport, reference: QuantityReport) -> Difference? {
+  claim QuantityReport { ..own, difference: result }.is_compared_with(reference)
+
+  Difference {
+    mean: (try own.mean) - (try reference.mean),
+    standard_error: if own.standard_error is some(a) and reference.standard_error is some(b) {
+      (a * a + b * b).sqrt()
+    } else {
+      none
+    },
+    settled: own.settled and reference.settled,
+  }
+}
