@@ -1,9 +1,8 @@
 // What scientists are told about a quantity.
 import json { Json }
 import ./blocking { Level }
-import ./copies { Fingerprint }
 import ./estimate { Estimate }
-import ./timeline { Measurement, Timeline }
+import ./finding { Finding }
 import ./verdict { Obstacle, Target }
 import ./warm_up { is_frozen }
 
@@ -25,55 +24,6 @@ pub data RunReport is Json {
   levels: List<Level>?,
 }
 
-// What one run's history says about one quantity.
-pub type Finding {
-  pub readonly run: Text,
-  pub readonly history: ProofOnly<List<Measurement>>,
-  pub readonly run_count: ProofOnly<Size>,
-  pub readonly fingerprint: Fingerprint,
-  abandoned: Int,
-  surviving: Int,
-  first_step: Int?,
-  last_step: Int?,
-  estimate: Estimate,
-}
-  // The estimate is made from the history's values, in order, and with no step twice.
-  claim identical(@estimate, Estimate.of(@history.map(it => F64(it.value)), @run_count))
-  claim every i in 1..@history.size { @history[i - 1].step < @history[i].step }
-  claim @surviving == @history.size
-  claim identical(@fingerprint.values, @history.map(it => F64(it.value)))
-  claim if @estimate.plateau is not none { @estimate.mean is not none }
-  claim if @estimate.warm_up.has_ended { not is_frozen(@values(), @estimate.warm_up.size) }
-
-pub spec fn Finding.values(self) -> [F64] { @history.map(it => F64(it.value)) }
-
-pub fn Finding.of(
-  run: Str,
-  timeline: Timeline,
-  take stored: List<Measurement>,
-  run_count: Size,
-) -> Finding {
-  claim result.run == run and result.run_count == run_count
-  claim identical(result.history, (old stored).filter(it => timeline.survives(it.attempt, it.step)))
-  claim result.abandoned == (old stored).size - result.history.size
-
-  stored_count = stored.size
-  history = timeline.surviving(stored)
-  values = history.map(it => F64(it.value))
-  estimate = Estimate.of(values, run_count)
-  Finding {
-    run,
-    history: proof_only(history),
-    run_count: proof_only(run_count),
-    fingerprint: Fingerprint.of(values),
-    abandoned: stored_count - history.size,
-    surviving: history.size,
-    first_step: history.get(estimate.warm_up.size)?.step,
-    last_step: history.last()?.step,
-    estimate,
-  }
-}
-
 spec fn RunReport.shows(self, finding: Finding) -> Bool {
   estimate = finding.estimate
   @run == finding.run
@@ -87,18 +37,18 @@ spec fn RunReport.shows(self, finding: Finding) -> Bool {
     and @blocks == (estimate.plateau?.blocks else 0)
 }
 
-fn Finding.report(self, copy_of: Text?, lists_levels: Bool) -> RunReport {
-  claim result.shows(self) and result.copy_of == copy_of
+fn RunReport.of(finding: Finding, copy_of: Text?, lists_levels: Bool) -> RunReport {
+  claim result.shows(finding) and result.copy_of == copy_of
 
-  Estimate { warm_up, mean, levels, plateau } = @estimate
+  Estimate { warm_up, mean, levels, plateau } = finding.estimate
   RunReport {
-    run: @run,
+    run: finding.run,
     copy_of,
-    abandoned: @abandoned,
+    abandoned: finding.abandoned,
     trimmed: warm_up.size,
-    averaged: @surviving - warm_up.size,
-    first_step: @first_step,
-    last_step: @last_step,
+    averaged: finding.surviving - warm_up.size,
+    first_step: finding.first_step,
+    last_step: finding.last_step,
     warmed_up: warm_up.has_ended,
     mean,
     standard_error: plateau?.standard_error,
@@ -198,7 +148,7 @@ pub fn QuantityReport.of(
   claim if result.settled { result.has_no_frozen_run(findings) }
   claim result.shows_cause()
 
-  runs = List.filled_by(findings.size, i => findings[i].report(originals[i], lists_levels))
+  runs = List.filled_by(findings.size, i => RunReport.of(findings[i], originals[i], lists_levels))
   has_copy = runs.any(run => run.copy_of is not none)
   judged = verdict.judge(findings.map(finding => finding.estimate), has_copy, target)
   QuantityReport {

@@ -1,5 +1,6 @@
 // How often reports call made-up runs settled. README.md gives these rates from more draws.
 import ./signals { noise, plus }
+import ./timeline { Measurement, Timeline }
 
 const run_size = 20_000
 const target = Target { max_error: 0.2, tolerance: 1.0 }

@@ -4,10 +4,11 @@ import json { Json }
 import server/http { SignedIn }
 import ./access { Viewer }
 import ./copies { Beginnings }
-import ./quantity_report { Difference, Finding, QuantityReport }
-import ./series { Series }
+import ./finding {
+  Finding, are_all_findings, findings_on, has_its_history, has_posted, load_again, takes_part,
+}
+import ./quantity_report { Difference, QuantityReport }
 import ./state { State }
-import ./timeline { Measurement }
 
 // `excluded_runs` gives each one's reason.
 pub data Report is Json {
@@ -19,43 +20,9 @@ pub data Report is Json {
 
 // ## What a report has to say
 
-// `State.rules` keeps a count for every series that has a measurement.
-spec fn has_posted(state: State, viewer: Viewer, quantity: Str, run: Str) -> Bool {
-  state.series_sizes.row((viewer.project(), quantity, run)) is not none
-}
-
-spec fn takes_part(state: State, viewer: Viewer, quantity: Str, run: Str) -> Bool {
-  has_posted(state, viewer, quantity, run) and state.exclusions.row((viewer.project(), run)) is none
-}
-
 spec fn is_known(state: State, viewer: Viewer, quantity: Str) -> Bool {
   state.targets.row((viewer.project(), quantity)) is not none
     or any run: Text { has_posted(state, viewer, quantity, run) }
-}
-
-// The finding's history is all of its run's stored values that survive that run's own restarts.
-spec fn has_its_history(finding: Finding, state: State, viewer: Viewer, quantity: Text) -> Bool {
-  run = viewer.sees(state.runs.row((viewer.project(), finding.run))) else return false
-  series = Series { project: viewer.project(), quantity, run: finding.run }
-  every it: Measurement {
-    finding.history.has(it)
-      == (series.holds(state, viewer, it) and run.timeline.survives(it.attempt, it.step))
-  }
-}
-
-// There's one finding for each run that takes part, and no other. Each allows for that many runs.
-spec fn are_all_findings(
-  findings: [Finding],
-  state: State,
-  viewer: Viewer,
-  quantity: Text,
-) -> Bool {
-  (every run: Text {
-    takes_part(state, viewer, quantity, run) == any finding in findings { finding.run == run }
-  })
-    and findings.all_distinct(finding => finding.run)
-    and (every finding in findings { finding.run_count == findings.size })
-    and every finding in findings { has_its_history(finding, state, viewer, quantity) }
 }
 
 spec fn lists_every_run(part: QuantityReport, state: State, viewer: Viewer) -> Bool {
@@ -367,58 +334,6 @@ fn may_be_copy(findings: [Finding], run: Int, original: Int) -> Bool {
 
   (mine, theirs) = (findings[run].fingerprint, findings[original].fingerprint)
   mine.may_repeat(theirs) and (mine.size < theirs.size or original < run)
-}
-
-// Returns the values that a finding was made from.
-fn load_again(finding: Finding, state: State, viewer: Viewer, quantity: Text) -> List<F64> {
-  proved require has_its_history(finding, state, viewer, quantity)
-
-  claim if succeeds { result == finding.values() }
-
-  stored = Series { project: viewer.project(), quantity, run: finding.run }.load(state, viewer)
-  history = viewer.run(state, finding.run).timeline.surviving(stored)
-  proof timeline.has_one_order(history, finding.history)
-  history.map(it => F64(it.value))
-}
-
-// Returns a finding for each run that has ever posted the quantity, unless a lead has excluded it.
-fn findings_on(state: State, viewer: Viewer, quantity: Text) -> List<Finding> {
-  claim if succeeds { are_all_findings(result, state, viewer, quantity) }
-
-  runs = runs_taking_part(state, viewer, quantity)
-  var findings = List<Finding>()
-  for done, run in runs {
-    invariant findings.size == done
-    invariant every finding in findings { finding.run_count == runs.size }
-    invariant every i, finding in findings {
-      finding.run == runs[i] and has_its_history(finding, state, viewer, quantity)
-    }
-
-    stored = Series { project: viewer.project(), quantity, run }.load(state, viewer)
-    found = Finding.of(run, viewer.run(state, run).timeline, stored, runs.size)
-    prove has_its_history(found, state, viewer, quantity)
-    findings.push(found)
-  }
-
-  findings
-}
-
-fn runs_taking_part(state: State, viewer: Viewer, quantity: Str) -> List<Text> {
-  claim every run: Text { result.has(run) == takes_part(state, viewer, quantity, run) }
-  claim result.all_distinct(run => run)
-
-  series = state.series_sizes.all().under((viewer.project(), quantity)).keys()
-  prove every key in series {
-    key.0 == viewer.project() and key.1 == quantity and has_posted(state, viewer, quantity, key.2)
-  }
-
-  prove every run: Text {
-    if has_posted(state, viewer, quantity, run) { series.has((viewer.project(), quantity, run)) }
-  }
-
-  runs = series.map(key => key.2)
-  prove runs.all_distinct(run => run)
-  runs.filter(run => not state.exclusions.has((viewer.project(), run)))
 }
 
 fn excluded_runs(state: State, viewer: Viewer) -> Map<Text, Text> {
