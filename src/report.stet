@@ -3,10 +3,8 @@ import error
 import json { Json }
 import server/http { SignedIn }
 import ./access { Viewer }
-import ./copies { Beginnings }
-import ./finding {
-  Finding, are_all_findings, findings_on, has_its_history, has_posted, load_again, takes_part,
-}
+import ./copies { are_independent, independent_without_copies, originals_of }
+import ./finding { Finding, are_all_findings, findings_on, has_posted, takes_part }
 import ./quantity_report { Difference, QuantityReport }
 import ./state { State }
 
@@ -30,35 +28,6 @@ spec fn lists_every_run(part: QuantityReport, state: State, viewer: Viewer) -> B
     if takes_part(state, viewer, part.quantity, run) {
       any listed in part.runs { listed.run == run }
     }
-  }
-}
-
-// Of two runs that are equal throughout, only the later is a copy.
-spec fn is_copy(findings: [Finding], run: Int, original: Int) -> Bool {
-  (mine, theirs) = (findings[run].values(), findings[original].values())
-  copies.repeats(mine, theirs) and (mine.size < theirs.size or original < run)
-}
-
-// No trajectory passes for two runs.
-spec fn are_independent(findings: [Finding]) -> Bool {
-  every i, a in findings {
-    every j, b in findings { i == j or not copies.repeats(a.values(), b.values()) }
-  }
-}
-
-proof fn independent_without_copies(findings: [Finding]) {
-  claim are_independent(findings) or any run in 0..findings.size {
-    any original in 0..findings.size { is_copy(findings, run, original) }
-  }
-
-  prove every i, a in findings {
-    every j, b in findings {
-      if i != j and copies.repeats(a.values(), b.values()) {
-        is_copy(findings, i, j) or is_copy(findings, j, i)
-      }
-    }
-  } by {
-    copies.equals_repeat_each_other(a.values(), b.values())
   }
 }
 
@@ -284,56 +253,6 @@ fn part_on(state: State, viewer: Viewer, quantity: Text, lists_levels: Bool) -> 
   originals = originals_of(findings, state, viewer, quantity)
   proof independent_without_copies(findings)
   QuantityReport.of(quantity, findings, originals, viewer.target(state, quantity), lists_levels)
-}
-
-// Returns, for each finding that's a copy, the name of the longest run that it copies, or of the
-// first on a tie.
-fn originals_of(findings: [Finding], state: State, viewer: Viewer, quantity: Text) -> List<Text?> {
-  proved require every finding in findings { has_its_history(finding, state, viewer, quantity) }
-
-  claim if succeeds {
-    result.size == findings.size and every run in 0..findings.size {
-      every original in 0..findings.size {
-        if is_copy(findings, run, original) { result[run] is not none }
-      }
-    }
-  }
-
-  positions = List.filled_by(findings.size, i => i)
-  longest_first = positions.sorted_by(i => -findings[i].fingerprint.size)
-  var originals: List<Text?> = List.filled(findings.size, none)
-  for done, original in longest_first {
-    invariant originals.size == findings.size and every run in 0..findings.size {
-      every earlier in longest_first[..done] {
-        if is_copy(findings, run, earlier) { originals[run] is not none }
-      }
-    }
-
-    suspects =
-      positions.filter(run => originals[run] is none and may_be_copy(findings, run, original))
-    if suspects.is_empty() { continue }
-    beginnings = Beginnings.of(load_again(findings[original], state, viewer, quantity))
-    spec before = originals
-    for tried, run in suspects {
-      invariant originals.size == findings.size and every i in 0..findings.size {
-        if before[i] is not none or (suspects[..tried].has(i) and is_copy(findings, i, original)) {
-          originals[i] is not none
-        }
-      }
-
-      if beginnings.has(findings[run].fingerprint) { originals[run] = findings[original].run }
-    }
-  }
-
-  prove every i in 0..findings.size { positions[i] == i and longest_first.has(i) }
-  originals
-}
-
-fn may_be_copy(findings: [Finding], run: Int, original: Int) -> Bool {
-  claim if is_copy(findings, run, original) { result }
-
-  (mine, theirs) = (findings[run].fingerprint, findings[original].fingerprint)
-  mine.may_repeat(theirs) and (mine.size < theirs.size or original < run)
 }
 
 fn excluded_runs(state: State, viewer: Viewer) -> Map<Text, Text> {
