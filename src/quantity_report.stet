@@ -1,8 +1,12 @@
-// What scientists are told about a quantity.
+// One quantity's part of a report, which has its runs' figures and the verdict on them.
 import json { Json }
+import ./access { Viewer }
 import ./blocking { Level }
+import ./copies { are_independent, independent_without_copies, originals_of }
+import ./differences { Difference }
 import ./estimate { Estimate }
-import ./finding { Finding }
+import ./finding { Finding, are_all_findings, findings_on }
+import ./state { State }
 import ./verdict { Obstacle, Target }
 import ./warm_up { is_frozen }
 
@@ -24,6 +28,20 @@ pub data RunReport is Json {
   levels: List<Level>?,
 }
 
+pub data QuantityReport is Json {
+  quantity: Text,
+  settled: Bool,
+  obstacles: List<Obstacle>,
+  mean: F64?,
+  standard_error: F64?,
+  spread: F64?,
+  difference: Difference? = none,
+  target: Target?,
+  runs: List<RunReport>,
+}
+
+// ## What it has to say
+
 spec fn RunReport.shows(self, finding: Finding) -> Bool {
   estimate = finding.estimate
   @run == finding.run
@@ -35,42 +53,6 @@ spec fn RunReport.shows(self, finding: Finding) -> Bool {
     and identical(@standard_error, estimate.plateau?.standard_error)
     and @block_size == estimate.plateau?.block_size
     and @blocks == (estimate.plateau?.blocks else 0)
-}
-
-fn RunReport.of(finding: Finding, copy_of: Text?, lists_levels: Bool) -> RunReport {
-  claim result.shows(finding) and result.copy_of == copy_of
-
-  Estimate { warm_up, mean, levels, plateau } = finding.estimate
-  RunReport {
-    run: finding.run,
-    copy_of,
-    abandoned: finding.abandoned,
-    trimmed: warm_up.size,
-    averaged: finding.surviving - warm_up.size,
-    first_step: finding.first_step,
-    last_step: finding.last_step,
-    warmed_up: warm_up.has_ended,
-    mean,
-    standard_error: plateau?.standard_error,
-    block_size: plateau?.block_size,
-    blocks: plateau?.blocks else 0,
-    levels: if lists_levels { levels } else { none },
-  }
-}
-
-// A quantity's figures in one project, less those in its reference.
-pub data Difference is Json { mean: F64, standard_error: F64?, settled: Bool }
-
-pub data QuantityReport is Json {
-  quantity: Text,
-  settled: Bool,
-  obstacles: List<Obstacle>,
-  mean: F64?,
-  standard_error: F64?,
-  spread: F64?,
-  difference: Difference? = none,
-  target: Target?,
-  runs: List<RunReport>,
 }
 
 // The report shows each of these findings, and the verdict on all of them under its target.
@@ -129,6 +111,37 @@ pub spec fn QuantityReport.shows_cause(self) -> Bool {
     or @is_imprecise()
 }
 
+// It's the verdict on all that's stored of its quantity, under the stored target.
+pub spec fn QuantityReport.is_faithful(self, state: State, viewer: Viewer) -> Bool {
+  identical(@target, viewer.sees(state.targets.row((viewer.project(), @quantity))))
+    and @difference is none
+    and (not @settled or (@target is some(wanted) and @meets(wanted)))
+    and @shows_cause()
+    and any findings: List<Finding> {
+      are_all_findings(findings, state, viewer, @quantity)
+        and @shows(findings)
+        and (not @settled or (are_independent(findings) and @has_no_frozen_run(findings)))
+    }
+}
+
+// ## Making one
+
+pub fn QuantityReport.on(
+  state: State,
+  viewer: Viewer,
+  quantity: Text,
+  lists_levels: Bool,
+) -> QuantityReport {
+  claim if succeeds {
+    result.quantity == quantity and result.is_faithful(state, viewer)
+  }
+
+  findings = findings_on(state, viewer, quantity)
+  originals = originals_of(findings, state, viewer, quantity)
+  proof independent_without_copies(findings)
+  QuantityReport.of(quantity, findings, originals, viewer.target(state, quantity), lists_levels)
+}
+
 // `originals` has, for each finding, the name of the run that it's a copy of.
 pub fn QuantityReport.of(
   quantity: Str,
@@ -163,31 +176,23 @@ pub fn QuantityReport.of(
   }
 }
 
-// Its difference is from these figures of the reference's.
-pub spec fn QuantityReport.is_compared_with(self, reference: QuantityReport) -> Bool {
-  it = @difference else return @mean is none or reference.mean is none
-  @mean is some(x)
-    and reference.mean is some(y)
-    and identical(it.mean, x - y)
-    and it.settled == (@settled and reference.settled)
-    and if @standard_error is some(a) and reference.standard_error is some(b) {
-      identical(it.standard_error, some((a * a + b * b).sqrt()))
-    } else {
-      it.standard_error is none
-    }
-}
+fn RunReport.of(finding: Finding, copy_of: Text?, lists_levels: Bool) -> RunReport {
+  claim result.shows(finding) and result.copy_of == copy_of
 
-// Returns none unless both have a mean.
-pub fn Difference.between(own: QuantityReport, reference: QuantityReport) -> Difference? {
-  claim QuantityReport { ..own, difference: result }.is_compared_with(reference)
-
-  Difference {
-    mean: (try own.mean) - (try reference.mean),
-    standard_error: if own.standard_error is some(a) and reference.standard_error is some(b) {
-      (a * a + b * b).sqrt()
-    } else {
-      none
-    },
-    settled: own.settled and reference.settled,
+  Estimate { warm_up, mean, levels, plateau } = finding.estimate
+  RunReport {
+    run: finding.run,
+    copy_of,
+    abandoned: finding.abandoned,
+    trimmed: warm_up.size,
+    averaged: finding.surviving - warm_up.size,
+    first_step: finding.first_step,
+    last_step: finding.last_step,
+    warmed_up: warm_up.has_ended,
+    mean,
+    standard_error: plateau?.standard_error,
+    block_size: plateau?.block_size,
+    blocks: plateau?.blocks else 0,
+    levels: if lists_levels { levels } else { none },
   }
 }

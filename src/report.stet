@@ -1,11 +1,9 @@
-// Gathers a project's stored runs and targets into a report.
+// A whole report, which says which quantities a project has and whether they've all settled.
 import error
 import json { Json }
-import server/http { SignedIn }
 import ./access { Viewer }
-import ./copies { are_independent, independent_without_copies, originals_of }
-import ./finding { Finding, are_all_findings, findings_on, has_posted, takes_part }
-import ./quantity_report { Difference, QuantityReport }
+import ./finding { has_posted, takes_part }
+import ./quantity_report { QuantityReport }
 import ./state { State }
 
 // `excluded_runs` gives each one's reason.
@@ -31,20 +29,8 @@ spec fn lists_every_run(part: QuantityReport, state: State, viewer: Viewer) -> B
   }
 }
 
-spec fn is_faithful(part: QuantityReport, state: State, viewer: Viewer) -> Bool {
-  identical(part.target, viewer.sees(state.targets.row((viewer.project(), part.quantity))))
-    and part.difference is none
-    and (not part.settled or (part.target is some(wanted) and part.meets(wanted)))
-    and part.shows_cause()
-    and any findings: List<Finding> {
-      are_all_findings(findings, state, viewer, part.quantity)
-        and part.shows(findings)
-        and (not part.settled or (are_independent(findings) and part.has_no_frozen_run(findings)))
-    }
-}
-
 spec fn Report.is_faithful(self, state: State, viewer: Viewer) -> Bool {
-  (every part in @quantities { is_faithful(part, state, viewer) })
+  (every part in @quantities { part.is_faithful(state, viewer) })
     and @settled
       == ((any part in @quantities { part.target is not none })
         and every part in @quantities { part.target is none or part.settled })
@@ -69,34 +55,6 @@ pub proof fn lists_only_runs_that_count(report: Report, state: State, viewer: Vi
       state.runs.row((viewer.project(), listed.run)) is not none
         and not report.excluded_runs.has(listed.run)
     }
-  }
-}
-
-// Apart from their differences, these are exactly the quantities in `alone`.
-spec fn are_same_figures(parts: [QuantityReport], alone: [QuantityReport]) -> Bool {
-  parts.size == alone.size and every i, part in parts {
-    identical(part, QuantityReport { ..alone[i], difference: part.difference })
-  }
-}
-
-// The difference is from a faithful report on the same quantity in `other`'s project.
-spec fn has_its_difference(part: QuantityReport, state: State, other: Viewer) -> Bool {
-  if part.mean is none { return part.difference is none }
-  any theirs: QuantityReport {
-    theirs.quantity == part.quantity
-      and is_faithful(theirs, state, other)
-      and part.is_compared_with(theirs)
-  }
-}
-
-// With every run that counts, the quantity's numbers are within the target that's stored for it.
-spec fn meets_target(state: State, viewer: Viewer, quantity: Text) -> Bool {
-  wanted = viewer.sees(state.targets.row((viewer.project(), quantity))) else return false
-  any part: QuantityReport {
-    part.quantity == quantity
-      and is_faithful(part, state, viewer)
-      and part.settled
-      and part.meets(wanted)
   }
 }
 
@@ -142,58 +100,6 @@ pub fn Report.on_quantity(state: State, viewer: Viewer, quantity: Text) -> Repor
   Report.on(state, viewer, [quantity], lists_levels: true)
 }
 
-// Adds the project's reference, if it has one. The differences give away the reference's figures,
-// so they're only added for a caller who belongs to it.
-pub fn Report.with_reference(
-  take self,
-  state: State,
-  viewer: Viewer,
-  caller: SignedIn<Text>,
-) -> Report {
-  proved require every part in @quantities { part.difference is none }
-
-  claim if succeeds {
-    result.reference == viewer.sees(state.references.row(viewer.project()))
-      and result.settled == (old self).settled
-      and identical(result.excluded_runs, (old self).excluded_runs)
-      and are_same_figures(result.quantities, (old self).quantities)
-  }
-
-  claim if succeeds {
-    if result.reference is some(id) and state.people.row((id, caller.id)) is not none {
-      any other: Viewer {
-        other.project() == id
-          and every part in result.quantities { has_its_difference(part, state, other) }
-      }
-    } else {
-      every part in result.quantities { part.difference is none }
-    }
-  }
-
-  // Nobody publishes a difference as settled while either project misses its own target.
-  claim if succeeds {
-    every part in result.quantities {
-      if part.difference is some(it) and it.settled {
-        part.settled and any other: Viewer {
-          result.reference == other.project() and meets_target(state, other, part.quantity)
-        }
-      }
-    }
-  }
-
-  var report = Report { ..self, reference: viewer.reference(state) }
-  other = viewer.for_reference(state, caller) else return report
-  for done, edit part in report.quantities {
-    invariant every it in report.quantities[..done] { has_its_difference(it, state, other) }
-
-    if part.mean is none { continue }
-    theirs = part_on(state, other, part.quantity, lists_levels: false)
-    part.difference = Difference.between(part, theirs)
-  }
-
-  report
-}
-
 fn known_quantities(state: State, viewer: Viewer) -> List<Text> {
   claim every name: Text { result.has(name) == is_known(state, viewer, name) }
 
@@ -234,7 +140,9 @@ fn Report.on(state: State, viewer: Viewer, names: [Text], lists_levels: Bool) ->
   }
 
   var quantities = List<QuantityReport>()
-  for name in names { quantities.push(part_on(state, viewer, name, lists_levels)) }
+  for name in names {
+    quantities.push(QuantityReport.on(state, viewer, name, lists_levels))
+  }
 
   Report {
     settled: quantities.any(part => part.target is not none)
@@ -242,17 +150,6 @@ fn Report.on(state: State, viewer: Viewer, names: [Text], lists_levels: Bool) ->
     quantities,
     excluded_runs: excluded_runs(state, viewer),
   }
-}
-
-fn part_on(state: State, viewer: Viewer, quantity: Text, lists_levels: Bool) -> QuantityReport {
-  claim if succeeds {
-    result.quantity == quantity and is_faithful(result, state, viewer)
-  }
-
-  findings = findings_on(state, viewer, quantity)
-  originals = originals_of(findings, state, viewer, quantity)
-  proof independent_without_copies(findings)
-  QuantityReport.of(quantity, findings, originals, viewer.target(state, quantity), lists_levels)
 }
 
 fn excluded_runs(state: State, viewer: Viewer) -> Map<Text, Text> {

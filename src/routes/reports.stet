@@ -3,6 +3,7 @@
 import server/http { Request, SignedIn }
 import server/verbs { Verbs }
 import ../access
+import ../differences { with_differences }
 import ../plan { Plan, RunPlan }
 import ../report { Report }
 import ../state { database, Name }
@@ -22,13 +23,13 @@ pub fn add_routes(edit router: http.Router<Text>) {
 
 fn show_project(caller: SignedIn<Text>, request: Request, project: Str) -> Report {
   access.read_project(request, caller, project, (state, viewer) => {
-    Report.on_project(state, viewer).with_reference(state, viewer, caller)
+    with_differences(Report.on_project(state, viewer), state, viewer, caller)
   })
 }
 
 fn show_quantity(caller: SignedIn<Text>, request: Request, project: Str, quantity: Name) -> Report {
   access.read_project(request, caller, project, (state, viewer) => {
-    Report.on_quantity(state, viewer, quantity).with_reference(state, viewer, caller)
+    with_differences(Report.on_quantity(state, viewer, quantity), state, viewer, caller)
   })
 }
 
