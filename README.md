@@ -184,7 +184,8 @@ A run's `action` is the first of these that applies:
 | `stop` | The project is settled, or the run is excluded | |
 | `wait` | It's a copy in a quantity with a target | `exclude_copy` |
 | `wait` | It has needs, and each has a gap that would take `last_step` past `max_step` | `raise_budget` |
-| `continue` | It has a need, or hasn't posted any quantity with a target | |
+| `continue` | It has a need | |
+| `continue` | It hasn't posted any quantity with a target | |
 | `continue` | It hasn't posted a quantity that has `too_few_runs` | |
 | `wait` | Otherwise | |
 

@@ -20,18 +20,7 @@ pub Task is Json { tag = :member("task") }
 
 pub data Plan is Json { settled: Bool, max_step: Step?, runs: List<RunPlan>, tasks: List<Task> }
 
-// What a quantity with a target says about one of the runs that count for it.
-data Standing { run: Text, is_copy: Bool, need: Need? }
-
-spec fn Standing.is_pressing(self) -> Bool { @is_copy or @need is not none }
-
-table Reason  | action: Action {
-  finished    | :stop
-  copied      | :wait
-  over_budget | :wait
-  needed      | :go_on
-  spare       | :wait
-}
+// ## What a plan has to say
 
 // Under a budget, a run that continues is always told where to end, and never past it.
 spec fn RunPlan.keeps_to(self, max_step: Step?) -> Bool {
@@ -74,6 +63,13 @@ spec fn can_be_planned(report: Report, names: [Text]) -> Bool {
       }
     }
 }
+
+// The quantity misses its target, though it has enough runs.
+spec fn is_held_up_by_runs(part: QuantityReport) -> Bool {
+  part.target is not none and not part.settled and not part.obstacles.has(:too_few_runs)
+}
+
+// ## Making one
 
 pub fn Plan.for_project(state: State, viewer: Viewer) -> Plan {
   claim if succeeds {
@@ -131,43 +127,102 @@ fn Plan.of(report: Report, names: [Text], max_step: Step?) -> Plan {
   claim if can_be_planned(report, names) { result.settled or result.has_work() }
   claim result.starves_no_quantity(report)
 
-  all_standings = report.quantities.flat_map(part => standings_in(part))
-  by_run = all_standings.group_by(it => it.run)
-  var runs = List<RunPlan>(), copied = List<Task>(), over_budget = List<Task>()
-  for done, run in names {
-    // Each run so far that's a copy or has a need has been told to continue, or given to a lead.
-    invariant report.settled
-      or not copied.is_empty()
-      or not over_budget.is_empty()
-      or (any entry in runs { entry.action is :go_on })
-      or every it in all_standings {
-        not it.is_pressing() or report.excluded_runs.has(it.run) or not names[..done].has(it.run)
-      }
-
-    // An awaited run only waits with a task about it.
-    invariant every entry in runs {
-      if entry.action is :wait and is_awaited(report, entry.run) {
-        copied.has(:exclude_copy(ForRun { run: entry.run }))
-          or over_budget.has(:raise_budget(ForRun { run: entry.run }))
-      }
-    }
-
-    standings = by_run.get(run) else []
-    is_finished = report.settled or report.excluded_runs.has(run)
-    reason = reason_for(is_finished, is_awaited(report, run), standings, max_step)
-    if reason is :copied { copied.push(:exclude_copy(ForRun { run })) }
-    if reason is :over_budget { over_budget.push(:raise_budget(ForRun { run })) }
-    runs.push(RunPlan.of(run, reason.action, standings.filter_map(it => it.need), max_step))
+  decisions = decisions_on(report, names, max_step)
+  Plan {
+    settled: report.settled,
+    max_step,
+    runs: decisions.map(decision => RunPlan.of(decision, max_step)),
+    tasks: tasks_about_project(report) + tasks_about_runs(decisions),
   }
-
-  Plan { settled: report.settled, max_step, runs, tasks: tasks_in(report) + copied + over_budget }
 }
 
+// ## Each run's action
+
+// These are the rows of README.md's table of actions, in order.
+table Reason  | action: Action {
+  finished    | :stop
+  copied      | :wait
+  over_budget | :wait
+  has_need    | :go_on
+  unjudged    | :go_on
+  awaited     | :go_on
+  spare       | :wait
+}
+
+data Decision { run: Text, reason: Reason, needs: List<Need> }
+
+fn decisions_on(report: Report, names: [Text], max_step: Step?) -> List<Decision> {
+  claim if can_be_planned(report, names)
+      and not report.settled
+      and any part in report.quantities { is_held_up_by_runs(part) } {
+    any it in result { it.reason is :copied | :over_budget | :has_need }
+  }
+
+  standings = report.quantities.flat_map(part => standings_in(part))
+  by_run = standings.group_by(it => it.run)
+  decisions = names.map(run => Decision.of(report, run, by_run.get(run) else [], max_step))
+
+  // Grouping loses no standing, so a run that's a copy or has a need is never left idle.
+  prove every it in standings {
+    every i, run in names {
+      if it.run == run and it.is_pressing() {
+        decisions[i].reason is :finished | :copied | :over_budget | :has_need
+      }
+    }
+  }
+
+  decisions
+}
+
+// The run has a standing for each quantity with a target that it counts for.
+fn Decision.of(report: Report, run: Str, standings: [Standing], max_step: Step?) -> Decision {
+  reason = reason_for(report, run, standings, max_step)
+  Decision { run, reason, needs: standings.filter_map(it => it.need) }
+}
+
+fn reason_for(report: Report, run: Str, standings: [Standing], max_step: Step?) -> Reason {
+  claim if any it in standings { it.is_pressing() } {
+    result is :finished | :copied | :over_budget | :has_need
+  }
+
+  has_need = standings.any(it => it.need is not none)
+  has_room = standings.any(it => it.need is some(need) and not is_past(need.next_step, max_step))
+
+  if report.settled or report.excluded_runs.has(run) { return :finished }
+  if standings.any(it => it.is_copy) { return :copied }
+  if has_need and not has_room { return :over_budget }
+  if has_need { return :has_need }
+  if standings.is_empty() { return :unjudged }
+  if is_awaited(report, run) { return :awaited }
+  :spare
+}
+
+// Returns whether a quantity that the run hasn't posted has too few runs.
+fn is_awaited(report: Report, run: Str) -> Bool {
+  report.quantities.any(
+    part => part.obstacles.has(:too_few_runs) and not part.runs.any(it => it.run == run)
+  )
+}
+
+fn is_past(step: Int?, max_step: Step?) -> Bool {
+  step is some(next) and max_step is some(limit) and next > limit
+}
+
+fn RunPlan.of(decision: Decision, max_step: Step?) -> RunPlan {
+  Decision { run, reason, needs } = decision
+  action = reason.action
+  furthest = needs.filter_map(need => need.step).max()
+  until_step = if is_past(furthest, max_step) { max_step } else { furthest else max_step }
+  RunPlan { run, action, needs, until_step: if action is :go_on { until_step } else { none } }
+}
+
+// What a quantity with a target says about one of the runs that count for it.
+data Standing { run: Text, is_copy: Bool, need: Need? }
+
+spec fn Standing.is_pressing(self) -> Bool { @is_copy or @need is not none }
+
 fn standings_in(part: QuantityReport) -> List<Standing> {
-  claim if part.target is not none
-      and part.shows_cause()
-      and not part.settled
-      and not part.obstacles.has(:too_few_runs) {
+  claim if is_held_up_by_runs(part) and part.shows_cause() {
     any it in result { it.is_pressing() }
   }
 
@@ -181,48 +236,18 @@ fn standings_in(part: QuantityReport) -> List<Standing> {
   })
 }
 
-// Returns whether a quantity that the run hasn't posted has too few runs.
-fn is_awaited(report: Report, run: Str) -> Bool {
-  report.quantities.any(
-    part => part.obstacles.has(:too_few_runs) and not part.runs.any(it => it.run == run)
-  )
-}
+// ## The leads' tasks
 
-fn reason_for(
-  is_finished: Bool,
-  is_awaited: Bool,
-  standings: [Standing],
-  max_step: Step?,
-) -> Reason {
-  claim if any it in standings { it.is_pressing() } { result is not :spare }
-
-  if is_finished { return :finished }
-  if standings.any(it => it.is_copy) { return :copied }
-
-  // It hasn't posted any quantity with a target.
-  if standings.is_empty() { return :needed }
-  if standings.all(it => it.need is none) {
-    return if is_awaited { :needed } else { :spare }
-  }
-
-  has_room = standings.any(it => it.need is some(need) and not is_past(need.next_step, max_step))
-  if has_room { :needed } else { :over_budget }
-}
-
-fn is_past(step: Int?, max_step: Step?) -> Bool {
-  step is some(next) and max_step is some(limit) and next > limit
-}
-
-fn RunPlan.of(run: Str, action: Action, take needs: List<Need>, max_step: Step?) -> RunPlan {
-  furthest = needs.filter_map(need => need.step).max()
-  until_step = if is_past(furthest, max_step) { max_step } else { furthest else max_step }
-  RunPlan { run, action, needs, until_step: if action is :go_on { until_step } else { none } }
-}
-
-// Returns the tasks that aren't about one run.
-fn tasks_in(report: Report) -> List<Task> {
+fn tasks_about_project(report: Report) -> List<Task> {
   if report.quantities.all(part => part.target is none) { return [:set_target] }
   report.quantities
     .filter(part => part.obstacles.has(:too_few_runs))
     .map(part => Task.add_runs(ForQuantity { quantity: part.quantity }))
+}
+
+fn tasks_about_runs(decisions: [Decision]) -> List<Task> {
+  copied = decisions.filter(it => it.reason is :copied)
+  over_budget = decisions.filter(it => it.reason is :over_budget)
+  copied.map(it => Task.exclude_copy(ForRun { run: it.run }))
+    + over_budget.map(it => Task.raise_budget(ForRun { run: it.run }))
 }
