@@ -53,24 +53,14 @@ test "a project has a lead" {
     == "A project has to keep a lead."
 }
 
-test "only a lead sets a target or excludes a run" {
+test "only a lead changes a project's settings" {
   user = each("ann", "bo", "cy")
-  expected: Text? = if user == "ann" { none } else { "only a lead sets a target or excludes a run" }
+  expected: Text? = if user == "ann" { none } else { "only a lead changes a project's settings" }
   target = Private("p", Target { max_error: 1.0, tolerance: 1.0 })
   expect broken_rule(user, state => state.targets.put(("p", "energy"), target)) == expected
   expect broken_rule(user, state => state.exclusions.put(("p", "r"), Private<Text>("p", "broken")))
     == expected
-}
-
-test "only a lead changes the budget" {
-  user = each("ann", "bo", "cy")
-  expected: Text? = if user == "ann" { none } else { "only a lead changes the budget" }
   expect broken_rule(user, state => state.budgets.put("p", Private<Step>("p", 100))) == expected
-}
-
-test "only a lead changes the reference" {
-  user = each("ann", "bo", "cy")
-  expected: Text? = if user == "ann" { none } else { "only a lead changes the reference" }
   expect broken_rule(user, state => state.references.put("p", Private<Text>("p", "q"))) == expected
 }
 
