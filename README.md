@@ -9,21 +9,74 @@ An HTTP service that collects values from long molecular simulations, and decide
 
 Anyone who can reach it can sign up and fill its memory, so keep it on a network that you trust. It listens on `HOST` and `PORT` (127.0.0.1:8080), and keeps its data in the folder `DATA` (data/). Set `HOSTS` to the names that it's called by. Allow it 2 GB of memory if several people will ask for reports on the longest runs at once.
 
-This signs up, starts a project with a target, and posts a run that restarts:
+## A first project
+With the server running on an empty data folder, paste these commands into another shell. They need Python 3 and curl 7.82 or later.
 
-    URL=127.0.0.1:8080
-    field() { python3 -c "import json, sys; print(json.load(sys.stdin)['$1'])"; }
-    TOKEN=$(curl -s $URL/join --json '{"name": "ann", "password": "a long password"}' | field token)
-    api() { curl -s -w '\n' -H "Authorization: Bearer $TOKEN" "$@"; }
+**1. Sign up and start a project.** Its target asks for an error bar of at most 2 on the energy, and for runs that agree to within 5. It has two runs, a and b.
 
-    P=$URL/projects/$(api $URL/projects --json '{"title": "Ligand 7 in water"}' | field id)
-    api -X PUT $P/targets/energy --json '{"max_error": 0.1, "tolerance": 0.5}'
-    api $P/runs --json '{"name": "r1"}'
-    api $P/runs/r1/measurements --json '{"attempt": 0, "frames": [
-      {"step": 1000, "values": {"energy": -50.2}}, {"step": 2000, "values": {"energy": -49.1}}]}'
-    api $P/runs/r1/restarts --json '{"attempt": 1, "checkpoint": 1000}'
-    api $P/runs/r1/measurements --json '{"attempt": 1, "frames": [{"step": 2000, "values": {"energy": -50.6}}]}'
-    api $P/report/energy
+```sh
+URL=127.0.0.1:8080
+field() { python3 -c "import json, sys; print(json.load(sys.stdin)['$1'])"; }
+TOKEN=$(curl -s $URL/join --json '{"name": "ann", "password": "a long password"}' | field token)
+api() { curl -s -w '\n' -H "Authorization: Bearer $TOKEN" "$@"; }
+
+P=$URL/projects/$(api $URL/projects --json '{"title": "Ligand 7 in water"}' | field id)
+api -X PUT $P/targets/energy --json '{"max_error": 2, "tolerance": 5}'
+api $P/runs --json '{"name": "a"}'
+api $P/runs --json '{"name": "b"}'
+```
+```text
+{"max_error":2,"tolerance":5,"min_blocks":20,"min_runs":2}
+{"name":"a","attempt":0,"checkpoints":[]}
+{"name":"b","attempt":0,"checkpoints":[]}
+```
+
+**2. Post some values.** Here `simulate RUN POWER FROM TO` stands in for a simulation. Its value number i is i to that power, mod 101, and falls at step 10i. Run a posts 2,000 values, and b only 300.
+
+```sh
+simulate() {
+  python3 -c "import json
+frames = [{'step': 10 * i, 'values': {'energy': i ** $2 % 101}} for i in range($3, $4)]
+print(json.dumps({'attempt': 0, 'frames': frames}))" | api $P/runs/$1/measurements --json @-
+}
+
+simulate a 2 0 2000
+simulate b 3 0 300
+```
+```text
+{"added":2000,"repeated":0}
+{"added":300,"repeated":0}
+```
+
+**3. Read the report and the plan.** The energy has an error bar, but it hasn't settled, because b is too short. The plan tells a to wait, and b to continue until step 3290.
+
+```sh
+summary() {
+  api $P/report | python3 -c "import json, sys
+line = '{quantity}: {mean:.2f} +/- {standard_error:.2f}, settled: {settled}, obstacles: {obstacles}'
+for quantity in json.load(sys.stdin)['quantities']: print(line.format(**quantity))"
+}
+
+summary
+api $P/plan
+```
+```text
+energy: 50.11 +/- 0.78, settled: False, obstacles: ['too_few_blocks']
+{"settled":false,"runs":[{"run":"a","action":"wait","needs":[]},{"run":"b","action":"continue","needs":[{"quantity":"energy","step":3290}],"until_step":3290}],"tasks":[]}
+```
+
+**4. Follow the plan.** Thirty more values take b to step 3290. The energy then settles, and both runs are told to stop.
+
+```sh
+simulate b 3 300 330
+summary
+api $P/plan
+```
+```text
+{"added":30,"repeated":0}
+energy: 49.83 +/- 0.97, settled: True, obstacles: []
+{"settled":true,"runs":[{"run":"a","action":"stop","needs":[]},{"run":"b","action":"stop","needs":[]}],"tasks":[]}
+```
 
 ## Routes
 A project is one simulated system, and its runs are independent copies of it. `P` stands for `/projects/ID`. Bodies are JSON, and a field that has no value is left out of a reply.
