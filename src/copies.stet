@@ -27,7 +27,7 @@ spec fn repeats(values: [F64], original: [F64]) -> Bool {
 }
 
 // Of two runs that are equal throughout, only the later is a copy.
-pub spec fn is_copy(findings: [Finding], run: Int, original: Int) -> Bool {
+spec fn is_copy(findings: [Finding], run: Int, original: Int) -> Bool {
   (mine, theirs) = (findings[run].values(), findings[original].values())
   repeats(mine, theirs) and (mine.size < theirs.size or original < run)
 }
@@ -200,7 +200,7 @@ proof fn begins_alike(values: [F64], longer: [F64]) {
   }
 }
 
-proof fn equals_repeat_each_other(a: [F64], b: [F64]) {
+pub proof fn equals_repeat_each_other(a: [F64], b: [F64]) {
   claim if repeats(a, b) and a.size == b.size { repeats(b, a) }
 
   begins_alike(a, b)
