@@ -39,7 +39,7 @@ test "a target that would mean nothing is refused, whether or not there's one al
   with_server(() => {
     ann = sign_up("ann")
     project = start_project(ann)
-    if has_target { set_target(ann, project, "energy", 2.0, min_runs: 5) }
+    if has_target { set_target(ann, project, "e", 2.0, min_runs: 5) }
     before = ann.get("{project}/targets").body
     for body in [
       `{"max_error":0.1}`,
